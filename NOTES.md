@@ -1,0 +1,15 @@
+# Notes
+
+## Open questions
+- **What does an addition do when it overflows?** SPEC.md doesn't say. It wraps at the field's width, since that's the only choice under which any two additions are exactly one addition. If it saturated or were refused, +1 and then -1 couldn't be folded into one value.
+- **What's the combined effect of updates that a record would partly reject?** A combined update is all or nothing: if the record would reject any part, it rejects the whole. Parts that no record could accept in that order, such as a switch to one member and then a change to another, are refused when they're combined.
+- **Is there a wire format to match?** SPEC.md gives none, so README.md defines one.
+
+## Rules that must always hold
+1. A combined update leaves exactly the bytes that its parts would leave in order, and is accepted by exactly the records that would accept all of them.
+2. Once a union is switched, nothing of its former contents is left, in the record or in the changes that are waiting.
+3. An update that's meant for another union member is rejected, even if the change that needed that member has since been discarded.
+4. A rejected update changes no byte, of a record or of the update that it was to be folded into.
+5. An undo update puts back every byte of the record.
+6. Applying an update never allocates.
+7. No bytes from the network can crash a subscriber, or write into a member that isn't in use.
