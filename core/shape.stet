@@ -1,0 +1,132 @@
+// Flattens a record's description into a list of slots. Each field and each union member has one.
+//
+// Slots are numbered in the order that they're declared, except that all of a union's members come
+// before the contents of any. So a union's slots are one range, and a walk in slot order meets a
+// switch before anything that the switch affects.
+
+import fnv
+import ./numbers { Number }
+
+// A union's tag is one byte.
+const max_members = 256
+
+// One part of a record. A union lists its members, each with a name and parts of its own.
+pub type Part = number(Text, Number) | bytes(Text, u32) | union(Text, List<(Text, List<Part>)>)
+
+// Each case has the path of the part that's at fault.
+pub type BadLayout = repeated_name(Text) | no_members(Text) | too_many_members(Text)
+
+BadLayout is Shown {
+  fn text(self) -> Text {
+    match self {
+      :repeated_name(path) => "two parts of the layout are called {path}"
+      :no_members(path) => "the union {path} has no members"
+      :too_many_members(path) => "the union {path} has more than {max_members} members"
+    }
+  }
+}
+
+// A union's members have the slots first..members_end, and their contents have members_end..end.
+// The size is how many bytes the members share, after the tag.
+pub data Union { first: Size, members_end: Size, end: Size, size: Size }
+
+pub type Kind = number(Number) | bytes | member(u8, Union)
+
+pub data Slot {
+  kind: Kind,
+  parent: Size?,  // The slot of the member that this is directly inside.
+  offset: Size,   // Where the field is in the record, or for a member, where its union's tag is.
+  size: Size,     // The size of the field's value. A member has no value.
+}
+
+pub type Shape {
+  pub readonly slots: List<Slot> = [],
+  pub readonly slot_by_path: Map<Text, Size> = Map(),
+  pub readonly record_size: Size = 0,
+  pub readonly fingerprint: u64 = 0,
+}
+
+pub fn Shape.new(parts: [Part]) -> Shape fails BadLayout {
+  var shape = Shape {}
+  shape.record_size = shape.add_parts(parts, prefix: "", parent: none, start: 0)
+  shape.fingerprint = fnv.hash_64("{parts}")
+  shape
+}
+
+fn size_of(parts: [Part]) -> Size {
+  parts.sum(part => match part {
+    :number(_, number) => Int(number.size)
+    :bytes(_, size) => Int(size)
+    :union(_, members) => 1 + shared_size(members)
+  })
+}
+
+fn shared_size(members: [(Text, List<Part>)]) -> Size {
+  var largest: Size = 0
+  for (_, parts) in members { largest = max(largest, size_of(parts)) }
+  largest
+}
+
+// Adds the slots of the parts that begin at `start` in the record, and returns where they end.
+fn Shape.add_parts(edit self, parts: [Part], prefix: Str, parent: Size?, start: Size) -> Size
+    fails BadLayout {
+  var offset = start
+  for part in parts {
+    offset += match part {
+      :number(name, number) =>
+        @add_slot(prefix + name, Slot { kind: :number(number), parent, offset, size: number.size })
+      :bytes(name, size) => @add_slot(prefix + name, Slot { kind: :bytes, parent, offset, size })
+      :union(name, members) => @add_union(prefix + name, members, parent, offset)
+    }
+  }
+
+  offset
+}
+
+// Returns the field's size.
+fn Shape.add_slot(edit self, path: Str, slot: Slot) -> Size fails BadLayout {
+  if @slot_by_path.has(path) { fail :repeated_name(path) }
+  @slot_by_path[path] = @slots.size
+  @slots.push(slot)
+  slot.size
+}
+
+// Returns the union's size, including its tag.
+fn Shape.add_union(
+  edit self,
+  path: Str,
+  members: [(Text, List<Part>)],
+  parent: Size?,
+  offset: Size,
+) -> Size fails BadLayout {
+  if members.is_empty() { fail :no_members(path) }
+  if members.size > max_members { fail :too_many_members(path) }
+
+  first = @slots.size
+  size = shared_size(members)
+  var union = Union { first, members_end: first + members.size, end: first, size }
+  for tag, (name, _) in members {
+    _ = @add_slot("{path}.{name}", Slot { kind: :member(u8(tag), union), parent, offset, size: 0 })
+  }
+
+  for tag, (name, parts) in members {
+    _ = @add_parts(parts, "{path}.{name}.", first + tag, offset + 1)
+  }
+
+  // Only now is it known where the union's slots end.
+  union.end = @slots.size
+  for tag in 0..members.size { @slots[first + tag].kind = :member(u8(tag), union) }
+  1 + size
+}
+
+// Whether the record is in this member, and in each member around it. With none, it always is.
+pub fn Shape.is_in(self, record: [u8], member: Size?) -> Bool {
+  var next = member
+  while next is some(index) {
+    slot = @slots[index]
+    if slot.kind is :member(tag, _) and record[slot.offset] != tag { return false }
+    next = slot.parent
+  }
+
+  true
+}
