@@ -2,6 +2,8 @@
 
 pub module
 
+import ./core/apply
+import ./core/check
 import ./core/numbers
 import ./core/shape { Shape }
 
@@ -9,6 +11,7 @@ pub type Number = numbers.Number
 pub type Width = numbers.Width
 pub type Part = shape.Part
 pub type BadLayout = shape.BadLayout
+pub type Rejected = check.Rejected
 
 // Describes one kind of record. A copy shares the original's tables.
 pub type Layout { shape: Frozen<Shape> }
@@ -81,4 +84,13 @@ pub fn Layout.is_in(self, record: [u8], member: Member) -> Bool {
   require member.fingerprint == @shape.fingerprint, record.size == @shape.record_size
 
   @shape.is_in(record, member.slot)
+}
+
+// Applies a packed update in place. The update may be any bytes at all, as from the network.
+pub fn Layout.apply(self, update: [u8], edit record: [u8]) fails Rejected {
+  claim if fails { record == old record }
+  claim never allocates
+
+  check.applies(@shape, update, record)
+  apply.write(@shape, update, edit record)
 }

@@ -32,3 +32,37 @@ pub const warm_up: List<u8> = [0, 0, 0, 'L', 'I', 'S', 0, 0, 0, 0, 0, 0]
 
 // The home side has 3, and trails by 2. The clock says 300, and play restarts in 5.
 pub const dead_ball: List<u8> = [3, 0xfe, 0xff, 'L', 'I', 'S', 1, 0x2c, 1, 1, 5, 0]
+
+// The slots of match_parts.
+pub table Place | slot: Int {
+  home          | 0
+  lead          | 1
+  venue         | 2
+  warm_up       | 3
+  playing       | 4
+  over          | 5
+  clock         | 6
+  live          | 7
+  dead          | 8
+  holder        | 9
+  restart_in    | 10
+  winner        | 11
+}
+
+pub table Action | code: u8 {
+  add            | 1
+  clear          | 2
+  set            | 3
+  require_in     | 1
+  switch_to      | 2
+}
+
+// Packs an update by hand, whether or not it makes sense.
+pub fn packed(actions: [(Action, Place)], values: [u8] = []) -> List<u8> {
+  var mask = [u8(0); 3]
+  for (action, place) in actions {
+    mask[place.slot / 4] |= action.code << (2 * (place.slot % 4))
+  }
+
+  concat([mask, values])
+}

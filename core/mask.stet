@@ -1,0 +1,53 @@
+// The mask that an update starts with. It has a code of two bits for each slot, lowest bits first.
+//
+//   code  for a field                for a member
+//   0     nothing                    nothing
+//   1     add a value                the record has to be in it beforehand
+//   2     clear                      switch to it, which zeroes the union's bytes
+//   3     set: clear, and then add   both
+//
+// After the mask come the values of the fields whose codes are 1 or 3, in slot order.
+
+import ./numbers
+
+pub const slots_per_word = 32
+
+// The low bit of every code in a word of the mask.
+const low_bits: u64 = 0x5555_5555_5555_5555
+
+pub type Code = u64 where it <= 3
+
+pub inline fn has_value(code: Code) -> Bool { code & 1 != 0 }
+pub inline fn clears(code: Code) -> Bool { code & 2 != 0 }
+pub inline fn requires(code: Code) -> Bool { code & 1 != 0 }
+pub inline fn switches(code: Code) -> Bool { code & 2 != 0 }
+
+pub inline fn size_for(slot_count: Size) -> Size { (slot_count + 3) / 4 }
+
+pub inline fn code_at(update: [u8], slot: Size) -> Code {
+  (u64(update[slot / 4]) >> (2 * (slot % 4))) & 3
+}
+
+// Whether the mask's last byte has a code for a slot that doesn't exist.
+pub inline fn has_extra_codes(update: [u8], slot_count: Size) -> Bool {
+  slot_count % 4 != 0 and update[slot_count / 4] >> (2 * (slot_count % 4)) != 0
+}
+
+// Returns the codes of the 32 slots that begin at `first`, with zeros for those from `end` on.
+pub inline fn word_at(update: [u8], first: Size, end: Size) -> u64 {
+  count = min(slots_per_word, end - first)
+  numbers.load(update, first / 4, size_for(count)) & (u64.max_value() >> (64 - 2 * count))
+}
+
+// Calls visit with each slot whose code isn't 0, in order.
+pub inline fn each_code<E>(update: [u8], slot_count: Size, visit: fn(Size, Code) fails E) fails E {
+  for first in 0..slot_count by slots_per_word {
+    word = word_at(update, first, slot_count)
+    var left = (word | (word >> 1)) & low_bits
+    while left != 0 {
+      bit = left.trailing_zeros()
+      visit(first + bit / 2, (word >> bit) & 3)
+      left &= left - 1
+    }
+  }
+}
