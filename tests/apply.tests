@@ -1,4 +1,7 @@
 import fieldpatch { Layout, Rejected }
+import random
+import ./generate { World, tiny_records }
+import ./model
 import ./samples { dead_ball, match_parts, packed, warm_up }
 
 fn applied(update: [u8], before: [u8]) -> List<u8> fails Rejected {
@@ -80,4 +83,34 @@ test "an update or a record of the wrong size is rejected" {
   expect applied(update + [0], warm_up) fails :wrong_update_size
   expect applied(update, warm_up[1..]) fails :wrong_record_size
   expect applied(update, warm_up + [0]) fails :wrong_record_size
+}
+
+test "every mask of a tiny layout does what the model does" {
+  world = World.tiny()
+  for update in world.every_update() {
+    for record in tiny_records {
+      expect world.outcome(update, record) == model.outcome(world.spots, [update], record)
+    }
+  }
+}
+
+test "updates to random layouts do what the model does" (seed: u64) {
+  var rng = random.new(seed)
+  world = World.random(edit rng)
+  for _ in 0..5 {
+    record = world.random_record(edit rng)
+    update = world.random_update(edit rng, record)
+    expect world.outcome(update, record) is :changed(_)
+
+    var damaged = copy update
+    if not damaged.is_empty() {
+      damaged[rng.below(world.spots.size.ceil_div(4))] ^= u8(1) << rng.below(8)
+    }
+
+    for target in [record, world.random_record(edit rng)] {
+      for sent in [update, damaged] {
+        expect world.outcome(sent, target) == model.outcome(world.spots, [sent], target)
+      }
+    }
+  }
 }

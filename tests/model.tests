@@ -1,0 +1,146 @@
+// A slow and obvious version of the format. It unpacks an update into single changes, makes them
+// one at a time, and calls nothing in the package.
+
+import fieldpatch { Part, Rejected }
+
+// A member has its tag and its union's path.
+pub type Role = number | bytes | member(u8, Text)
+
+// A field or a member. A member's bytes are its whole union's, including the tag.
+pub data Spot { path: Text, role: Role, parent: Text?, offset: Int, size: Int }
+
+pub type Step = add(List<u8>) | clear | set(List<u8>) | require_in | switch_to
+pub data Change { spot: Spot, step: Step }
+
+pub fn size_of(part: Part) -> Int {
+  match part {
+    :number(_, :u8 | :i8) => 1
+    :number(_, :u16 | :i16) => 2
+    :number(_, :u32 | :i32) => 4
+    :number(_, :u64 | :i64) => 8
+    :bytes(_, size) => size
+    :union(_, members) => 1 + (members.map(member => member.1.sum(size_of)).max() else 0)
+  }
+}
+
+// Returns a Spot for each slot, in order.
+pub fn spots_of(parts: [Part], parent: Text? = none, start: Int = 0) -> List<Spot> {
+  prefix = if parent is some(path) { "{path}." } else { "" }
+  var spots = List<Spot>()
+  for i, part in parts {
+    offset = start + parts[..i].sum(size_of)
+    size = size_of(part)
+    match part {
+      :number(name, _) =>
+        spots.push(Spot { path: prefix + name, role: :number, parent, offset, size })
+      :bytes(name, _) =>
+        spots.push(Spot { path: prefix + name, role: :bytes, parent, offset, size })
+      :union(name, members) => {
+        union = prefix + name
+        for tag, (member, _) in members {
+          spots.push(Spot {
+            path: "{union}.{member}",
+            role: :member(u8(tag), union),
+            parent,
+            offset,
+            size,
+          })
+        }
+
+        for (member, inside) in members {
+          spots.append(spots_of(inside, "{union}.{member}", offset + 1))
+        }
+      }
+    }
+  }
+
+  spots
+}
+
+// Returns the requirements first, since they're about the record as it was.
+pub fn unpack(spots: [Spot], update: [u8]) -> List<Change> fails Rejected {
+  var at = spots.size.ceil_div(4)
+  if update.size < at { fail :wrong_update_size }
+  codes = update[..at].flat_map(byte => [byte % 4, byte / 4 % 4, byte / 16 % 4, byte / 64])
+  if codes[spots.size..].any(code => code != 0) { fail :bad_mask }
+
+  var requirements = List<Change>(), changes = List<Change>()
+  for i, spot in spots {
+    if spot.role is :member(_, _) {
+      if codes[i] is 1 | 3 { requirements.push(Change { spot, step: :require_in }) }
+      if codes[i] is 2 | 3 { changes.push(Change { spot, step: :switch_to }) }
+    } else if codes[i] == 2 {
+      changes.push(Change { spot, step: :clear })
+    } else if codes[i] != 0 {
+      value = copy update[min(at, update.size)..min(at + spot.size, update.size)]
+      changes.push(Change { spot, step: if codes[i] == 1 { :add(value) } else { :set(value) } })
+      at += spot.size
+    }
+  }
+
+  if not makes_sense(requirements + changes) { fail :bad_mask }
+  if at != update.size { fail :wrong_update_size }
+  requirements + changes
+}
+
+fn makes_sense(changes: [Change]) -> Bool {
+  var sure_of = Set<Text>(), required = Set<Text>(), switched = Set<Text>()
+  for change in changes {
+    if change.spot.parent is some(parent) and not sure_of.has(parent) { return false }
+    match change.spot.role {
+      :number => {}
+      :bytes => if change.step is :add(_) { return false }
+      :member(_, union) => {
+        edit seen = if change.step is :switch_to { switched } else { required }
+        if seen.has(union) { return false }
+        seen.add(union)
+        sure_of.retain(path => not path.starts_with("{union}."))
+        sure_of.add(change.spot.path)
+      }
+    }
+  }
+
+  true
+}
+
+// Makes one change, without looking at the members around it.
+pub fn make(change: Change, edit record: [u8]) fails Rejected {
+  edit bytes = record[change.spot.offset..change.spot.offset + change.spot.size]
+  match change.step {
+    :clear => bytes.fill(0)
+    :set(value) => bytes.copy_from(value)
+    :add(value) => {
+      var carry = 0
+      for i in 0..bytes.size {
+        sum = Int(bytes[i]) + value[i] + carry
+        (bytes[i], carry) = (u8(sum % 256), sum / 256)
+      }
+    }
+    :require_in => if bytes[0] != tag_of(change.spot) { fail :wrong_member }
+    :switch_to => {
+      bytes.fill(0)
+      bytes[0] = tag_of(change.spot)
+    }
+  }
+}
+
+fn tag_of(spot: Spot) -> u8 {
+  :member(tag, _) = spot.role else panic("only a member has a tag")
+  tag
+}
+
+pub type Outcome = changed(List<u8>) | rejected(Rejected)
+
+// What the updates do to a record, one after another.
+pub fn outcome(spots: [Spot], updates: [List<u8>], before: [u8]) -> Outcome {
+  var record = copy before
+  {
+    for update in updates {
+      for change in unpack(spots, update) { make(change, edit record) }
+    }
+  } catch reason {
+    return :rejected(reason)
+  }
+
+  :changed(record)
+}
