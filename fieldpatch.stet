@@ -4,6 +4,7 @@ pub module
 
 import ./core/apply
 import ./core/check
+import ./core/combine { Packed }
 import ./core/numbers
 import ./core/shape { Shape }
 
@@ -93,4 +94,31 @@ pub fn Layout.apply(self, update: [u8], edit record: [u8]) fails Rejected {
 
   check.applies(@shape, update, record)
   apply.write(@shape, update, edit record)
+}
+
+// An update that more can be folded into. It's always packed and ready to send, and it starts with
+// room for the layout's largest update, so it never allocates again.
+pub type Update { shape: Frozen<Shape>, packed: Packed }
+
+// Returns an update that does nothing.
+pub fn Update.new(layout: Layout) -> Update {
+  Update { shape: layout.shape, packed: Packed.new(layout.shape) }
+}
+
+pub fn Update.bytes(self) -> [u8] { @packed.bytes() }
+
+// Makes this an update that does nothing, as after it has been sent.
+pub fn Update.reset(edit self) {
+  claim never allocates
+
+  @packed.reset(@shape)
+}
+
+// Gives this update the effect of itself and then the later one, which may be any bytes at all. It
+// fails with :wrong_member if no record could accept them both.
+pub fn Update.fold_in(edit self, later: [u8]) fails Rejected {
+  claim if fails { @bytes() == (old self).bytes() }
+  claim never allocates
+
+  @packed.fold_in(@shape, later)
 }

@@ -13,9 +13,15 @@ import ./numbers
 pub const slots_per_word = 32
 
 // The low bit of every code in a word of the mask.
-const low_bits: u64 = 0x5555_5555_5555_5555
+pub const low_bits: u64 = 0x5555_5555_5555_5555
 
 pub type Code = u64 where it <= 3
+
+pub const add: Code = 1
+pub const clear: Code = 2
+pub const set: Code = 3
+pub const requirement: Code = 1
+pub const switch: Code = 2
 
 pub inline fn has_value(code: Code) -> Bool { code & 1 != 0 }
 pub inline fn clears(code: Code) -> Bool { code & 2 != 0 }
@@ -26,6 +32,11 @@ pub inline fn size_for(slot_count: Size) -> Size { (slot_count + 3) / 4 }
 
 pub inline fn code_at(update: [u8], slot: Size) -> Code {
   (u64(update[slot / 4]) >> (2 * (slot % 4))) & 3
+}
+
+pub inline fn put_code(edit update: [u8], slot: Size, code: Code) {
+  shift = 2 * (slot % 4)
+  update[slot / 4] = (update[slot / 4] & ~(u8(3) << shift)) | (u8(code) << shift)
 }
 
 // Whether the mask's last byte has a code for a slot that doesn't exist.
@@ -50,4 +61,23 @@ pub inline fn each_code<E>(update: [u8], slot_count: Size, visit: fn(Size, Code)
       left &= left - 1
     }
   }
+}
+
+// Calls visit for each word of the mask that has some of the slots from..to. It passes the word's
+// index, and the codes of those slots, with zeros for the others.
+pub inline fn each_word(update: [u8], from: Size, to: Size, visit: fn(Size, u64)) {
+  var start = from
+  while start < to {
+    index = start / slots_per_word
+    first = index * slots_per_word
+    visit(index, word_at(update, first, to) & (u64.max_value() <<% (2 * (start - first))))
+    start = first + slots_per_word
+  }
+}
+
+// Returns the bitwise or of the codes of the slots from..to.
+pub inline fn merged_codes(update: [u8], from: Size, to: Size) -> Code {
+  var all = u64(0)
+  each_word(update, from, to, (_, codes) => all |= codes)
+  u64(all & low_bits != 0) | (u64(all & ~low_bits != 0) << 1)
 }

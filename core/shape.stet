@@ -5,6 +5,7 @@
 // switch before anything that the switch affects.
 
 import fnv
+import ./mask
 import ./numbers { Number }
 
 // A union's tag is one byte.
@@ -41,14 +42,18 @@ pub data Slot {
 
 pub type Shape {
   pub readonly slots: List<Slot> = [],
+  size_planes: List<List<u64>> = [],  // One list for each word of a mask.
   pub readonly slot_by_path: Map<Text, Size> = Map(),
   pub readonly record_size: Size = 0,
+  pub readonly max_update_size: Size = 0,
   pub readonly fingerprint: u64 = 0,
 }
 
 pub fn Shape.new(parts: [Part]) -> Shape fails BadLayout {
   var shape = Shape {}
   shape.record_size = shape.add_parts(parts, prefix: "", parent: none, start: 0)
+  shape.size_planes = shape.slots.chunks(mask.slots_per_word).map(size_planes_of)
+  shape.max_update_size = mask.size_for(shape.slots.size) + shape.slots.sum(slot => slot.size)
   shape.fingerprint = fnv.hash_64("{parts}")
   shape
 }
@@ -117,6 +122,27 @@ fn Shape.add_union(
   union.end = @slots.size
   for tag in 0..members.size { @slots[first + tag].kind = :member(u8(tag), union) }
   1 + size
+}
+
+// Plane n has the low bit of the code of each slot whose size has bit n set.
+fn size_planes_of(slots: [Slot]) -> List<u64> {
+  widest = u64(slots.map(slot => slot.size).max() else 0)
+  List.filled_by(widest.bit_width(), n => {
+    var plane = u64(0)
+    for i, slot in slots { plane |= u64((slot.size >> n) & 1) << (2 * i) }
+    plane
+  })
+}
+
+// Returns how many bytes of values an update has for the slots from..to. Counting bits in the
+// planes does that for 32 slots at a time.
+pub inline fn Shape.values_size(self, update: [u8], from: Size, to: Size) -> Size {
+  var size: Size = 0
+  mask.each_word(update, from, to, (index, codes) => {
+    for n, plane in @size_planes[index] { size += (codes & plane).count_ones() << n }
+  })
+
+  size
 }
 
 // Whether the record is in this member, and in each member around it. With none, it always is.

@@ -131,3 +131,8 @@ pub fn World.every_update(self) -> List<List<u8>> {
     update
   })
 }
+
+pub fn World.is_well_formed(self, update: [u8]) -> Bool {
+  _ = model.unpack(@spots, update) catch _ { return false }
+  true
+}

@@ -1,0 +1,140 @@
+// Folds one packed update into another, in place.
+//
+// An update's requirements are about the record before it, and its changes are about the record
+// after its switches. So a switch discards the earlier changes inside its union, but has to keep
+// the earlier requirements, or the result would be accepted where its parts weren't.
+
+import ./check { Rejected }
+import ./mask { Code }
+import ./numbers
+import ./shape { Shape, Slot, Union }
+
+// A well-formed update, at the start of a buffer that could hold any other.
+pub type Packed { buffer: List<u8>, size: Size }
+
+pub fn Packed.new(shape: Shape) -> Packed {
+  Packed {
+    buffer: List.filled(shape.max_update_size, u8(0)),
+    size: mask.size_for(shape.slots.size),
+  }
+}
+
+pub fn Packed.bytes(self) -> [u8] { @buffer[..@size] }
+
+pub fn Packed.reset(edit self, shape: Shape) {
+  @size = mask.size_for(shape.slots.size)
+  @buffer[..@size].fill(0)
+}
+
+pub fn Packed.fold_in(edit self, shape: Shape, later: [u8]) fails Rejected {
+  var is_wrong = false, needs_more = false
+  check.well_formed(shape, later, (index, slot) => match @code_to_meet(shape, index, slot) {
+    none => is_wrong = true
+    some(code) => needs_more |= code != 0
+  })
+
+  if is_wrong { fail :wrong_member }
+
+  // The later requirements are judged against the earlier switches, so they have to go in first.
+  if needs_more { @merge_requirements(shape, later) }
+  @merge_changes(shape, later)
+}
+
+// Returns what to add to a member's code so that this update is sure to leave a record in that
+// member. That's 0 if it's sure already, and none if it's sure to leave it in another.
+inline fn Packed.code_to_meet(self, shape: Shape, index: Size, member: Slot) -> Code? {
+  :member(tag, union) = member.kind else panic("only a member can be required")
+  own = mask.code_at(@buffer, index)
+  in_union = mask.merged_codes(@buffer, union.first, union.members_end)
+  if mask.switches(in_union) {
+    return if mask.switches(own) { 0 } else { none }
+  }
+
+  // An outer switch has zeroed this union's tag, so switching to its first member changes nothing.
+  if @switches_around(shape, member) {
+    return if tag == 0 { mask.switch } else { none }
+  }
+
+  if mask.requires(in_union) {
+    return if mask.requires(own) { 0 } else { none }
+  }
+
+  mask.requirement
+}
+
+inline fn Packed.switches_around(self, shape: Shape, slot: Slot) -> Bool {
+  var next = slot.parent
+  while next is some(index) {
+    if mask.switches(mask.code_at(@buffer, index)) { return true }
+    next = shape.slots[index].parent
+  }
+
+  false
+}
+
+fn Packed.merge_requirements(edit self, shape: Shape, later: [u8]) {
+  mask.each_code(later, shape.slots.size, (index, code) => {
+    slot = shape.slots[index]
+    if slot.kind is :member(_, _) and mask.requires(code) {
+      added = @code_to_meet(shape, index, slot) else panic("fold_in found that it can be met")
+      mask.put_code(edit @buffer, index, mask.code_at(@buffer, index) | added)
+    }
+  })
+}
+
+fn Packed.merge_changes(edit self, shape: Shape, later: [u8]) {
+  // The value of the slot `reached` belongs at `at` in this update.
+  var reached: Size = 0, at = mask.size_for(shape.slots.size)
+  var later_at = at
+  mask.each_code(later, shape.slots.size, (index, code) => {
+    slot = shape.slots[index]
+    at += shape.values_size(@buffer, reached, index)
+    reached = index
+    if slot.kind is :member(_, union) {
+      if mask.switches(code) { @merge_switch(shape, index, union, at) }
+      return
+    }
+
+    earlier = mask.code_at(@buffer, index)
+    merged = if mask.clears(code) { code } else { code | earlier }
+    if merged != earlier {
+      mask.put_code(edit @buffer, index, merged)
+      @resize_value(at, value_size(slot, earlier), value_size(slot, merged))
+    }
+
+    if not mask.has_value(code) { return }
+    if slot.kind is :number(number) {
+      is_sum = mask.has_value(earlier) & (not mask.clears(code))
+      kept = if is_sum { numbers.load(@buffer, at, number.size) } else { 0 }
+      numbers.store(
+        edit @buffer,
+        at,
+        number.size,
+        kept +% numbers.load(later, later_at, number.size),
+      )
+    } else {
+      @buffer[at..at + slot.size].copy_from(later[later_at..later_at + slot.size])
+    }
+
+    later_at += slot.size
+  })
+}
+
+inline fn value_size(slot: Slot, code: Code) -> Size { slot.size * Int(mask.has_value(code)) }
+
+// The union's values begin at `at`, since its members come before its fields and have none.
+fn Packed.merge_switch(edit self, shape: Shape, member: Size, union: Union, at: Size) {
+  @resize_value(at, shape.values_size(@buffer, union.first, union.end), 0)
+  for index in union.first..union.end {
+    kept = if shape.slots[index].kind is :member(_, _) { mask.requirement } else { 0 }
+    mask.put_code(edit @buffer, index, mask.code_at(@buffer, index) & kept)
+  }
+
+  mask.put_code(edit @buffer, member, mask.code_at(@buffer, member) | mask.switch)
+}
+
+inline fn Packed.resize_value(edit self, at: Size, old_size: Size, new_size: Size) {
+  if old_size == new_size { return }
+  @buffer.copy_items(at + old_size, at + new_size, @size - at - old_size)
+  @size += new_size - old_size
+}
