@@ -5,6 +5,7 @@ pub module
 import ./core/apply
 import ./core/check
 import ./core/combine { Packed }
+import ./core/mask
 import ./core/numbers
 import ./core/shape { Shape }
 
@@ -28,6 +29,13 @@ pub data NotFound { path: Text }
 
 NotFound is Shown {
   fn text(self) -> Text { "the layout has nothing of that kind at {@path}" }
+}
+
+// A number is out of its field's range, or some bytes aren't their field's size.
+pub data DoesNotFit {}
+
+DoesNotFit is Shown {
+  fn text(self) -> Text { "the value doesn't fit its field" }
 }
 
 pub fn Layout.new(parts: [Part]) -> Layout fails BadLayout {
@@ -121,4 +129,56 @@ pub fn Update.fold_in(edit self, later: [u8]) fails Rejected {
   claim never allocates
 
   @packed.fold_in(@shape, later)
+}
+
+// Each call below takes effect after what's in the update already, and makes the update require the
+// members around what it changes. It fails with :wrong_member if the update has ruled one out.
+
+pub fn Update.set(edit self, field: NumberField, value: i128) fails DoesNotFit | Rejected {
+  require field.fingerprint == @shape.fingerprint
+
+  if not field.number.holds(value) { fail DoesNotFit {} }
+  @packed.change(@shape, field.slot, mask.set, u64.wrap(value).le_bytes())
+}
+
+// The amount may be negative, and the sum wraps at the field's width. An amount that would wrap
+// whatever the field held doesn't fit.
+pub fn Update.add(edit self, field: NumberField, amount: i128) fails DoesNotFit | Rejected {
+  require field.fingerprint == @shape.fingerprint
+
+  if not (-field.number.span() < amount < field.number.span()) { fail DoesNotFit {} }
+  @packed.change(@shape, field.slot, mask.add, u64.wrap(amount).le_bytes())
+}
+
+pub fn Update.clear(edit self, field: NumberField) fails Rejected {
+  require field.fingerprint == @shape.fingerprint
+
+  @packed.change(@shape, field.slot, mask.clear, [])
+}
+
+pub fn Update.set_bytes(edit self, field: BytesField, value: [u8]) fails DoesNotFit | Rejected {
+  require field.fingerprint == @shape.fingerprint
+
+  if value.size != @shape.slots[field.slot].size { fail DoesNotFit {} }
+  @packed.change(@shape, field.slot, mask.set, value)
+}
+
+pub fn Update.clear_bytes(edit self, field: BytesField) fails Rejected {
+  require field.fingerprint == @shape.fingerprint
+
+  @packed.change(@shape, field.slot, mask.clear, [])
+}
+
+// Puts the union in this member with all of its bytes zero, whichever member it was in.
+pub fn Update.switch_to(edit self, member: Member) fails Rejected {
+  require member.fingerprint == @shape.fingerprint
+
+  @packed.change(@shape, member.slot, mask.switch, [])
+}
+
+// Changes nothing, but has the update rejected unless the record is in this member at this point.
+pub fn Update.require_in(edit self, member: Member) fails Rejected {
+  require member.fingerprint == @shape.fingerprint
+
+  @packed.require_in(@shape, member.slot)
 }

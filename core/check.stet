@@ -1,7 +1,7 @@
 // Decides whether some bytes are an update. Nothing acts on an update until it has passed here.
 
 import ./mask
-import ./shape { Shape, Slot }
+import ./shape { Shape }
 
 pub type Rejected = wrong_member | bad_mask | wrong_update_size | wrong_record_size
 
@@ -18,7 +18,7 @@ Rejected is Shown {
 
 // Fails unless the update is well formed. On the way, it calls on_required with each member that
 // the update requires, outer ones first. It may still fail after that, so those calls only look.
-pub inline fn well_formed(shape: Shape, update: [u8], on_required: fn(Size, Slot)) fails Rejected {
+pub inline fn well_formed(shape: Shape, update: [u8], on_required: fn(Size)) fails Rejected {
   slot_count = shape.slots.size
   var size = mask.size_for(slot_count)
   if update.size < size { fail :wrong_update_size }
@@ -46,7 +46,7 @@ pub inline fn well_formed(shape: Shape, update: [u8], on_required: fn(Size, Slot
       if mask.requires(code) {
         if not was_in_parent or index < required_until { fail Rejected.bad_mask }
         required_until = union.members_end
-        on_required(index, slot)
+        on_required(index)
       }
 
       if mask.switches(code) {
@@ -69,9 +69,6 @@ pub fn applies(shape: Shape, update: [u8], record: [u8]) fails Rejected {
   if record.size != shape.record_size { fail :wrong_record_size }
 
   var is_wrong = false
-  well_formed(shape, update, (_, slot) => {
-    if slot.kind is :member(tag, _) and record[slot.offset] != tag { is_wrong = true }
-  })
-
+  well_formed(shape, update, index => is_wrong |= shape.slots[index].is_other_member(record))
   if is_wrong { fail :wrong_member }
 }

@@ -28,7 +28,7 @@ pub fn Packed.reset(edit self, shape: Shape) {
 
 pub fn Packed.fold_in(edit self, shape: Shape, later: [u8]) fails Rejected {
   var is_wrong = false, needs_more = false
-  check.well_formed(shape, later, (index, slot) => match @code_to_meet(shape, index, slot) {
+  check.well_formed(shape, later, index => match @code_to_meet(shape, index) {
     none => is_wrong = true
     some(code) => needs_more |= code != 0
   })
@@ -40,9 +40,28 @@ pub fn Packed.fold_in(edit self, shape: Shape, later: [u8]) fails Rejected {
   @merge_changes(shape, later)
 }
 
+// Adds one change, along with a requirement for each member around its slot.
+pub fn Packed.change(edit self, shape: Shape, index: Size, code: Code, value: [u8]) fails Rejected {
+  @require_in(shape, shape.slots[index].parent)
+  at = mask.size_for(shape.slots.size) + shape.values_size(@buffer, 0, index)
+  @merge_change(shape, index, code, at, value, 0)
+}
+
+// Makes sure that this update leaves a record in the member, and in each member around it.
+pub fn Packed.require_in(edit self, shape: Shape, member: Size?) fails Rejected {
+  if shape.any_around(member, index => @code_to_meet(shape, index) is none) { fail :wrong_member }
+
+  var next = member
+  while next is some(index) {
+    @meet(shape, index)
+    next = shape.slots[index].parent
+  }
+}
+
 // Returns what to add to a member's code so that this update is sure to leave a record in that
 // member. That's 0 if it's sure already, and none if it's sure to leave it in another.
-inline fn Packed.code_to_meet(self, shape: Shape, index: Size, member: Slot) -> Code? {
+inline fn Packed.code_to_meet(self, shape: Shape, index: Size) -> Code? {
+  member = shape.slots[index]
   :member(tag, union) = member.kind else panic("only a member can be required")
   own = mask.code_at(@buffer, index)
   in_union = mask.merged_codes(@buffer, union.first, union.members_end)
@@ -51,7 +70,7 @@ inline fn Packed.code_to_meet(self, shape: Shape, index: Size, member: Slot) -> 
   }
 
   // An outer switch has zeroed this union's tag, so switching to its first member changes nothing.
-  if @switches_around(shape, member) {
+  if shape.any_around(member.parent, outer => mask.switches(mask.code_at(@buffer, outer))) {
     return if tag == 0 { mask.switch } else { none }
   }
 
@@ -62,24 +81,15 @@ inline fn Packed.code_to_meet(self, shape: Shape, index: Size, member: Slot) -> 
   mask.requirement
 }
 
-inline fn Packed.switches_around(self, shape: Shape, slot: Slot) -> Bool {
-  var next = slot.parent
-  while next is some(index) {
-    if mask.switches(mask.code_at(@buffer, index)) { return true }
-    next = shape.slots[index].parent
-  }
-
-  false
-}
-
 fn Packed.merge_requirements(edit self, shape: Shape, later: [u8]) {
   mask.each_code(later, shape.slots.size, (index, code) => {
-    slot = shape.slots[index]
-    if slot.kind is :member(_, _) and mask.requires(code) {
-      added = @code_to_meet(shape, index, slot) else panic("fold_in found that it can be met")
-      mask.put_code(edit @buffer, index, mask.code_at(@buffer, index) | added)
-    }
+    if shape.slots[index].kind is :member(_, _) and mask.requires(code) { @meet(shape, index) }
   })
+}
+
+inline fn Packed.meet(edit self, shape: Shape, member: Size) {
+  added = @code_to_meet(shape, member) else panic("the caller found that it can be met")
+  mask.put_code(edit @buffer, member, mask.code_at(@buffer, member) | added)
 }
 
 fn Packed.merge_changes(edit self, shape: Shape, later: [u8]) {
@@ -87,37 +97,45 @@ fn Packed.merge_changes(edit self, shape: Shape, later: [u8]) {
   var reached: Size = 0, at = mask.size_for(shape.slots.size)
   var later_at = at
   mask.each_code(later, shape.slots.size, (index, code) => {
-    slot = shape.slots[index]
     at += shape.values_size(@buffer, reached, index)
     reached = index
-    if slot.kind is :member(_, union) {
-      if mask.switches(code) { @merge_switch(shape, index, union, at) }
-      return
-    }
-
-    earlier = mask.code_at(@buffer, index)
-    merged = if mask.clears(code) { code } else { code | earlier }
-    if merged != earlier {
-      mask.put_code(edit @buffer, index, merged)
-      @resize_value(at, value_size(slot, earlier), value_size(slot, merged))
-    }
-
-    if not mask.has_value(code) { return }
-    if slot.kind is :number(number) {
-      is_sum = mask.has_value(earlier) & (not mask.clears(code))
-      kept = if is_sum { numbers.load(@buffer, at, number.size) } else { 0 }
-      numbers.store(
-        edit @buffer,
-        at,
-        number.size,
-        kept +% numbers.load(later, later_at, number.size),
-      )
-    } else {
-      @buffer[at..at + slot.size].copy_from(later[later_at..later_at + slot.size])
-    }
-
-    later_at += slot.size
+    @merge_change(shape, index, code, at, later, later_at)
+    later_at += value_size(shape.slots[index], code)
   })
+}
+
+// The slot's value belongs at `at` in this update. The later one, if any, is at `later_at`.
+inline fn Packed.merge_change(
+  edit self,
+  shape: Shape,
+  index: Size,
+  code: Code,
+  at: Size,
+  later: [u8],
+  later_at: Size,
+) {
+  slot = shape.slots[index]
+  if slot.kind is :member(_, union) {
+    if mask.switches(code) { @merge_switch(shape, index, union, at) }
+    return
+  }
+
+  earlier = mask.code_at(@buffer, index)
+  merged = if mask.clears(code) { code } else { code | earlier }
+  if merged != earlier {
+    mask.put_code(edit @buffer, index, merged)
+    @resize_value(at, value_size(slot, earlier), value_size(slot, merged))
+  }
+
+  if not mask.has_value(code) { return }
+  if slot.kind is :number(number) {
+    is_sum = mask.has_value(earlier) & (not mask.clears(code))
+    kept = if is_sum { numbers.load(@buffer, at, number.size) } else { 0 }
+    added = numbers.load(later, later_at, number.size)
+    numbers.store(edit @buffer, at, number.size, kept +% added)
+  } else {
+    @buffer[at..at + slot.size].copy_from(later[later_at..later_at + slot.size])
+  }
 }
 
 inline fn value_size(slot: Slot, code: Code) -> Size { slot.size * Int(mask.has_value(code)) }

@@ -145,14 +145,23 @@ pub inline fn Shape.values_size(self, update: [u8], from: Size, to: Size) -> Siz
   size
 }
 
-// Whether the record is in this member, and in each member around it. With none, it always is.
-pub fn Shape.is_in(self, record: [u8], member: Size?) -> Bool {
+// Whether the test passes for this member or for one around it. With none, there's nothing to test.
+pub inline fn Shape.any_around(self, member: Size?, passes: fn(Size) -> Bool) -> Bool {
   var next = member
   while next is some(index) {
-    slot = @slots[index]
-    if slot.kind is :member(tag, _) and record[slot.offset] != tag { return false }
-    next = slot.parent
+    if passes(index) { return true }
+    next = @slots[index].parent
   }
 
-  true
+  false
+}
+
+// Whether the record is in this member, and in each member around it. With none, it always is.
+pub fn Shape.is_in(self, record: [u8], member: Size?) -> Bool {
+  not @any_around(member, index => @slots[index].is_other_member(record))
+}
+
+// Whether this is a member, and its union's tag in the record isn't its own.
+pub inline fn Slot.is_other_member(self, record: [u8]) -> Bool {
+  @kind is :member(tag, _) and record[@offset] != tag
 }
