@@ -115,7 +115,14 @@ fn Shape.add_union(
   }
 
   for tag, (name, parts) in members {
-    _ = @add_parts(parts, "{path}.{name}.", first + tag, offset + 1)
+    end = @add_parts(parts, "{path}.{name}.", first + tag, offset + 1)
+
+    // The bytes that a short member doesn't use are a field with no name. A record from elsewhere
+    // may have something there, which a switch zeroes and its undo has to put back.
+    spare = offset + 1 + size - end
+    if spare > 0 {
+      @slots.push(Slot { kind: :bytes, parent: first + tag, offset: end, size: spare })
+    }
   }
 
   // Only now is it known where the union's slots end.

@@ -17,7 +17,7 @@ fn applied(update: [u8], before: [u8]) -> List<u8> fails Rejected {
 
 test "the format, worked by hand" {
   // It adds 2 to home, sets lead to -1, clears venue, requires playing and adds 256 to its clock.
-  update: List<u8> = [0b00_10_11_01, 0b00_01_00_01, 0, 2, 0xff, 0xff, 0, 1]
+  update: List<u8> = [0b00_10_11_01, 0b01_00_00_01, 0, 0, 2, 0xff, 0xff, 0, 1]
   expect applied(update, dead_ball) == [5, 0xff, 0xff, 0, 0, 0, 1, 0x2c, 2, 1, 5, 0]
   expect applied(packed([(:set, :venue)], "OSL"), warm_up)[3..6] == "OSL".bytes
   expect applied(packed([]), dead_ball) == dead_ball
@@ -35,6 +35,15 @@ test "a switch zeroes the whole union, even if it's to the same member" {
 
   restart = packed([(:require_in, :playing), (:switch_to, :live)])
   expect applied(restart, dead_ball)[6..] == [1, 0x2c, 1, 0, 0, 0]
+}
+
+test "a short member's spare bytes can be set, but only in that member" {
+  expect applied(packed([(:switch_to, :over), (:set, :over_spare)], "junk"), warm_up)[6..]
+    == [2, 0, 'j', 'u', 'n', 'k']
+  expect applied(
+    packed([(:switch_to, :playing), (:set, :over_spare)], "junk"),
+    warm_up,
+  ) fails :bad_mask
 }
 
 test "an update for another member changes nothing, not even the fields before the union" {

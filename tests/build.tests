@@ -104,7 +104,7 @@ test "a built update has the effect of its calls in order" (seed: u64) {
   var update = Update.new(world.layout), record = copy start, changes = List<Change>()
   for _ in 0..40 {
     spot = rng.choice(world.spots) else break
-    if not world.is_in(record, spot.parent) { continue }
+    if spot.path.is_empty() or not world.is_in(record, spot.parent) { continue }
 
     // A requirement that this record doesn't meet is tried on a copy, and then dropped.
     var longer = copy update

@@ -6,7 +6,8 @@ import fieldpatch { Part, Rejected }
 // A member has its tag and its union's path.
 pub type Role = number | bytes | member(u8, Text)
 
-// A field or a member. A member's bytes are its whole union's, including the tag.
+// A field or a member. A member's bytes are its whole union's, including the tag. The spare bytes
+// of a short member have an empty path.
 pub data Spot { path: Text, role: Role, parent: Text?, offset: Int, size: Int }
 
 pub type Step = add(List<u8>) | clear | set(List<u8>) | require_in | switch_to
@@ -48,7 +49,18 @@ pub fn spots_of(parts: [Part], parent: Text? = none, start: Int = 0) -> List<Spo
         }
 
         for (member, inside) in members {
-          spots.append(spots_of(inside, "{union}.{member}", offset + 1))
+          path = "{union}.{member}"
+          spots.append(spots_of(inside, path, offset + 1))
+          used = 1 + inside.sum(size_of)
+          if used < size {
+            spots.push(Spot {
+              path: "",
+              role: :bytes,
+              parent: path,
+              offset: offset + used,
+              size: size - used,
+            })
+          }
         }
       }
     }

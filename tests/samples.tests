@@ -41,12 +41,15 @@ pub table Place | slot: Int {
   warm_up       | 3
   playing       | 4
   over          | 5
-  clock         | 6
-  live          | 7
-  dead          | 8
-  holder        | 9
-  restart_in    | 10
-  winner        | 11
+  warm_up_spare | 6
+  clock         | 7
+  live          | 8
+  dead          | 9
+  holder        | 10
+  live_spare    | 11
+  restart_in    | 12
+  winner        | 13
+  over_spare    | 14
 }
 
 pub table Action | code: u8 {
@@ -59,7 +62,7 @@ pub table Action | code: u8 {
 
 // Packs an update by hand, whether or not it makes sense.
 pub fn packed(actions: [(Action, Place)], values: [u8] = []) -> List<u8> {
-  var mask = [u8(0); 3]
+  var mask = [u8(0); 4]
   for (action, place) in actions {
     mask[place.slot / 4] |= action.code << (2 * (place.slot % 4))
   }
