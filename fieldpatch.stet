@@ -8,6 +8,7 @@ import ./core/combine { Packed }
 import ./core/mask
 import ./core/numbers
 import ./core/shape { Shape }
+import ./core/undo { loses_a_tag }
 
 pub type Number = numbers.Number
 pub type Width = numbers.Width
@@ -101,6 +102,20 @@ pub fn Layout.apply(self, update: [u8], edit record: [u8]) fails Rejected {
   claim never allocates
 
   check.applies(@shape, update, record)
+  apply.write(@shape, update, edit record)
+}
+
+// Applies an update, and replaces `undo` with the update that restores every byte of the record. An
+// addition is undone by the opposite addition, so that keeps any others that were made since.
+pub fn Layout.apply_with_undo(self, update: [u8], edit record: [u8], edit undo: Update)
+    fails Rejected {
+  require undo.shape.fingerprint == @shape.fingerprint
+  claim if fails { record == old record and undo.bytes() == (old undo).bytes() }
+  claim never allocates
+
+  check.applies(@shape, update, record)
+  if loses_a_tag(@shape, update, record) { fail :unknown_tag }
+  undo.packed.replace_with_undo(@shape, update, record)
   apply.write(@shape, update, edit record)
 }
 

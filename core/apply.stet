@@ -29,6 +29,6 @@ pub fn write(shape: Shape, update: [u8], edit record: [u8]) {
       }
     }
 
-    at += slot.size * Int(mask.has_value(code))
+    at += slot.value_size(code)
   })
 }

@@ -3,7 +3,7 @@
 import ./mask
 import ./shape { Shape }
 
-pub type Rejected = wrong_member | bad_mask | wrong_update_size | wrong_record_size
+pub type Rejected = wrong_member | bad_mask | wrong_update_size | wrong_record_size | unknown_tag
 
 Rejected is Shown {
   fn text(self) -> Text {
@@ -12,6 +12,7 @@ Rejected is Shown {
       :bad_mask => "the update's mask isn't possible in this layout"
       :wrong_update_size => "the update doesn't have the size that its mask calls for"
       :wrong_record_size => "the record doesn't have the layout's size"
+      :unknown_tag => "a union's tag names no member, so a switch from it can't be undone"
     }
   }
 }
@@ -57,7 +58,7 @@ pub inline fn well_formed(shape: Shape, update: [u8], on_required: fn(Size)) fai
     } else {
       adds_to_bytes = (slot.kind is :bytes) & (not mask.clears(code))
       if adds_to_bytes or not ends_in_parent { fail Rejected.bad_mask }
-      size += slot.size * Int(mask.has_value(code))
+      size += slot.value_size(code)
     }
   })
 

@@ -7,7 +7,8 @@
 import ./check { Rejected }
 import ./mask { Code }
 import ./numbers
-import ./shape { Shape, Slot, Union }
+import ./shape { Shape, Union }
+import ./undo
 
 // A well-formed update, at the start of a buffer that could hold any other.
 pub type Packed { buffer: List<u8>, size: Size }
@@ -24,6 +25,10 @@ pub fn Packed.bytes(self) -> [u8] { @buffer[..@size] }
 pub fn Packed.reset(edit self, shape: Shape) {
   @size = mask.size_for(shape.slots.size)
   @buffer[..@size].fill(0)
+}
+
+pub fn Packed.replace_with_undo(edit self, shape: Shape, update: [u8], record: [u8]) {
+  @size = undo.write(shape, update, record, edit @buffer)
 }
 
 pub fn Packed.fold_in(edit self, shape: Shape, later: [u8]) fails Rejected {
@@ -89,7 +94,7 @@ fn Packed.merge_requirements(edit self, shape: Shape, later: [u8]) {
 
 inline fn Packed.meet(edit self, shape: Shape, member: Size) {
   added = @code_to_meet(shape, member) else panic("the caller found that it can be met")
-  mask.put_code(edit @buffer, member, mask.code_at(@buffer, member) | added)
+  mask.add_to_code(edit @buffer, member, added)
 }
 
 fn Packed.merge_changes(edit self, shape: Shape, later: [u8]) {
@@ -100,7 +105,7 @@ fn Packed.merge_changes(edit self, shape: Shape, later: [u8]) {
     at += shape.values_size(@buffer, reached, index)
     reached = index
     @merge_change(shape, index, code, at, later, later_at)
-    later_at += value_size(shape.slots[index], code)
+    later_at += shape.slots[index].value_size(code)
   })
 }
 
@@ -124,7 +129,7 @@ inline fn Packed.merge_change(
   merged = if mask.clears(code) { code } else { code | earlier }
   if merged != earlier {
     mask.put_code(edit @buffer, index, merged)
-    @resize_value(at, value_size(slot, earlier), value_size(slot, merged))
+    @resize_value(at, slot.value_size(earlier), slot.value_size(merged))
   }
 
   if not mask.has_value(code) { return }
@@ -138,8 +143,6 @@ inline fn Packed.merge_change(
   }
 }
 
-inline fn value_size(slot: Slot, code: Code) -> Size { slot.size * Int(mask.has_value(code)) }
-
 // The union's values begin at `at`, since its members come before its fields and have none.
 fn Packed.merge_switch(edit self, shape: Shape, member: Size, union: Union, at: Size) {
   @resize_value(at, shape.values_size(@buffer, union.first, union.end), 0)
@@ -148,7 +151,7 @@ fn Packed.merge_switch(edit self, shape: Shape, member: Size, union: Union, at: 
     mask.put_code(edit @buffer, index, mask.code_at(@buffer, index) & kept)
   }
 
-  mask.put_code(edit @buffer, member, mask.code_at(@buffer, member) | mask.switch)
+  mask.add_to_code(edit @buffer, member, mask.switch)
 }
 
 inline fn Packed.resize_value(edit self, at: Size, old_size: Size, new_size: Size) {

@@ -17,6 +17,7 @@ pub const low_bits: u64 = 0x5555_5555_5555_5555
 
 pub type Code = u64 where it <= 3
 
+pub const nothing: Code = 0
 pub const add: Code = 1
 pub const clear: Code = 2
 pub const set: Code = 3
@@ -37,6 +38,10 @@ pub inline fn code_at(update: [u8], slot: Size) -> Code {
 pub inline fn put_code(edit update: [u8], slot: Size, code: Code) {
   shift = 2 * (slot % 4)
   update[slot / 4] = (update[slot / 4] & ~(u8(3) << shift)) | (u8(code) << shift)
+}
+
+pub inline fn add_to_code(edit update: [u8], slot: Size, bits: Code) {
+  update[slot / 4] |= u8(bits) << (2 * (slot % 4))
 }
 
 // Whether the mask's last byte has a code for a slot that doesn't exist.

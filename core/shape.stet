@@ -172,3 +172,6 @@ pub fn Shape.is_in(self, record: [u8], member: Size?) -> Bool {
 pub inline fn Slot.is_other_member(self, record: [u8]) -> Bool {
   @kind is :member(tag, _) and record[@offset] != tag
 }
+
+// How many bytes of value an update has for this slot, if it has this code.
+pub inline fn Slot.value_size(self, code: mask.Code) -> Size { @size * Int(mask.has_value(code)) }
