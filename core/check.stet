@@ -1,7 +1,7 @@
 // Decides whether some bytes are an update. Nothing acts on an update until it has passed here.
 
-import ./mask
-import ./shape { Shape }
+import ./mask { Code }
+import ./shape { Shape, Slot }
 
 pub type Rejected = wrong_member | bad_mask | wrong_update_size | wrong_record_size | unknown_tag
 
@@ -25,44 +25,64 @@ pub inline fn well_formed(shape: Shape, update: [u8], on_required: fn(Size)) fai
   if update.size < size { fail :wrong_update_size }
   if mask.has_extra_codes(update, slot_count) { fail :bad_mask }
 
-  // These are where the members end, in the last union to have a requirement, or a switch.
-  var required_until: Size = 0, switched_until: Size = 0
+  var seen = Seen {}
+  mask.each_busy_word(update, slot_count, (word_index, codes) => {
+    word = shape.words[word_index]
+    additions = codes & ~(codes >> 1)
+    if additions & word.bytes_fields != 0 { fail Rejected.bad_mask }
+    size += word.values_size(codes)
 
-  // These are the slots of the last switched union that isn't inside another.
-  var zeroed_from: Size = 0, zeroed_until: Size = 0
-
-  mask.each_code(update, slot_count, (index, code) => {
-    slot = shape.slots[index]
-
-    // Whether the record is sure to be in the slot's parent before the update, and after it.
-    var was_in_parent = true, ends_in_parent = true
-    if slot.parent is some(parent) {
-      parent_code = mask.code_at(update, parent)
-      was_in_parent = mask.requires(parent_code)
-      ends_in_parent =
-        mask.switches(parent_code) or (was_in_parent and not (zeroed_from <= parent < zeroed_until))
-    }
-
-    if slot.kind is :member(_, union) {
-      if mask.requires(code) {
-        if not was_in_parent or index < required_until { fail Rejected.bad_mask }
-        required_until = union.members_end
-        on_required(index)
-      }
-
-      if mask.switches(code) {
-        if not ends_in_parent or index < switched_until { fail Rejected.bad_mask }
-        switched_until = union.members_end
-        if index >= zeroed_until { (zeroed_from, zeroed_until) = (union.first, union.end) }
-      }
-    } else {
-      adds_to_bytes = (slot.kind is :bytes) & (not mask.clears(code))
-      if adds_to_bytes or not ends_in_parent { fail Rejected.bad_mask }
-      size += slot.value_size(code)
+    // Only slots in unions need a closer look, and one field speaks for its siblings.
+    var left = mask.touched(codes) & word.in_unions
+    while left != 0 {
+      bit = left.trailing_zeros()
+      index = word_index * mask.slots_per_word + bit / 2
+      slot = shape.slots[index]
+      code = (codes >> bit) & 3
+      if not seen.allows(update, index, slot, code) { fail Rejected.bad_mask }
+      if slot.kind is :member(_, _) and mask.requires(code) { on_required(index) }
+      left &= (left - 1) & ~slot.sibling_fields
     }
   })
 
   if update.size != size { fail :wrong_update_size }
+}
+
+// What a walk through a mask, in slot order, has seen of its unions.
+data Seen {
+  // Where the members end, in the last union to have a requirement, and the last to have a switch.
+  required_until: Size = 0,
+  switched_until: Size = 0,
+
+  // The slots of the last switched union that isn't inside another.
+  zeroed_from: Size = 0,
+  zeroed_until: Size = 0,
+}
+
+// Whether a slot may have this code, given those before it.
+inline fn Seen.allows(edit self, update: [u8], index: Size, slot: Slot, code: Code) -> Bool {
+  // Whether the record is sure to be in the slot's parent before the update, and after it.
+  var was_in_parent = true, ends_in_parent = true
+  if slot.parent is some(parent) {
+    parent_code = mask.code_at(update, parent)
+    was_in_parent = mask.requires(parent_code)
+    ends_in_parent =
+      mask.switches(parent_code) or (was_in_parent and not (@zeroed_from <= parent < @zeroed_until))
+  }
+
+  :member(_, union) = slot.kind else return ends_in_parent
+  if mask.requires(code) {
+    if not was_in_parent or index < @required_until { return false }
+    @required_until = union.members_end
+  }
+
+  if mask.switches(code) {
+    if not ends_in_parent or index < @switched_until { return false }
+    @switched_until = union.members_end
+    if index >= @zeroed_until { (@zeroed_from, @zeroed_until) = (union.first, union.end) }
+  }
+
+  true
 }
 
 // Fails unless the update is well formed, and the record is in each member that it requires.

@@ -15,7 +15,7 @@ pub type Packed { buffer: List<u8>, size: Size }
 
 pub fn Packed.new(shape: Shape) -> Packed {
   Packed {
-    buffer: List.filled(shape.max_update_size, u8(0)),
+    buffer: List.filled(shape.max_update_size + undo.overrun, u8(0)),
     size: mask.size_for(shape.slots.size),
   }
 }
@@ -97,15 +97,21 @@ inline fn Packed.meet(edit self, shape: Shape, member: Size) {
   mask.add_to_code(edit @buffer, member, added)
 }
 
-fn Packed.merge_changes(edit self, shape: Shape, later: [u8]) {
-  // The value of the slot `reached` belongs at `at` in this update.
-  var reached: Size = 0, at = mask.size_for(shape.slots.size)
-  var later_at = at
-  mask.each_code(later, shape.slots.size, (index, code) => {
-    at += shape.values_size(@buffer, reached, index)
-    reached = index
-    @merge_change(shape, index, code, at, later, later_at)
-    later_at += shape.slots[index].value_size(code)
+simd fn Packed.merge_changes(edit self, shape: Shape, later: [u8]) {
+  // The values of the slots from `reached` on begin at `word_at` in this update.
+  var reached: Size = 0, word_at = mask.size_for(shape.slots.size)
+  var later_at = word_at
+  mask.each_busy_word(later, shape.slots.size, (word_index, codes) => {
+    word = shape.words[word_index]
+    first = word_index * mask.slots_per_word
+    word_at += shape.values_size(@buffer, reached, first)
+    reached = first
+    mask.each_code_in(word_index, codes & ~word.members, (index, code) => {
+      before =
+        mask.word_at(@buffer, first, shape.slots.size) & ((u64(1) << (2 * (index - first))) - 1)
+      @merge_change(shape, index, code, word_at + word.values_size(before), later, later_at)
+      later_at += shape.slots[index].value_size(code)
+    })
   })
 }
 
@@ -120,24 +126,20 @@ inline fn Packed.merge_change(
   later_at: Size,
 ) {
   slot = shape.slots[index]
-  if slot.kind is :member(_, union) {
-    if mask.switches(code) { @merge_switch(shape, index, union, at) }
-    return
-  }
+  if slot.kind is :member(_, union) { return @merge_switch(shape, index, union, at) }
 
   earlier = mask.code_at(@buffer, index)
-  merged = if mask.clears(code) { code } else { code | earlier }
+  kept = earlier * u64(not mask.clears(code))
+  merged = code | kept
   if merged != earlier {
     mask.put_code(edit @buffer, index, merged)
     @resize_value(at, slot.value_size(earlier), slot.value_size(merged))
   }
 
   if not mask.has_value(code) { return }
-  if slot.kind is :number(number) {
-    is_sum = mask.has_value(earlier) & (not mask.clears(code))
-    kept = if is_sum { numbers.load(@buffer, at, number.size) } else { 0 }
-    added = numbers.load(later, later_at, number.size)
-    numbers.store(edit @buffer, at, number.size, kept +% added)
+  if slot.width > 0 {
+    added = numbers.load(later, later_at, slot.width)
+    numbers.add(edit @buffer, at, slot.width, added, is_kept: mask.has_value(kept))
   } else {
     @buffer[at..at + slot.size].copy_from(later[later_at..later_at + slot.size])
   }

@@ -51,20 +51,38 @@ pub inline fn has_extra_codes(update: [u8], slot_count: Size) -> Bool {
 
 // Returns the codes of the 32 slots that begin at `first`, with zeros for those from `end` on.
 pub inline fn word_at(update: [u8], first: Size, end: Size) -> u64 {
-  count = min(slots_per_word, end - first)
-  numbers.load(update, first / 4, size_for(count)) & (u64.max_value() >> (64 - 2 * count))
+  count = end - first
+  if count >= slots_per_word { return update.load_le64(first / 4) }
+  numbers.load(update, first / 4, u8(size_for(count))) & (u64.max_value() >> (64 - 2 * count))
 }
 
+// Calls visit with the index and the codes of each word of the mask. It may skip those that are 0.
+pub inline fn each_busy_word<E>(update: [u8], slot_count: Size, visit: fn(Size, u64) fails E)
+    fails E {
+  word_count = (slot_count + slots_per_word - 1) / slots_per_word
+  var index: Size = 0
+  while index < word_count {
+    // Most of a wide mask is zeros, so this loop is kept as small as it can be.
+    while index < word_count - 1 and update.load_le64(8 * index) == 0 { index += 1 }
+    visit(index, word_at(update, index * slots_per_word, slot_count))
+    index += 1
+  }
+}
+
+// Returns the low bit of each of these codes that isn't 0.
+pub inline fn touched(codes: u64) -> u64 { (codes | (codes >> 1)) & low_bits }
+
 // Calls visit with each slot whose code isn't 0, in order.
-pub inline fn each_code<E>(update: [u8], slot_count: Size, visit: fn(Size, Code) fails E) fails E {
-  for first in 0..slot_count by slots_per_word {
-    word = word_at(update, first, slot_count)
-    var left = (word | (word >> 1)) & low_bits
-    while left != 0 {
-      bit = left.trailing_zeros()
-      visit(first + bit / 2, (word >> bit) & 3)
-      left &= left - 1
-    }
+pub inline fn each_code(update: [u8], slot_count: Size, visit: fn(Size, Code)) {
+  each_busy_word(update, slot_count, (index, codes) => each_code_in(index, codes, visit))
+}
+
+pub inline fn each_code_in(word_index: Size, codes: u64, visit: fn(Size, Code)) {
+  var left = touched(codes)
+  while left != 0 {
+    bit = left.trailing_zeros()
+    visit(word_index * slots_per_word + bit / 2, (codes >> bit) & 3)
+    left &= left - 1
   }
 }
 

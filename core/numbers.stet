@@ -1,7 +1,9 @@
-// Little-endian numbers of one to eight bytes, inside a record or an update.
+// Little-endian numbers of up to eight bytes, inside a record or an update.
 //
 // An update mixes widths in an order that the processor can't predict. So these functions don't
 // branch on the width, and work on a window of eight bytes that has the number somewhere inside it.
+
+import hint
 
 pub table Number | size: Width | is_signed: Bool {
   u8             | 1           | false
@@ -14,34 +16,51 @@ pub table Number | size: Width | is_signed: Bool {
   i64            | 8           | true
 }
 
-pub type Width = Int where 1 <= it <= 8
+// A number of no bytes is 0, and changing it does nothing. That saves callers a branch.
+pub type Width = u8 where it <= 8
+
+const all_ones: [u64; 9] = [
+  0, 0xff, 0xffff, 0xff_ffff, 0xffff_ffff, 0xff_ffff_ffff, 0xffff_ffff_ffff, 0xff_ffff_ffff_ffff,
+  0xffff_ffff_ffff_ffff,
+]
 
 pub inline fn load(bytes: [u8], at: Size, size: Width) -> u64 {
-  require at + size <= bytes.size
+  require at <= bytes.size - size
 
-  if bytes.size < 8 { return bytes[at..at + size].load_le64_padded() }
+  if bytes.size < 8 { return load_from_short(bytes[at..at + size]) }
   start = min(at, bytes.size - 8)
-  (bytes.load_le64(start) >> (8 * (at - start))) & all_ones(size)
+  bytes.load_le64(start).rotate_right(8 * (at - start)) & all_ones[size]
 }
 
-// Stores the low bytes of the value, so a sum wraps at the number's width.
-pub inline fn store(edit bytes: [u8], at: Size, size: Width, value: u64) {
-  require at + size <= bytes.size
+// Adds to the number, or to 0 if it isn't kept. The sum wraps at the number's width.
+pub inline fn add(edit bytes: [u8], at: Size, size: Width, amount: u64, is_kept: Bool) {
+  require at <= bytes.size - size
 
   if bytes.size < 8 {
-    return bytes[at..at + size].copy_from(value.le_bytes()[..size])
+    return add_in_short(edit bytes[at..at + size], amount, is_kept)
   }
 
   start = min(at, bytes.size - 8)
-  shift = 8 * (at - start)
-  inside = all_ones(size) <<% shift
-  bytes.store_le64(start, (bytes.load_le64(start) & ~inside) | ((value <<% shift) & inside))
+  window = bytes.load_le64(start).rotate_right(8 * (at - start))
+  sum = window * u64(is_kept) +% amount
+  changed = (window & ~all_ones[size]) | (sum & all_ones[size])
+  bytes.store_le64(start, changed.rotate_left(8 * (at - start)))
 }
 
-inline fn all_ones(size: Width) -> u64 { u64.max_value() >> (64 - 8 * size) }
+// These two are for a record or an update that's too short to have a window.
+fn load_from_short(number: [u8]) -> u64 {
+  hint.no_inline()
+  number.load_le64_padded()
+}
+
+fn add_in_short(edit number: [u8], amount: u64, is_kept: Bool) {
+  hint.no_inline()
+  sum = number.load_le64_padded() * u64(is_kept) +% amount
+  number.copy_from(sum.le_bytes()[..number.size])
+}
 
 // Returns how many values the number can hold.
-pub fn Number.span(self) -> i128 { i128(all_ones(@size)) + 1 }
+pub fn Number.span(self) -> i128 { i128(all_ones[@size]) + 1 }
 
 pub fn Number.holds(self, value: i128) -> Bool {
   lowest = if @is_signed { -@span() / 2 } else { 0 }

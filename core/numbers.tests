@@ -1,12 +1,16 @@
 test "a number is read and written at every position, without touching its neighbors" (value: u64) {
   for total in 1..=17 {
-    for size in 1..=min(8, total) {
+    for size in 0..=min(8, total) {
       for at in 0..=total - size {
         var bytes = List.filled_by(total, i => u8(0xa0 + i))
         expected = concat([bytes[..at], value.le_bytes()[..size], bytes[at + size..]])
-        store(edit bytes, at, size, value)
+        add(edit bytes, at, u8(size), value, is_kept: false)
         expect bytes == expected
-        expect load(bytes, at, size) == i128(value) % (i128(1) << (8 * size))
+        expect load(bytes, at, u8(size)) == i128(value) % (i128(1) << (8 * size))
+
+        add(edit bytes, at, u8(size), value, is_kept: true)
+        expect bytes
+          == concat([expected[..at], (value +% value).le_bytes()[..size], expected[at + size..]])
       }
     }
   }
@@ -27,7 +31,7 @@ test "each kind of number has the usual range" {
   for (number, lowest, highest) in ranges {
     expect number.holds(lowest) and not number.holds(lowest - 1)
     expect number.holds(highest) and not number.holds(highest + 1)
-    expect number.value_of(u64.wrap(lowest) & all_ones(number.size)) == lowest
+    expect number.value_of(u64.wrap(lowest) & all_ones[number.size]) == lowest
     expect number.value_of(u64(highest)) == highest
   }
 }

@@ -6,7 +6,7 @@
 
 import fnv
 import ./mask
-import ./numbers { Number }
+import ./numbers { Number, Width }
 
 // A union's tag is one byte.
 const max_members = 256
@@ -37,12 +37,72 @@ pub data Slot {
   kind: Kind,
   parent: Size?,  // The slot of the member that this is directly inside.
   offset: Size,   // Where the field is in the record, or for a member, where its union's tag is.
-  size: Size,     // The size of the field's value. A member has no value.
+  size: u32,      // The size of the field's value. A member has no value.
+
+  // The rest follow from those above, and are here to save work in the loops.
+  width: Width,  // The size, if the value is short enough to treat as a number, or else 0.
+  rare_bits: u8,  // The bits of a code that call for more than a change to such a number.
+  sibling_fields: u64 = 0,  // A field's siblings in its word of the mask, including itself.
+}
+
+fn Slot.new(kind: Kind, parent: Size?, offset: Size, size: u32) -> Slot {
+  is_short = size <= 8
+  rare_bits = if kind is :member(_, _) {
+    mask.switch
+  } else if is_short {
+    mask.nothing
+  } else {
+    mask.set
+  }
+
+  Slot {
+    kind,
+    parent,
+    offset,
+    size,
+    width: if is_short { u8(size) } else { 0 },
+    rare_bits: u8(rare_bits),
+  }
+}
+
+// Facts about the 32 slots in one word of a mask. Each u64 is a set of them, with the low bit of
+// each one's code.
+pub data Word {
+  members: u64,
+  bytes_fields: u64,
+  in_unions: u64,          // The members, and the fields inside them.
+  size_planes: List<u64>,  // A set for each bit of the slots' sizes, from the highest.
+}
+
+fn Word.new(slots: [Slot]) -> Word {
+  size_bits = u64(slots.map(slot => slot.size).max() else 0).bit_width()
+  Word {
+    members: set_where(slots, slot => slot.kind is :member(_, _)),
+    bytes_fields: set_where(slots, slot => slot.kind is :bytes),
+    in_unions: set_where(slots, slot => slot.kind is :member(_, _) or slot.parent is not none),
+    size_planes: List.filled_by(
+      size_bits,
+      n => set_where(slots, slot => (slot.size >> (size_bits - 1 - n)) & 1 == 1),
+    ),
+  }
+}
+
+fn set_where(slots: [Slot], passes: fn(Slot) -> Bool) -> u64 {
+  var set = u64(0)
+  for i, slot in slots { set |= u64(passes(slot)) << (2 * i) }
+  set
+}
+
+// Returns how many bytes of values go with these codes. The sum is under 2^37, so it never wraps.
+pub inline fn Word.values_size(self, codes: u64) -> Size {
+  var size = u64(0)
+  for plane in @size_planes { size = size *% 2 +% u64((codes & plane).count_ones()) }
+  Size(Int(size))
 }
 
 pub type Shape {
   pub readonly slots: List<Slot> = [],
-  size_planes: List<List<u64>> = [],  // One list for each word of a mask.
+  pub readonly words: List<Word> = [],
   pub readonly slot_by_path: Map<Text, Size> = Map(),
   pub readonly record_size: Size = 0,
   pub readonly max_update_size: Size = 0,
@@ -52,8 +112,13 @@ pub type Shape {
 pub fn Shape.new(parts: [Part]) -> Shape fails BadLayout {
   var shape = Shape {}
   shape.record_size = shape.add_parts(parts, prefix: "", parent: none, start: 0)
-  shape.size_planes = shape.slots.chunks(mask.slots_per_word).map(size_planes_of)
-  shape.max_update_size = mask.size_for(shape.slots.size) + shape.slots.sum(slot => slot.size)
+  for first in 0..shape.slots.size by mask.slots_per_word {
+    edit slots = shape.slots[first..min(first + mask.slots_per_word, shape.slots.size)]
+    link_siblings(edit slots)
+    shape.words.push(Word(slots))
+  }
+
+  shape.max_update_size = mask.size_for(shape.slots.size) + shape.slots.sum(slot => Int(slot.size))
   shape.fingerprint = fnv.hash_64("{parts}")
   shape
 }
@@ -79,8 +144,8 @@ fn Shape.add_parts(edit self, parts: [Part], prefix: Str, parent: Size?, start: 
   for part in parts {
     offset += match part {
       :number(name, number) =>
-        @add_slot(prefix + name, Slot { kind: :number(number), parent, offset, size: number.size })
-      :bytes(name, size) => @add_slot(prefix + name, Slot { kind: :bytes, parent, offset, size })
+        @add_slot(prefix + name, Slot(:number(number), parent, offset, number.size))
+      :bytes(name, size) => @add_slot(prefix + name, Slot(:bytes, parent, offset, size))
       :union(name, members) => @add_union(prefix + name, members, parent, offset)
     }
   }
@@ -111,7 +176,7 @@ fn Shape.add_union(
   size = shared_size(members)
   var union = Union { first, members_end: first + members.size, end: first, size }
   for tag, (name, _) in members {
-    _ = @add_slot("{path}.{name}", Slot { kind: :member(u8(tag), union), parent, offset, size: 0 })
+    _ = @add_slot("{path}.{name}", Slot(:member(u8(tag), union), parent, offset, 0))
   }
 
   for tag, (name, parts) in members {
@@ -120,9 +185,7 @@ fn Shape.add_union(
     // The bytes that a short member doesn't use are a field with no name. A record from elsewhere
     // may have something there, which a switch zeroes and its undo has to put back.
     spare = offset + 1 + size - end
-    if spare > 0 {
-      @slots.push(Slot { kind: :bytes, parent: first + tag, offset: end, size: spare })
-    }
+    if spare > 0 { @slots.push(Slot(:bytes, first + tag, end, u32(spare))) }
   }
 
   // Only now is it known where the union's slots end.
@@ -131,25 +194,26 @@ fn Shape.add_union(
   1 + size
 }
 
-// Plane n has the low bit of the code of each slot whose size has bit n set.
-fn size_planes_of(slots: [Slot]) -> List<u64> {
-  widest = u64(slots.map(slot => slot.size).max() else 0)
-  List.filled_by(widest.bit_width(), n => {
-    var plane = u64(0)
-    for i, slot in slots { plane |= u64((slot.size >> n) & 1) << (2 * i) }
-    plane
-  })
+fn link_siblings(edit slots: [Slot]) {
+  for i in 0..slots.size {
+    if slots[i].kind is :member(_, _) { continue }
+    slots[i].sibling_fields =
+      set_where(slots, other => other.parent == slots[i].parent and other.kind is not :member(_, _))
+  }
 }
 
-// Returns how many bytes of values an update has for the slots from..to. Counting bits in the
-// planes does that for 32 slots at a time.
+// Returns how many bytes of values an update has for the slots from..to.
 pub inline fn Shape.values_size(self, update: [u8], from: Size, to: Size) -> Size {
   var size: Size = 0
-  mask.each_word(update, from, to, (index, codes) => {
-    for n, plane in @size_planes[index] { size += (codes & plane).count_ones() << n }
-  })
-
+  mask.each_word(update, from, to, (index, codes) => size += @words[index].values_size(codes))
   size
+}
+
+// Calls visit with each of an update's changes, in order. That leaves out its requirements.
+pub inline fn Shape.each_change(self, update: [u8], visit: fn(Size, mask.Code)) {
+  mask.each_busy_word(update, @slots.size, (index, codes) => {
+    mask.each_code_in(index, codes & ~@words[index].members, visit)
+  })
 }
 
 // Whether the test passes for this member or for one around it. With none, there's nothing to test.
@@ -174,4 +238,6 @@ pub inline fn Slot.is_other_member(self, record: [u8]) -> Bool {
 }
 
 // How many bytes of value an update has for this slot, if it has this code.
-pub inline fn Slot.value_size(self, code: mask.Code) -> Size { @size * Int(mask.has_value(code)) }
+pub inline fn Slot.value_size(self, code: mask.Code) -> Size {
+  Int(@size) * Int(mask.has_value(code))
+}

@@ -1,6 +1,7 @@
 // Works out the update that reverses another, from the record as it is before that one is applied.
 
-import ./mask
+import hint
+import ./mask { Code }
 import ./numbers
 import ./shape { Shape, Slot, Union }
 
@@ -8,12 +9,13 @@ import ./shape { Shape, Slot, Union }
 // such a tag back.
 pub fn loses_a_tag(shape: Shape, update: [u8], record: [u8]) -> Bool {
   var is_lost = false
-  mask.each_code(update, shape.slots.size, (index, code) => {
-    if shape.slots[index].kind is :member(_, union) and mask.switches(code) {
-      is_lost |= shape.slots[union.first..union.end].any(
-        slot => has_unknown_tag(shape, slot, record)
-      )
-    }
+  mask.each_busy_word(update, shape.slots.size, (word_index, codes) => {
+    switches = codes & (shape.words[word_index].members << 1)
+    mask.each_code_in(word_index, switches, (index, _) => {
+      :member(_, union) = shape.slots[index].kind else panic("only a member can be switched to")
+      slots = shape.slots[union.first..union.end]
+      is_lost |= slots.any(slot => has_unknown_tag(shape, slot, record))
+    })
   })
 
   is_lost
@@ -25,17 +27,20 @@ fn has_unknown_tag(shape: Shape, slot: Slot, record: [u8]) -> Bool {
     and shape.is_in(record, slot.parent)
 }
 
+// A number is written with one store of eight bytes, so the buffer needs this much extra room.
+pub const overrun = 8
+
 // Writes the undo at the start of `out`, and returns its size. The update has to have passed
 // check.applies for this record, and mustn't lose a tag.
-pub fn write(shape: Shape, update: [u8], record: [u8], edit out: [u8]) -> Size {
+pub simd fn write(shape: Shape, update: [u8], record: [u8], edit out: [u8]) -> Size {
   var size = mask.size_for(shape.slots.size)
   var at = size, saved_until: Size = 0
   out[..size].fill(0)
   mask.each_code(update, shape.slots.size, (index, code) => {
     slot = shape.slots[index]
     if slot.kind is :member(_, union) {
-      if index >= saved_until
-          and mask.switches(mask.merged_codes(update, union.first, union.members_end)) {
+      in_union = mask.merged_codes(update, union.first, union.members_end)
+      if index >= saved_until and mask.switches(in_union) {
         size = save_union(shape, union, record, edit out, size)
         saved_until = union.end
       }
@@ -44,14 +49,16 @@ pub fn write(shape: Shape, update: [u8], record: [u8], edit out: [u8]) -> Size {
       if mask.switches(code) or index >= saved_until {
         mask.add_to_code(edit out, index, mask.requirement)
       }
-    } else if index < saved_until {
-      // This was saved with its union.
-    } else if slot.kind is :number(number) and code == mask.add {
-      mask.put_code(edit out, index, mask.add)
-      numbers.store(edit out, size, number.size, u64(0) -% numbers.load(update, at, number.size))
-      size += number.size
-    } else {
-      size = save_field(index, slot, record, edit out, size, if_zero: mask.clear)
+    } else if index >= saved_until {
+      undo_code = if code == mask.add {
+        out.store_le64(size, u64(0) -% numbers.load(update, at, slot.width))
+        mask.add
+      } else {
+        mask.clear | save_value(slot, record, edit out, size)
+      }
+
+      mask.add_to_code(edit out, index, undo_code)
+      size += slot.value_size(undo_code)
     }
 
     at += slot.value_size(code)
@@ -62,6 +69,7 @@ pub fn write(shape: Shape, update: [u8], record: [u8], edit out: [u8]) -> Size {
 
 // Writes the switches and sets that rebuild a union's contents, and returns the undo's new size.
 fn save_union(shape: Shape, union: Union, record: [u8], edit out: [u8], at: Size) -> Size {
+  hint.no_inline()
   var size = at
   for index in union.first..union.end {
     slot = shape.slots[index]
@@ -69,38 +77,28 @@ fn save_union(shape: Shape, union: Union, record: [u8], edit out: [u8], at: Size
       or (slot.parent is some(parent) and mask.switches(mask.code_at(out, parent)))
     if not is_in_use { continue }
 
-    if slot.kind is :member(tag, _) {
-      if record[slot.offset] == tag { mask.put_code(edit out, index, mask.switch) }
+    code = if slot.kind is :member(tag, _) {
+      if record[slot.offset] == tag { mask.switch } else { mask.nothing }
     } else {
-      // The switch will have cleared this field already.
-      size = save_field(index, slot, record, edit out, size, if_zero: mask.nothing)
+      save_value(slot, record, edit out, size)
     }
+
+    mask.add_to_code(edit out, index, code)
+    size += slot.value_size(code)
   }
 
   size
 }
 
-// Writes a set of the field's present value unless that's zero, and returns the undo's new size.
-inline fn save_field(
-  index: Size,
-  slot: Slot,
-  record: [u8],
-  edit out: [u8],
-  at: Size,
-  if_zero: mask.Code,
-) -> Size {
-  var is_zero = false
-  if slot.kind is :number(number) {
-    value = numbers.load(record, slot.offset, number.size)
-    numbers.store(edit out, at, number.size, value)
-    is_zero = value == 0
-  } else {
-    value = record[slot.offset..slot.offset + slot.size]
-    out[at..at + slot.size].copy_from(value)
-    is_zero = value.all(byte => byte == 0)
+// Copies a field's value to `at`, and returns the code that restores the field once it's cleared.
+inline fn save_value(slot: Slot, record: [u8], edit out: [u8], at: Size) -> Code {
+  if slot.width > 0 {
+    number = numbers.load(record, slot.offset, slot.width)
+    out.store_le64(at, number)
+    return mask.set * u64(number != 0)
   }
 
-  code = if is_zero { if_zero } else { mask.set }
-  mask.put_code(edit out, index, code)
-  at + slot.value_size(code)
+  value = record[slot.offset..slot.offset + slot.size]
+  out[at..at + slot.size].copy_from(value)
+  if value.all(byte => byte == 0) { mask.nothing } else { mask.set }
 }
