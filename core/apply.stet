@@ -1,6 +1,5 @@
 // Changes a record in place.
 
-import hint
 import ./mask
 import ./numbers
 import ./shape { Shape, Slot }
@@ -23,7 +22,6 @@ pub simd fn write(shape: Shape, update: [u8], edit record: [u8]) {
 
 // Switches a union, or sets or clears a field that's too long for a number.
 fn write_rare(slot: Slot, value: [u8], edit record: [u8]) {
-  hint.no_inline()
   if slot.kind is :member(tag, union) {
     record[slot.offset] = tag
     record[slot.offset + 1..slot.offset + 1 + union.size].fill(0)

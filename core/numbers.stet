@@ -3,8 +3,6 @@
 // An update mixes widths in an order that the processor can't predict. So these functions don't
 // branch on the width, and work on a window of eight bytes that has the number somewhere inside it.
 
-import hint
-
 pub table Number | size: Width | is_signed: Bool {
   u8             | 1           | false
   u16            | 2           | false
@@ -48,13 +46,9 @@ pub inline fn add(edit bytes: [u8], at: Size, size: Width, amount: u64, is_kept:
 }
 
 // These two are for a record or an update that's too short to have a window.
-fn load_from_short(number: [u8]) -> u64 {
-  hint.no_inline()
-  number.load_le64_padded()
-}
+fn load_from_short(number: [u8]) -> u64 { number.load_le64_padded() }
 
 fn add_in_short(edit number: [u8], amount: u64, is_kept: Bool) {
-  hint.no_inline()
   sum = number.load_le64_padded() * u64(is_kept) +% amount
   number.copy_from(sum.le_bytes()[..number.size])
 }

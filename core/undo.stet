@@ -1,6 +1,5 @@
 // Works out the update that reverses another, from the record as it is before that one is applied.
 
-import hint
 import ./mask { Code }
 import ./numbers
 import ./shape { Shape, Slot, Union }
@@ -69,7 +68,6 @@ pub simd fn write(shape: Shape, update: [u8], record: [u8], edit out: [u8]) -> S
 
 // Writes the switches and sets that rebuild a union's contents, and returns the undo's new size.
 fn save_union(shape: Shape, union: Union, record: [u8], edit out: [u8], at: Size) -> Size {
-  hint.no_inline()
   var size = at
   for index in union.first..union.end {
     slot = shape.slots[index]
