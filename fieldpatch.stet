@@ -110,7 +110,7 @@ pub fn Layout.apply(self, update: [u8], edit record: [u8]) fails Rejected {
 pub fn Layout.apply_with_undo(self, update: [u8], edit record: [u8], edit undo: Update)
     fails Rejected {
   require undo.shape.fingerprint == @shape.fingerprint
-  claim if fails { record == old record and undo.bytes() == (old undo).bytes() }
+  claim if fails { record == old record and identical(undo, old undo) }
   claim never allocates
 
   check.applies(@shape, update, record)
@@ -140,7 +140,7 @@ pub fn Update.reset(edit self) {
 // Gives this update the effect of itself and then the later one, which may be any bytes at all. It
 // fails with :wrong_member if no record could accept them both.
 pub fn Update.fold_in(edit self, later: [u8]) fails Rejected {
-  claim if fails { @bytes() == (old self).bytes() }
+  claim if fails { identical(self, old self) }
   claim never allocates
 
   @packed.fold_in(@shape, later)
@@ -151,6 +151,8 @@ pub fn Update.fold_in(edit self, later: [u8]) fails Rejected {
 
 pub fn Update.set(edit self, field: NumberField, value: i128) fails DoesNotFit | Rejected {
   require field.fingerprint == @shape.fingerprint
+  claim if fails { identical(self, old self) }
+  claim never allocates
 
   if not field.number.holds(value) { fail DoesNotFit {} }
   @packed.change(@shape, field.slot, mask.set, u64.wrap(value).le_bytes())
@@ -160,6 +162,8 @@ pub fn Update.set(edit self, field: NumberField, value: i128) fails DoesNotFit |
 // whatever the field held doesn't fit.
 pub fn Update.add(edit self, field: NumberField, amount: i128) fails DoesNotFit | Rejected {
   require field.fingerprint == @shape.fingerprint
+  claim if fails { identical(self, old self) }
+  claim never allocates
 
   if not (-field.number.span() < amount < field.number.span()) { fail DoesNotFit {} }
   @packed.change(@shape, field.slot, mask.add, u64.wrap(amount).le_bytes())
@@ -167,12 +171,16 @@ pub fn Update.add(edit self, field: NumberField, amount: i128) fails DoesNotFit 
 
 pub fn Update.clear(edit self, field: NumberField) fails Rejected {
   require field.fingerprint == @shape.fingerprint
+  claim if fails { identical(self, old self) }
+  claim never allocates
 
   @packed.change(@shape, field.slot, mask.clear, [])
 }
 
 pub fn Update.set_bytes(edit self, field: BytesField, value: [u8]) fails DoesNotFit | Rejected {
   require field.fingerprint == @shape.fingerprint
+  claim if fails { identical(self, old self) }
+  claim never allocates
 
   if value.size != @shape.slots[field.slot].size { fail DoesNotFit {} }
   @packed.change(@shape, field.slot, mask.set, value)
@@ -180,6 +188,8 @@ pub fn Update.set_bytes(edit self, field: BytesField, value: [u8]) fails DoesNot
 
 pub fn Update.clear_bytes(edit self, field: BytesField) fails Rejected {
   require field.fingerprint == @shape.fingerprint
+  claim if fails { identical(self, old self) }
+  claim never allocates
 
   @packed.change(@shape, field.slot, mask.clear, [])
 }
@@ -187,6 +197,8 @@ pub fn Update.clear_bytes(edit self, field: BytesField) fails Rejected {
 // Puts the union in this member with all of its bytes zero, whichever member it was in.
 pub fn Update.switch_to(edit self, member: Member) fails Rejected {
   require member.fingerprint == @shape.fingerprint
+  claim if fails { identical(self, old self) }
+  claim never allocates
 
   @packed.change(@shape, member.slot, mask.switch, [])
 }
@@ -194,6 +206,8 @@ pub fn Update.switch_to(edit self, member: Member) fails Rejected {
 // Changes nothing, but has the update rejected unless the record is in this member at this point.
 pub fn Update.require_in(edit self, member: Member) fails Rejected {
   require member.fingerprint == @shape.fingerprint
+  claim if fails { identical(self, old self) }
+  claim never allocates
 
   @packed.require_in(@shape, member.slot)
 }

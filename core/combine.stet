@@ -129,7 +129,7 @@ inline fn Packed.merge_change(
   if slot.kind is :member(_, union) { return @merge_switch(shape, index, union, at) }
 
   earlier = mask.code_at(@buffer, index)
-  kept = earlier * u64(not mask.clears(code))
+  kept = mask.surviving(earlier, code)
   merged = code | kept
   if merged != earlier {
     mask.put_code(edit @buffer, index, merged)
@@ -149,7 +149,7 @@ inline fn Packed.merge_change(
 fn Packed.merge_switch(edit self, shape: Shape, member: Size, union: Union, at: Size) {
   @resize_value(at, shape.values_size(@buffer, union.first, union.end), 0)
   for index in union.first..union.end {
-    kept = if shape.slots[index].kind is :member(_, _) { mask.requirement } else { 0 }
+    kept = if shape.slots[index].kind is :member(_, _) { mask.requirement } else { mask.nothing }
     mask.put_code(edit @buffer, index, mask.code_at(@buffer, index) & kept)
   }
 

@@ -29,6 +29,9 @@ pub inline fn clears(code: Code) -> Bool { code & 2 != 0 }
 pub inline fn requires(code: Code) -> Bool { code & 1 != 0 }
 pub inline fn switches(code: Code) -> Bool { code & 2 != 0 }
 
+// Returns what's left of a field's earlier code once a later one is folded in.
+pub inline fn surviving(earlier: Code, later: Code) -> Code { earlier * u64(not clears(later)) }
+
 pub inline fn size_for(slot_count: Size) -> Size { (slot_count + 3) / 4 }
 
 pub inline fn code_at(update: [u8], slot: Size) -> Code {

@@ -40,16 +40,27 @@ pub inline fn add(edit bytes: [u8], at: Size, size: Width, amount: u64, is_kept:
 
   start = min(at, bytes.size - 8)
   window = bytes.load_le64(start).rotate_right(8 * (at - start))
-  sum = window * u64(is_kept) +% amount
-  changed = (window & ~all_ones[size]) | (sum & all_ones[size])
+  changed = added_in(window, size, amount, is_kept)
   bytes.store_le64(start, changed.rotate_left(8 * (at - start)))
+}
+
+// Returns the window after an addition to the number in its lowest bytes.
+pub inline fn added_in(window: u64, size: Width, amount: u64, is_kept: Bool) -> u64 {
+  spec span = 1 << (8 * size)
+  claim result % span == ((if is_kept { window } else { 0 }) + amount) % span by { cases size }
+
+  // Nothing is carried into the number's neighbors.
+  claim result / span == window / span by { cases size }
+
+  sum = window * u64(is_kept) +% amount
+  (window & ~all_ones[size]) | (sum & all_ones[size])
 }
 
 // These two are for a record or an update that's too short to have a window.
 fn load_from_short(number: [u8]) -> u64 { number.load_le64_padded() }
 
 fn add_in_short(edit number: [u8], amount: u64, is_kept: Bool) {
-  sum = number.load_le64_padded() * u64(is_kept) +% amount
+  sum = added_in(number.load_le64_padded(), u8(number.size), amount, is_kept)
   number.copy_from(sum.le_bytes()[..number.size])
 }
 
