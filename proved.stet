@@ -31,15 +31,10 @@ pub proof fn folding_is_exact(
   }
 
   claim changed(window, size, later | kept, value)
-      == changed(changed(window, size, earlier, a), size, later, b) by {
-    cases size
-  }
+    == changed(changed(window, size, earlier, a), size, later, b)
 }
 
 // The opposite addition undoes an addition, even one that wrapped.
 pub proof fn addition_is_undone(window: u64, size: Width, amount: u64) {
-  claim changed(changed(window, size, mask.add, amount), size, mask.add, u64(0) -% amount)
-      == window by {
-    cases size
-  }
+  claim changed(changed(window, size, mask.add, amount), size, mask.add, u64(0) -% amount) == window
 }

@@ -47,10 +47,10 @@ pub inline fn add(edit bytes: [u8], at: Size, size: Width, amount: u64, is_kept:
 // Returns the window after an addition to the number in its lowest bytes.
 pub inline fn added_in(window: u64, size: Width, amount: u64, is_kept: Bool) -> u64 {
   spec span = 1 << (8 * size)
-  claim result % span == ((if is_kept { window } else { 0 }) + amount) % span by { cases size }
+  claim result % span == ((if is_kept { window } else { 0 }) + amount) % span
 
   // Nothing is carried into the number's neighbors.
-  claim result / span == window / span by { cases size }
+  claim result / span == window / span
 
   sum = window * u64(is_kept) +% amount
   (window & ~all_ones[size]) | (sum & all_ones[size])
