@@ -15,7 +15,11 @@ const max_members = 256
 pub type Part = number(Text, Number) | bytes(Text, u32) | union(Text, List<(Text, List<Part>)>)
 
 // Each case has the path of the part that's at fault.
-pub type BadLayout = repeated_name(Text) | no_members(Text) | too_many_members(Text)
+pub type BadLayout =
+  | repeated_name(Text)
+  | no_members(Text)
+  | too_many_members(Text)
+  | too_large(Text)
 
 BadLayout is Shown {
   fn text(self) -> Text {
@@ -23,6 +27,7 @@ BadLayout is Shown {
       :repeated_name(path) => "two parts of the layout are called {path}"
       :no_members(path) => "the union {path} has no members"
       :too_many_members(path) => "the union {path} has more than {max_members} members"
+      :too_large(path) => "a member of the union {path} leaves 4 GiB or more of it unused"
     }
   }
 }
@@ -184,8 +189,8 @@ fn Shape.add_union(
 
     // The bytes that a short member doesn't use are a field with no name. A record from elsewhere
     // may have something there, which a switch zeroes and its undo has to put back.
-    spare = offset + 1 + size - end
-    if spare > 0 { @slots.push(Slot(:bytes, first + tag, end, u32(spare))) }
+    spare = u32.of(offset + 1 + size - end) else fail :too_large(path)
+    if spare > 0 { @slots.push(Slot(:bytes, first + tag, end, spare)) }
   }
 
   // Only now is it known where the union's slots end.

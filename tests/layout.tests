@@ -42,4 +42,7 @@ test "a layout that can't be used is refused" {
   expect Layout.new([union_of(0)]) fails :no_members("u")
   expect Layout.new([union_of(257)]) fails :too_many_members("u")
   expect Layout.new([union_of(256)]).record_size() == 1
+
+  huge: List<Part> = [:bytes("a", u32.max_value()), :bytes("b", 1)]
+  expect Layout.new([:union("u", [("empty", []), ("huge", huge)])]) fails :too_large("u")
 }
