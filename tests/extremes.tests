@@ -1,0 +1,64 @@
+// Sizes and misuses that the random layouts don't reach.
+
+import fieldpatch { Layout, Part, Update }
+import random
+import sim
+import tasks
+import ./generate { World }
+import ./model
+
+fn check_all_operations(world: World, updates: [List<u8>], start: [u8]) {
+  var record = copy start, undo = Update.new(world.layout), waiting = Update.new(world.layout)
+  for update in updates {
+    before = copy record
+    world.layout.apply_with_undo(update, edit record, edit undo)
+    expect world.outcome(undo.bytes(), record) == :changed(before)
+    waiting.fold_in(update)
+  }
+
+  expect model.outcome(world.spots, updates, start) == :changed(record)
+  expect world.outcome(waiting.bytes(), start) == :changed(record)
+}
+
+test "a layout with no fields has one update, of no bytes" {
+  world = World.of([])
+  check_all_operations(world, [[]], [])
+  expect world.outcome([0], []) == :rejected(:wrong_update_size)
+}
+
+test "the largest update and its undo fit, whatever the mask's size" {
+  for count in 1..=70 {
+    world = World.of(List.filled_by(count, i => :number("n{i}", :u8)))
+    set_all = generate.mask_of(List.filled(count, u8(3))) + List.filled(count, u8(9))
+    check_all_operations(world, [set_all, set_all], List.filled(count, u8(1)))
+  }
+}
+
+test "a union can switch between any of 256 members, which have long fields" {
+  members = List.filled_by(256, tag => {
+    parts: List<Part> = [:bytes("text", u32(tag + 100)), :number("count", :u32)]
+    ("m{tag}", parts)
+  })
+
+  world = World.of([:number("before", :u8), :union("u", members), :number("after", :u64)])
+  updates = [255, 0, 31, 128, 255, 254].map(tag => {
+    var update = Update.new(world.layout)
+    update.add(world.layout.number_field("after"), 1)
+    update.switch_to(world.layout.member("u.m{tag}"))
+    update.add(world.layout.number_field("u.m{tag}.count"), -1)
+    update.set_bytes(world.layout.bytes_field("u.m{tag}.text"), List.filled(tag + 100, u8(7)))
+    copy update.bytes()
+  })
+
+  var rng = random.new(1)
+  check_all_operations(world, updates, world.random_record(edit rng))
+}
+
+test "a field can only be used with a layout of the same description" {
+  field = Layout.new([:number("score", :u8)]).number_field("score")
+  expect Layout.new([:number("score", :u8)]).get([4], field) == 4
+
+  other = Layout.new([:number("score", :i8)])
+  sim.allow_panics(1)
+  expect tasks.isolated(() => other.get([4], field)) fails tasks.StopReport { .. }
+}
