@@ -1,9 +1,7 @@
-// Sizes and misuses that the random layouts don't reach.
+// Sizes that the random layouts don't reach.
 
-import fieldpatch { Layout, Part, Update }
+import fieldpatch { Part, Update }
 import random
-import sim
-import tasks
 import ./generate { World }
 import ./model
 
@@ -52,13 +50,4 @@ test "a union can switch between any of 256 members, which have long fields" {
 
   var rng = random.new(1)
   check_all_operations(world, updates, world.random_record(edit rng))
-}
-
-test "a field can only be used with a layout of the same description" {
-  field = Layout.new([:number("score", :u8)]).number_field("score")
-  expect Layout.new([:number("score", :u8)]).get([4], field) == 4
-
-  other = Layout.new([:number("score", :i8)])
-  sim.allow_panics(1)
-  expect tasks.isolated(() => other.get([4], field)) fails tasks.StopReport { .. }
 }

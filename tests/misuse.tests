@@ -1,0 +1,80 @@
+// A caller's mistakes, which have to panic and not give a wrong answer.
+
+import fieldpatch { Layout, Part, Update }
+import sim
+import tasks
+
+// Layouts with different names have the same slots and sizes, so no index would catch a mix-up.
+fn layout_named(name: Str) -> Layout {
+  Layout.new([
+    :number("score", :u8),
+    :bytes("venue", 3),
+    :union("phase", [("playing", List<Part>()), (name, List<Part>())]),
+  ])
+}
+
+// Every call that takes something which belongs to a layout.
+type Call =
+  | get
+  | get_bytes
+  | is_in
+  | apply_with_undo
+  | set
+  | add
+  | clear
+  | set_bytes
+  | clear_bytes
+  | switch_to
+  | require_in
+
+// Makes the call on one layout, with a field, a member or an undo from another.
+fn make(call: Call, layout: Layout, other: Layout, record: [u8]) {
+  (score, venue) = (other.number_field("score"), other.bytes_field("venue"))
+  playing = other.member("phase.playing")
+  var update = Update.new(layout), undo = Update.new(other), target = copy record
+  match call {
+    :get => _ = layout.get(record, score)
+    :get_bytes => _ = layout.get_bytes(record, venue)
+    :is_in => _ = layout.is_in(record, playing)
+    :apply_with_undo => layout.apply_with_undo(update.bytes(), edit target, edit undo)
+    :set => update.set(score, 1)
+    :add => update.add(score, 1)
+    :clear => update.clear(score)
+    :set_bytes => update.set_bytes(venue, "LIS")
+    :clear_bytes => update.clear_bytes(venue)
+    :switch_to => update.switch_to(playing)
+    :require_in => update.require_in(playing)
+  }
+}
+
+test "two layouts of the same description can share fields, members and undos" {
+  layout = layout_named("over")
+  expect make(each(Call.all), layout, layout_named("over"), layout.new_record()) succeeds
+}
+
+test "a field, a member or an undo from a different layout panics" {
+  (call, layout, other) = (each(Call.all), layout_named("over"), layout_named("abandoned"))
+  sim.allow_panics(1)
+  expect tasks.isolated(
+    () => make(call, layout, other, layout.new_record())
+  ) fails tasks.StopReport { reason: :panic, .. }
+}
+
+test "a field can only be used with a layout of the same description" {
+  field = Layout.new([:number("score", :u8)]).number_field("score")
+  expect Layout.new([:number("score", :u8)]).get([4], field) == 4
+
+  other = Layout.new([:number("score", :i8)])
+  sim.allow_panics(1)
+  expect tasks.isolated(() => other.get([4], field)) fails tasks.StopReport { .. }
+}
+
+test "reading from a record of the wrong size panics" {
+  (call, layout) = (each(Call.get, :get_bytes, :is_in), layout_named("over"))
+  record = List.filled(layout.record_size() + each(-1, 1), u8(0))
+  sim.allow_panics(1)
+  expect tasks.isolated(() => make(call, layout, layout, record)) fails tasks.StopReport {
+    reason: :panic,
+    ..,
+  }
+}
