@@ -37,17 +37,23 @@ pub simd fn write(shape: Shape, update: [u8], record: [u8], edit out: [u8]) -> S
   out[..size].fill(0)
   mask.each_code(update, shape.slots.size, (index, code) => {
     slot = shape.slots[index]
-    if slot.kind is :member(_, union) {
+    if slot.kind is :member(tag, union) {
       in_union = mask.merged_codes(update, union.first, union.members_end)
       if index >= saved_until and mask.switches(in_union) {
         size = save_union(shape, union, record, edit out, size)
         saved_until = union.end
       }
 
-      // The undo requires each member that the update is sure to leave the record in.
-      if mask.switches(code) or index >= saved_until {
-        mask.add_to_code(edit out, index, mask.requirement)
+      // The undo requires each member that the update names and leaves the record in. A switch
+      // further out leaves this union in its first member, if it leaves the record in its parent.
+      is_left_in = if mask.switches(in_union) {
+        mask.switches(code)
+      } else {
+        index >= saved_until
+          or (tag == 0 and slot.parent is some(parent) and mask.requires(mask.code_at(out, parent)))
       }
+
+      if is_left_in { mask.add_to_code(edit out, index, mask.requirement) }
     } else if index >= saved_until {
       undo_code = if code == mask.add {
         out.store_le64(size, u64(0) -% numbers.load(update, at, slot.width))

@@ -90,3 +90,46 @@ test "a history is undone a step at a time or all at once, and then redone" (see
   expect record == start
   expect world.outcome(redo.bytes(), record) == :changed(end)
 }
+
+test "the undo of a switch inside a switch is rejected once the inner union has moved on" {
+  undo = undo_of(packed([(:switch_to, :playing), (:switch_to, :dead)]), warm_up)
+  expect undo == packed([(:switch_to, :warm_up), (:require_in, :playing), (:require_in, :dead)])
+
+  live_ball = concat([warm_up[..6], [1, 0, 0, 0, 0, 0]])
+  expect World.of(match_parts).outcome(undo, live_ball) == :rejected(:wrong_member)
+}
+
+test "an undo requires an inner member that a switch has put the record back in" {
+  live_ball = concat([warm_up[..6], [1, 0, 0, 0, 0, 0]])
+  restart = packed([(:require_in, :playing), (:switch_to, :playing), (:require_in, :live)])
+  undo = undo_of(restart, live_ball)
+  expect World.of(match_parts).outcome(undo, dead_ball) == :rejected(:wrong_member)
+}
+
+// The undo has to require just the members that the update names and leaves the record in.
+fn check_requirements(world: World, update: [u8], before: [u8]) {
+  var record = copy before, undo = Update.new(world.layout)
+  world.layout.apply_with_undo(update, edit record, edit undo)
+  named = model.unpack(world.spots, update).filter(change => change.spot.role is :member(_, _))
+  required = model.unpack(world.spots, undo.bytes()).filter(change => change.step is :require_in)
+  expect Set.of(required.map(change => change.spot.path))
+    == Set.of(named.map(change => change.spot.path).filter(path => world.is_in(record, path)))
+}
+
+test "every undo of a tiny layout requires the members that its update left the record in" {
+  world = World.tiny()
+  for update in world.every_update() {
+    for before in tiny_records {
+      if world.outcome(update, before) is :changed(_) { check_requirements(world, update, before) }
+    }
+  }
+}
+
+test "an undo in a random layout requires the members that its update left it in" (seed: u64) {
+  var rng = random.new(seed)
+  world = World.random(edit rng)
+  for _ in 0..5 {
+    record = world.random_record(edit rng)
+    check_requirements(world, world.random_update(edit rng, record), record)
+  }
+}
