@@ -34,28 +34,87 @@ pub inline fn surviving(earlier: Code, later: Code) -> Code { earlier * u64(not 
 
 pub inline fn size_for(slot_count: Size) -> Size { (slot_count + 3) / 4 }
 
+// A slot's code, or 0 if the bytes end before it.
+pub spec fn code_of(update: [u8], slot: Int) -> Code {
+  opaque
+
+  if 0 <= slot < 4 * update.size { code_in(update[slot / 4], slot % 4) } else { 0 }
+}
+
+// One of the 32 codes in a word.
+pub spec fn code_in(word: u64, k: Int) -> Code {
+  if 0 <= k < 32 { (word >> (2 * k)) & 3 } else { 0 }
+}
+
+// Whether `after` is `before` with this code for one slot.
+pub spec fn is_recoded(before: [u8], after: [u8], slot: Int, code: Code) -> Bool {
+  after.size == before.size
+    and (every i in 0..before.size { i == slot / 4 or after[i] == before[i] })
+    and every k in 0..4 * before.size {
+      code_of(after, k) == if k == slot { code } else { code_of(before, k) }
+    }
+}
+
 pub inline fn code_at(update: [u8], slot: Size) -> Code {
+  proved require slot < 4 * update.size
+  claim result == code_of(update, slot)
+  claim never panics
+
   (u64(update[slot / 4]) >> (2 * (slot % 4))) & 3
 }
 
 pub inline fn put_code(edit update: [u8], slot: Size, code: Code) {
+  proved require slot < 4 * update.size
+  claim is_recoded(old update, update, slot, code)
+  claim never panics
+
   shift = 2 * (slot % 4)
   update[slot / 4] = (update[slot / 4] & ~(u8(3) << shift)) | (u8(code) << shift)
+  proof one_byte_recodes(old update, update, slot, code)
 }
 
 pub inline fn add_to_code(edit update: [u8], slot: Size, bits: Code) {
+  proved require slot < 4 * update.size
+  claim is_recoded(old update, update, slot, code_of(old update, slot) | bits)
+  claim never panics
+
   update[slot / 4] |= u8(bits) << (2 * (slot % 4))
+  proof one_byte_recodes(old update, update, slot, code_of(old update, slot) | bits)
 }
 
 // Whether the mask's last byte has a code for a slot that doesn't exist.
 pub inline fn has_extra_codes(update: [u8], slot_count: Size) -> Bool {
+  proved require slot_count <= 4 * update.size
+  claim result == any k in slot_count..4 * size_for(slot_count) { code_of(update, k) != 0 }
+  claim never panics
+
+  proof if slot_count % 4 != 0 { last_byte_has_codes(update, slot_count) }
   slot_count % 4 != 0 and update[slot_count / 4] >> (2 * (slot_count % 4)) != 0
 }
 
 // Returns the codes of the 32 slots that begin at `first`, with zeros for those from `end` on.
 pub inline fn word_at(update: [u8], first: Size, end: Size) -> u64 {
+  proved require first % slots_per_word == 0, first < end <= 4 * update.size
+  claim every k in 0..32 {
+    code_in(result, k) == if first + k < end { code_of(update, first + k) } else { 0 }
+  }
+
+  claim never panics
+
   count = end - first
-  if count >= slots_per_word { return update.load_le64(first / 4) }
+  if count >= slots_per_word {
+    proof loaded_word_has_bytes(update, first / 4)
+    proof word_has_codes(update.load_le64(first / 4), update, first, 32)
+    return update.load_le64(first / 4)
+  }
+
+  proof word_has_codes(
+    numbers.number_of(update[first / 4..first / 4 + size_for(count)]),
+    update,
+    first,
+    count,
+  )
+  proof low_codes_are_kept(numbers.number_of(update[first / 4..first / 4 + size_for(count)]), count)
   numbers.load(update, first / 4, u8(size_for(count))) & (u64.max_value() >> (64 - 2 * count))
 }
 
@@ -89,21 +148,106 @@ pub inline fn each_code_in(word_index: Size, codes: u64, visit: fn(Size, Code)) 
   }
 }
 
-// Calls visit for each word of the mask that has some of the slots from..to. It passes the word's
-// index, and the codes of those slots, with zeros for the others.
-pub inline fn each_word(update: [u8], from: Size, to: Size, visit: fn(Size, u64)) {
-  var start = from
-  while start < to {
-    index = start / slots_per_word
-    first = index * slots_per_word
-    visit(index, word_at(update, first, to) & (u64.max_value() <<% (2 * (start - first))))
-    start = first + slots_per_word
+// Returns the word of the mask that has the slot `from`, with zeros for those outside from..to.
+pub inline fn word_between(update: [u8], from: Size, to: Size) -> u64 {
+  proved require from < to <= 4 * update.size
+  spec base = from / 32 * 32
+  claim every k in 0..32 {
+    code_in(result, k) == if from <= base + k < to { code_of(update, base + k) } else { 0 }
   }
+
+  claim never panics
+
+  first = from / slots_per_word * slots_per_word
+  proof high_codes_are_kept(word_at(update, first, to), from - first)
+  word_at(update, first, to) & (u64.max_value() <<% (2 * (from - first)))
 }
 
 // Returns the bitwise or of the codes of the slots from..to.
 pub inline fn merged_codes(update: [u8], from: Size, to: Size) -> Code {
-  var all = u64(0)
-  each_word(update, from, to, (_, codes) => all |= codes)
+  proved require from <= to <= 4 * update.size, to <= 1 << 48
+  claim requires(result) == any k in from..to { requires(code_of(update, k)) }
+  claim switches(result) == any k in from..to { switches(code_of(update, k)) }
+  claim never panics
+
+  var all = u64(0), start = from
+  while start < to {
+    invariant from <= start
+    invariant (all & low_bits != 0)
+      == any k in from..min(start, to) { requires(code_of(update, k)) }
+    invariant (all & ~low_bits != 0)
+      == any k in from..min(start, to) { switches(code_of(update, k)) }
+    decreases to + slots_per_word - start
+
+    codes = word_between(update, start, to)
+    proof merging_finds_bits(all, codes, update, start, to)
+    all |= codes
+    start = (start / slots_per_word + 1) * slots_per_word
+  }
+
   u64(all & low_bits != 0) | (u64(all & ~low_bits != 0) << 1)
+}
+
+proof fn merging_finds_bits(all: u64, codes: u64, update: [u8], from: Size, to: Size) {
+  spec base = from / 32 * 32
+
+  require every k in 0..32 {
+    code_in(codes, k) == if from <= base + k < to { code_of(update, base + k) } else { 0 }
+  }
+
+  claim ((all | codes) & low_bits != 0)
+    == (all & low_bits != 0 or any k in from..min(base + 32, to) { requires(code_of(update, k)) })
+  claim ((all | codes) & ~low_bits != 0)
+    == (all & ~low_bits != 0 or any k in from..min(base + 32, to) { switches(code_of(update, k)) })
+
+  prove (codes & low_bits != 0) == any k in 0..32 { requires(code_in(codes, k)) } by bits
+  prove (codes & ~low_bits != 0) == any k in 0..32 { switches(code_in(codes, k)) } by bits
+  prove every k in from..min(base + 32, to) { code_of(update, k) == code_in(codes, k - base) }
+}
+
+proof fn one_byte_recodes(before: [u8], after: [u8], slot: Int, code: Code) {
+  require 0 <= slot < 4 * before.size, after.size == before.size
+  require every i in 0..before.size { i == slot / 4 or after[i] == before[i] }
+  require every k in 0..4 {
+    code_in(after[slot / 4], k) == if k == slot % 4 { code } else { code_in(before[slot / 4], k) }
+  }
+
+  claim is_recoded(before, after, slot, code)
+}
+
+proof fn word_has_codes(word: u64, update: [u8], first: Size, count: Size) {
+  require first % 4 == 0, count <= 32, first + count <= 4 * update.size
+  require every k in 0..size_for(count) { byte_of(word, k) == update[first / 4 + k] }
+  claim every k in 0..count { code_in(word, k) == code_of(update, first + k) }
+
+  prove every k in 0..32 { code_in(word, k) == code_in(byte_of(word, k / 4), k % 4) } by bits
+}
+
+proof fn low_codes_are_kept(word: u64, count: Size) {
+  require 0 < count < 32
+  claim every k in 0..32 {
+    code_in(word & (u64.max_value() >> (64 - 2 * count)), k)
+      == if k < count { code_in(word, k) } else { 0 }
+  }
+}
+
+proof fn high_codes_are_kept(word: u64, count: Size) {
+  require count < 32
+  claim every k in 0..32 {
+    code_in(word & (u64.max_value() <<% (2 * count)), k)
+      == if k >= count { code_in(word, k) } else { 0 }
+  }
+}
+
+proof fn last_byte_has_codes(update: [u8], slot_count: Size) {
+  require slot_count < 4 * update.size
+
+  spec first = slot_count / 4 * 4
+  claim (update[slot_count / 4] >> (2 * (slot_count % 4)) != 0)
+    == any k in slot_count..first + 4 { code_of(update, k) != 0 }
+
+  spec byte = update[slot_count / 4]
+  prove (byte >> (2 * (slot_count % 4)) != 0)
+    == any k in 0..4 { k >= slot_count % 4 and code_in(byte, k) != 0 }
+  prove every k in 0..4 { code_of(update, first + k) == code_in(byte, k) }
 }

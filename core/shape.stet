@@ -209,8 +209,13 @@ fn link_siblings(edit slots: [Slot]) {
 
 // Returns how many bytes of values an update has for the slots from..to.
 pub inline fn Shape.values_size(self, update: [u8], from: Size, to: Size) -> Size {
-  var size: Size = 0
-  mask.each_word(update, from, to, (index, codes) => size += @words[index].values_size(codes))
+  var size: Size = 0, start = from
+  while start < to {
+    index = start / mask.slots_per_word
+    size += @words[index].values_size(mask.word_between(update, start, to))
+    start = (index + 1) * mask.slots_per_word
+  }
+
   size
 }
 
