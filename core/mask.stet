@@ -42,7 +42,7 @@ pub spec fn code_of(update: [u8], slot: Int) -> Code {
 }
 
 // One of the 32 codes in a word.
-pub spec fn code_in(word: u64, k: Int) -> Code {
+pub inline fn code_in(word: u64, k: Int) -> Code {
   if 0 <= k < 32 { (word >> (2 * k)) & 3 } else { 0 }
 }
 

@@ -4,6 +4,8 @@
 // before the contents of any. So a union's slots are one range, and a walk in slot order meets a
 // switch before anything that the switch affects.
 
+part sound
+
 import fnv
 import ./mask
 import ./numbers { Number, Width }
@@ -98,34 +100,51 @@ fn set_where(slots: [Slot], passes: fn(Slot) -> Bool) -> u64 {
   set
 }
 
-// Returns how many bytes of values go with these codes. The sum is under 2^37, so it never wraps.
+// Returns how many bytes of values go with these codes. The sum is under 2^38, so it never wraps.
 pub inline fn Word.values_size(self, codes: u64) -> Size {
+  proved require @size_planes.size <= 32
+  claim result == weighted(@size_planes, codes)
+  claim never panics
+
   var size = u64(0)
-  for plane in @size_planes { size = size *% 2 +% u64((codes & plane).count_ones()) }
+  for at, plane in @size_planes {
+    invariant size == weighted(@size_planes[..at], codes), size <= 64 * ((1 << at) - 1)
+
+    size = size *% 2 +% u64((codes & plane).count_ones())
+  }
+
   Size(Int(size))
 }
 
 pub type Shape {
-  pub readonly slots: List<Slot> = [],
-  pub readonly words: List<Word> = [],
-  pub readonly slot_by_path: Map<Text, Size> = Map(),
-  pub readonly record_size: Size = 0,
-  pub readonly max_update_size: Size = 0,
-  pub readonly fingerprint: u64 = 0,
+  pub readonly slots: List<Slot>,
+  pub readonly words: List<Word>,
+  pub readonly slot_by_path: Map<Text, Size>,
+  pub readonly record_size: Size,
+  pub readonly max_update_size: Size,
+  pub readonly fingerprint: u64,
 }
+  claim is_sound(@slots, @words, @record_size)
+  claim @words.size == (@slots.size + 31) / 32
+  claim @max_update_size == mask.size_for(@slots.size) + @slots.sum(slot => Int(slot.size))
+
+// The slots of a shape that's being built.
+data Draft { slots: List<Slot> = [], slot_by_path: Map<Text, Size> = Map() }
 
 pub fn Shape.new(parts: [Part]) -> Shape fails BadLayout {
-  var shape = Shape {}
-  shape.record_size = shape.add_parts(parts, prefix: "", parent: none, start: 0)
-  for first in 0..shape.slots.size by mask.slots_per_word {
-    edit slots = shape.slots[first..min(first + mask.slots_per_word, shape.slots.size)]
+  var draft = Draft {}, words = List<Word>()
+  record_size = draft.add_parts(parts, prefix: "", parent: none, start: 0)
+  for first in 0..draft.slots.size by mask.slots_per_word {
+    edit slots = draft.slots[first..min(first + mask.slots_per_word, draft.slots.size)]
     link_siblings(edit slots)
-    shape.words.push(Word(slots))
+    words.push(Word(slots))
   }
 
-  shape.max_update_size = mask.size_for(shape.slots.size) + shape.slots.sum(slot => Int(slot.size))
-  shape.fingerprint = fnv.hash_64("{parts}")
-  shape
+  Draft { slots, slot_by_path } = take draft
+  if not check_tables(slots, words, record_size) { panic("a layout's tables were built wrongly") }
+  max_update_size = mask.size_for(slots.size) + slots.sum(slot => Int(slot.size))
+  fingerprint = fnv.hash_64("{parts}")
+  Shape { slots, words, slot_by_path, record_size, max_update_size, fingerprint }
 }
 
 fn size_of(parts: [Part]) -> Size {
@@ -143,7 +162,7 @@ fn shared_size(members: [(Text, List<Part>)]) -> Size {
 }
 
 // Adds the slots of the parts that begin at `start` in the record, and returns where they end.
-fn Shape.add_parts(edit self, parts: [Part], prefix: Str, parent: Size?, start: Size) -> Size
+fn Draft.add_parts(edit self, parts: [Part], prefix: Str, parent: Size?, start: Size) -> Size
     fails BadLayout {
   var offset = start
   for part in parts {
@@ -159,7 +178,7 @@ fn Shape.add_parts(edit self, parts: [Part], prefix: Str, parent: Size?, start: 
 }
 
 // Returns the field's size.
-fn Shape.add_slot(edit self, path: Str, slot: Slot) -> Size fails BadLayout {
+fn Draft.add_slot(edit self, path: Str, slot: Slot) -> Size fails BadLayout {
   if @slot_by_path.has(path) { fail :repeated_name(path) }
   @slot_by_path[path] = @slots.size
   @slots.push(slot)
@@ -167,7 +186,7 @@ fn Shape.add_slot(edit self, path: Str, slot: Slot) -> Size fails BadLayout {
 }
 
 // Returns the union's size, including its tag.
-fn Shape.add_union(
+fn Draft.add_union(
   edit self,
   path: Str,
   members: [(Text, List<Part>)],
@@ -240,6 +259,13 @@ pub inline fn Shape.any_around(self, member: Size?, passes: fn(Size) -> Bool) ->
 // Whether the record is in this member, and in each member around it. With none, it always is.
 pub fn Shape.is_in(self, record: [u8], member: Size?) -> Bool {
   not @any_around(member, index => @slots[index].is_other_member(record))
+}
+
+pub inline fn Slot.is_member(self) -> Bool { @kind is :member(_, _) }
+
+// Where a field's bytes end in the record, or for a member, where its union's do.
+pub fn Slot.end(self) -> Int {
+  if @kind is :member(_, union) { @offset + 1 + union.size } else { @offset + @size }
 }
 
 // Whether this is a member, and its union's tag in the record isn't its own.
