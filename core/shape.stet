@@ -4,7 +4,7 @@
 // before the contents of any. So a union's slots are one range, and a walk in slot order meets a
 // switch before anything that the switch affects.
 
-part sound
+part sound, proofs/tree
 
 import fnv
 import ./mask

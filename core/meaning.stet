@@ -1,0 +1,181 @@
+// What an update means: README.md's format, in the words that the claims use. None of it runs.
+
+import ./mask { Code }
+import ./numbers { overwritten, sum_of, zeros }
+import ./shape { Shape, Slot }
+
+// What an update has for one slot. The value is empty unless the code calls for one.
+pub spec data Change { code: Code, value: [u8] }
+
+// Returns a Change for each slot. The values follow the mask, in slot order.
+pub spec fn unpacked(shape: Shape, update: [u8]) -> [Change] {
+  opaque
+
+  claim result.size == shape.slots.size
+  claim every i in 0..shape.slots.size { result[i] == change_at(shape, update, i) }
+
+  range_list(0, shape.slots.size).map(i => change_at(shape, update, i))
+}
+
+pub spec fn change_at(shape: Shape, update: [u8], index: Int) -> Change {
+  (start, end) = (value_start(shape, update, index), value_start(shape, update, index + 1))
+  Change {
+    code: mask.code_of(update, index),
+    value: if start <= end <= update.size { update[start..end] } else { [] },
+  }
+}
+
+// Where a slot's value begins, or would if it had one.
+pub spec fn value_start(shape: Shape, update: [u8], index: Int) -> Int {
+  claim result >= mask.size_for(shape.slots.size)
+
+  if index <= 0 { return mask.size_for(shape.slots.size) }
+  value_start(shape, update, index - 1) + size_at(shape, index - 1, mask.code_of(update, index - 1))
+}
+
+pub spec fn size_at(shape: Shape, index: Int, code: Code) -> Int {
+  if 0 <= index < shape.slots.size and mask.has_value(code) { shape.slots[index].size } else { 0 }
+}
+
+// Whether these bytes are an update at all, for any record.
+pub spec fn is_well_formed(shape: Shape, update: [u8]) -> Bool {
+  update.size == value_start(shape, update, shape.slots.size)
+    and is_padded(shape, update)
+    and is_valid(shape, unpacked(shape, update))
+}
+
+pub spec fn is_padded(shape: Shape, update: [u8]) -> Bool {
+  every k in shape.slots.size..4 * mask.size_for(shape.slots.size) { mask.code_of(update, k) == 0 }
+}
+
+pub spec fn is_valid(shape: Shape, changes: [Change]) -> Bool {
+  changes.size == shape.slots.size
+    and every i in 0..shape.slots.size { is_allowed(shape, changes, i) }
+}
+
+// The rules for one slot's code.
+pub spec fn is_allowed(shape: Shape, changes: [Change], index: Size) -> Bool {
+  opaque
+
+  require index < shape.slots.size
+
+  slot = shape.slots[index]
+  if slot.kind is :bytes and code(changes, index) == mask.add { return false }
+  if is_changed(shape, changes, index) and not ends_in(shape, changes, slot.parent) { return false }
+  if requires(shape, changes, index)
+      and slot.parent is some(parent)
+      and not requires(shape, changes, parent) {
+    return false
+  }
+
+  // A union has at most one requirement and one switch.
+  every other in shape.first(index)..index {
+    if shape.first(other) == shape.first(index) {
+      not (requires(shape, changes, other) and requires(shape, changes, index))
+        and not (switches(shape, changes, other) and switches(shape, changes, index))
+    }
+  }
+}
+
+pub spec fn code(changes: [Change], index: Int) -> Code {
+  if 0 <= index < changes.size { changes[index].code } else { 0 }
+}
+
+pub spec fn requires(shape: Shape, changes: [Change], index: Size) -> Bool {
+  index < shape.slots.size and shape.slots[index].is_member() and code(changes, index) is 1 | 3
+}
+
+pub spec fn switches(shape: Shape, changes: [Change], index: Size) -> Bool {
+  index < shape.slots.size and shape.slots[index].is_member() and code(changes, index) >= 2
+}
+
+// A requirement by itself changes nothing.
+pub spec fn is_changed(shape: Shape, changes: [Change], index: Size) -> Bool {
+  index < shape.slots.size and code(changes, index) > Int(shape.slots[index].is_member())
+}
+
+// Whether the slot is anywhere in a union that's switched.
+pub spec fn is_replaced(shape: Shape, changes: [Change], index: Size) -> Bool {
+  opaque
+
+  any member in 0..shape.slots.size {
+    switches(shape, changes, member) and shape.spans(member, index)
+  }
+}
+
+// Whether the changes make sure that a record ends up in this member. With none, it always does.
+pub spec fn ends_in(shape: Shape, changes: [Change], member: Size?) -> Bool {
+  index = member else return true
+  switches(shape, changes, index)
+    or (requires(shape, changes, index) and not is_replaced(shape, changes, index))
+}
+
+// Whether the record has the right size, and is in each member that the changes require.
+pub spec fn accepts(shape: Shape, changes: [Change], record: [u8]) -> Bool {
+  record.size == shape.record_size and every i in 0..shape.slots.size {
+    if requires(shape, changes, i) { has_tag(shape, record, i) }
+  }
+}
+
+pub spec fn has_tag(shape: Shape, record: [u8], member: Size) -> Bool {
+  shape.slots.get(member) is some(slot)
+    and slot.kind is :member(tag, _)
+    and record.get(slot.offset) == tag
+}
+
+// Whether the record is in this member, and in each member around it. With none, it always is.
+pub spec fn is_in(shape: Shape, record: [u8], member: Size?) -> Bool {
+  decreases if member is some(index) { index + 1 } else { 0 }
+
+  index = member else return true
+  has_tag(shape, record, index)
+    and shape.first(index) <= index
+    and is_in(shape, record, shape.slots[index].parent)
+}
+
+// The record after all of the changes, made one at a time in slot order.
+pub spec fn effect(shape: Shape, changes: [Change], record: [u8]) -> [u8] {
+  after(shape, changes, record, shape.slots.size)
+}
+
+// The same, for just the first `count` slots.
+pub spec fn after(shape: Shape, changes: [Change], record: [u8], count: Int) -> [u8] {
+  opaque
+
+  claim result.size == record.size
+
+  if count <= 0 { return record }
+  before = after(shape, changes, record, count - 1)
+  if count > min(shape.slots.size, changes.size) { return before }
+  changed(shape.slots[count - 1], changes[count - 1], before)
+}
+
+// The record after one change.
+pub spec fn changed(slot: Slot, change: Change, record: [u8]) -> [u8] {
+  opaque
+
+  claim result.size == record.size
+
+  overwritten(record, slot.offset, new_bytes(slot, change, bytes_at(slot, record)))
+}
+
+// What a change leaves in a field, or in a member's union, that held these bytes.
+pub spec fn new_bytes(slot: Slot, change: Change, bytes: [u8]) -> [u8] {
+  claim result.size == bytes.size
+
+  if slot.kind is :member(tag, _) {
+    return if change.code >= mask.switch { overwritten(zeros(bytes.size), 0, [tag]) } else { bytes }
+  }
+
+  match change.code {
+    0 => bytes
+    1 => sum_of(bytes, change.value)
+    2 => zeros(bytes.size)
+    else => overwritten(bytes, 0, change.value)
+  }
+}
+
+// A field's bytes, or those of a member's union.
+pub spec fn bytes_at(slot: Slot, record: [u8]) -> [u8] {
+  if slot.end() <= record.size { record[slot.offset..slot.end()] } else { [] }
+}
