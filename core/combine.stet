@@ -7,7 +7,7 @@
 import ./check { Rejected }
 import ./mask { Code }
 import ./numbers
-import ./shape { Shape, Union }
+import ./shape { Shape, Union, depth_bound, slot_has_tables, slot_is_placed }
 import ./undo
 
 // A well-formed update, at the start of a buffer that could hold any other.
@@ -32,16 +32,12 @@ pub fn Packed.replace_with_undo(edit self, shape: Shape, update: [u8], record: [
 }
 
 pub fn Packed.fold_in(edit self, shape: Shape, later: [u8]) fails Rejected {
-  var is_wrong = false, needs_more = false
-  check.well_formed(shape, later, index => match @code_to_meet(shape, index) {
-    none => is_wrong = true
-    some(code) => needs_more |= code != 0
-  })
-
-  if is_wrong { fail :wrong_member }
+  // A requirement that's met already is rated 0, and one that can't be met is rated highest.
+  needed = check.well_formed(shape, later, index => u8(@code_to_meet(shape, index) else 3))
+  if needed == 3 { fail :wrong_member }
 
   // The later requirements are judged against the earlier switches, so they have to go in first.
-  if needs_more { @merge_requirements(shape, later) }
+  if needed != 0 { @merge_requirements(shape, later) }
   @merge_changes(shape, later)
 }
 
@@ -66,8 +62,12 @@ pub fn Packed.require_in(edit self, shape: Shape, member: Size?) fails Rejected 
 // Returns what to add to a member's code so that this update is sure to leave a record in that
 // member. That's 0 if it's sure already, and none if it's sure to leave it in another.
 inline fn Packed.code_to_meet(self, shape: Shape, index: Size) -> Code? {
-  member = shape.slots[index]
-  :member(tag, union) = member.kind else panic("only a member can be required")
+  // These tests always pass, but the proof of check.well_formed can't see what its caller knows.
+  member = try shape.slots.get(index)
+  :member(tag, union) = member.kind else return none
+  if @buffer.size < mask.size_for(shape.slots.size) { return none }
+
+  proof slot_has_tables(shape, index)
   own = mask.code_at(@buffer, index)
   in_union = mask.merged_codes(@buffer, union.first, union.members_end)
   if mask.switches(in_union) {
@@ -75,7 +75,7 @@ inline fn Packed.code_to_meet(self, shape: Shape, index: Size) -> Code? {
   }
 
   // An outer switch has zeroed this union's tag, so switching to its first member changes nothing.
-  if shape.any_around(member.parent, outer => mask.switches(mask.code_at(@buffer, outer))) {
+  if @switches_around(shape, member.parent) {
     return if tag == 0 { mask.switch } else { none }
   }
 
@@ -84,6 +84,23 @@ inline fn Packed.code_to_meet(self, shape: Shape, index: Size) -> Code? {
   }
 
   mask.requirement
+}
+
+// Whether this update switches to the member, or to one around it.
+inline fn Packed.switches_around(self, shape: Shape, member: Size?) -> Bool {
+  proved require shape.has_member(member), shape.slots.size <= 4 * @buffer.size
+
+  var next = member
+  while next is some(index) {
+    invariant shape.has_member(next)
+    decreases depth_bound(next)
+
+    proof slot_is_placed(shape, index)
+    if mask.switches(mask.code_at(@buffer, index)) { return true }
+    next = shape.slots[index].parent
+  }
+
+  false
 }
 
 fn Packed.merge_requirements(edit self, shape: Shape, later: [u8]) {

@@ -131,8 +131,63 @@ pub inline fn each_busy_word<E>(update: [u8], slot_count: Size, visit: fn(Size, 
   }
 }
 
+// Returns the first word from this one on that isn't 0, or else the mask's last.
+pub inline fn next_busy_word(update: [u8], from: Size, word_count: Size) -> Size {
+  proved require from < word_count, 8 * (word_count - 1) <= update.size
+  claim from <= result < word_count
+  claim every k in 32 * from..32 * result { code_of(update, k) == 0 }
+  claim never panics
+
+  // Most of a wide mask is zeros, so this loop is kept as small as it can be.
+  var index = from
+  while index < word_count - 1 and update.load_le64(8 * index) == 0 {
+    invariant from <= index < word_count
+    invariant every k in 32 * from..32 * index { code_of(update, k) == 0 }
+
+    proof zero_word_has_no_codes(update, index)
+    index += 1
+  }
+
+  index
+}
+
 // Returns the low bit of each of these codes that isn't 0.
-pub inline fn touched(codes: u64) -> u64 { (codes | (codes >> 1)) & low_bits }
+pub inline fn touched(codes: u64) -> u64 {
+  claim every k in 0..32 { code_in(result, k) == u64(code_in(codes, k) != 0) }
+  claim result & ~low_bits == 0
+
+  (codes | (codes >> 1)) & low_bits
+}
+
+// Returns the first slot in a set, counting from the start of its word.
+pub inline fn first_in(left: u64) -> Size {
+  proved require left != 0, left & ~low_bits == 0
+  claim result < 32, code_in(left, result) == 1
+  claim every k in 0..32 { k >= result or code_in(left, k) == 0 }
+  claim every k in 0..32 {
+    code_in(left & (left - 1), k) == if k == result { 0 } else { code_in(left, k) }
+  }
+
+  claim never panics
+
+  left.trailing_zeros() / 2
+}
+
+// A word's codes are combined one by one.
+pub proof fn codes_are_separate(a: u64, b: u64) {
+  claim every k in 0..32 { code_in(a & b, k) == code_in(a, k) & code_in(b, k) }
+  claim every k in 0..32 { code_in(a & ~b, k) == code_in(a, k) & (3 - code_in(b, k)) }
+}
+
+proof fn zero_word_has_no_codes(update: [u8], index: Size) {
+  require 8 * index + 8 <= update.size, update.load_le64(8 * index) == 0
+  claim every k in 32 * index..32 * index + 32 { code_of(update, k) == 0 }
+
+  loaded_word_has_bytes(update, 8 * index)
+  prove every i in 8 * index..8 * index + 8 { update[i] == 0 } by {
+    prove update[i] == byte_of(0, i - 8 * index)
+  }
+}
 
 // Calls visit with each slot whose code isn't 0, in order.
 pub inline fn each_code(update: [u8], slot_count: Size, visit: fn(Size, Code)) {

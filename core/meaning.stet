@@ -2,7 +2,7 @@
 
 import ./mask { Code }
 import ./numbers { overwritten, sum_of, zeros }
-import ./shape { Shape, Slot }
+import ./shape { Shape, Slot, depth_bound }
 
 // What an update has for one slot. The value is empty unless the code calls for one.
 pub spec data Change { code: Code, value: [u8] }
@@ -125,7 +125,7 @@ pub spec fn has_tag(shape: Shape, record: [u8], member: Size) -> Bool {
 
 // Whether the record is in this member, and in each member around it. With none, it always is.
 pub spec fn is_in(shape: Shape, record: [u8], member: Size?) -> Bool {
-  decreases if member is some(index) { index + 1 } else { 0 }
+  decreases depth_bound(member)
 
   index = member else return true
   has_tag(shape, record, index)

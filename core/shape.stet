@@ -8,7 +8,9 @@ part sound, proofs/tree
 
 import fnv
 import ./mask
+import ./meaning { value_start }
 import ./numbers { Number, Width }
+import ./proofs/values { word_has_values }
 
 // A union's tag is one byte.
 const max_members = 256
@@ -228,10 +230,21 @@ fn link_siblings(edit slots: [Slot]) {
 
 // Returns how many bytes of values an update has for the slots from..to.
 pub inline fn Shape.values_size(self, update: [u8], from: Size, to: Size) -> Size {
+  proved require from <= to <= @slots.size <= 4 * update.size
+  claim result == value_start(self, update, to) - value_start(self, update, from)
+  claim never panics
+  claim terminates
+
   var size: Size = 0, start = from
   while start < to {
+    invariant from <= start
+    invariant size == value_start(self, update, min(start, to)) - value_start(self, update, from)
+    decreases to + 32 - start
+
     index = start / mask.slots_per_word
-    size += @words[index].values_size(mask.word_between(update, start, to))
+    codes = mask.word_between(update, start, to)
+    proof word_has_values(self, update, index, codes, start, min(32 * index + 32, to))
+    size += @words[index].values_size(codes)
     start = (index + 1) * mask.slots_per_word
   }
 
@@ -258,7 +271,7 @@ pub inline fn Shape.any_around(self, member: Size?, passes: fn(Size) -> Bool) ->
 
 // Whether the record is in this member, and in each member around it. With none, it always is.
 pub fn Shape.is_in(self, record: [u8], member: Size?) -> Bool {
-  not @any_around(member, index => @slots[index].is_other_member(record))
+  not @any_around(member, index => not @has_tag(record, index))
 }
 
 pub inline fn Slot.is_member(self) -> Bool { @kind is :member(_, _) }
@@ -268,9 +281,11 @@ pub fn Slot.end(self) -> Int {
   if @kind is :member(_, union) { @offset + 1 + union.size } else { @offset + @size }
 }
 
-// Whether this is a member, and its union's tag in the record isn't its own.
-pub inline fn Slot.is_other_member(self, record: [u8]) -> Bool {
-  @kind is :member(tag, _) and record[@offset] != tag
+// Whether this slot is a member, and the record has its tag. That ignores the members around it.
+pub inline fn Shape.has_tag(self, record: [u8], member: Size) -> Bool {
+  @slots.get(member) is some(slot)
+    and slot.kind is :member(tag, _)
+    and record.get(slot.offset) == tag
 }
 
 // How many bytes of value an update has for this slot, if it has this code.

@@ -139,7 +139,7 @@ pub fn is_in_word(slots: [Slot], words: [Word], index: Size) -> Bool {
 }
 
 // The number whose binary digits, which may be over 1, count the codes' bits in each plane.
-spec fn weighted(planes: [u64], codes: u64) -> Int {
+pub spec fn weighted(planes: [u64], codes: u64) -> Int {
   claim result >= 0
 
   last = planes.last() else return 0

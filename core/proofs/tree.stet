@@ -21,6 +21,17 @@ pub spec fn Shape.spans(self, outer: Size, inner: Size) -> Bool {
   @first(outer) <= inner < @past(outer)
 }
 
+// Whether this is the slot of a member, or none, which stands for the whole record.
+pub spec fn Shape.has_member(self, member: Size?) -> Bool {
+  index = member else return true
+  index < @slots.size and @slots[index].is_member()
+}
+
+// This gets smaller with each step from a member to its parent.
+pub spec fn depth_bound(member: Size?) -> Int {
+  if member is some(index) { index + 1 } else { 0 }
+}
+
 pub proof fn slot_is_placed(shape: Shape, index: Size) {
   require index < shape.slots.size
 
@@ -151,8 +162,7 @@ pub proof fn parts_are_apart(shape: Shape, a: Size, b: Size) {
 pub spec fn Shape.part_at(self, member: Size?, byte: Int) -> Size {
   opaque
 
-  require member is none
-    or (member is some(index) and index < @slots.size and @slots[index].is_member())
+  require @has_member(member)
   require area_start(@slots, member) <= byte < area_end(@slots, @record_size, member)
   claim result < @slots.size
       and @slots[result].parent == member
