@@ -6,6 +6,7 @@ import ./core/apply
 import ./core/check
 import ./core/combine { Packed }
 import ./core/mask
+import ./core/meaning { accepts, effect, is_well_formed, unpacked }
 import ./core/numbers
 import ./core/shape { Shape }
 import ./core/undo { loses_a_tag }
@@ -98,8 +99,18 @@ pub fn Layout.is_in(self, record: [u8], member: Member) -> Bool {
 
 // Applies a packed update in place. The update may be any bytes at all, as from the network.
 pub fn Layout.apply(self, update: [u8], edit record: [u8]) fails Rejected {
+  spec changes = unpacked(@shape, update)
+  spec is_update = is_well_formed(@shape, update)
+  claim succeeds == (is_update and accepts(@shape, changes, old record))
+  claim if succeeds { record == effect(@shape, changes, old record) }
+  claim if fails {
+    (fails :wrong_member) == (is_update and record.size == @shape.record_size)
+  }
+
   claim if fails { record == old record }
   claim never allocates
+  claim never panics
+  claim terminates
 
   check.applies(@shape, update, record)
   apply.write(@shape, update, edit record)

@@ -251,13 +251,6 @@ pub inline fn Shape.values_size(self, update: [u8], from: Size, to: Size) -> Siz
   size
 }
 
-// Calls visit with each of an update's changes, in order. That leaves out its requirements.
-pub inline fn Shape.each_change(self, update: [u8], visit: fn(Size, mask.Code)) {
-  mask.each_busy_word(update, @slots.size, (index, codes) => {
-    mask.each_code_in(index, codes & ~@words[index].members, visit)
-  })
-}
-
 // Whether the test passes for this member or for one around it. With none, there's nothing to test.
 pub inline fn Shape.any_around(self, member: Size?, passes: fn(Size) -> Bool) -> Bool {
   var next = member
@@ -271,7 +264,23 @@ pub inline fn Shape.any_around(self, member: Size?, passes: fn(Size) -> Bool) ->
 
 // Whether the record is in this member, and in each member around it. With none, it always is.
 pub fn Shape.is_in(self, record: [u8], member: Size?) -> Bool {
-  not @any_around(member, index => not @has_tag(record, index))
+  proved require @has_member(member)
+  claim result == meaning.is_in(self, record, member)
+  claim never panics
+  claim terminates
+
+  var next = member
+  while next is some(index) {
+    invariant @has_member(next),
+      meaning.is_in(self, record, next) == meaning.is_in(self, record, member)
+    decreases depth_bound(next)
+
+    proof slot_is_placed(self, index)
+    if not @has_tag(record, index) { return false }
+    next = @slots[index].parent
+  }
+
+  true
 }
 
 pub inline fn Slot.is_member(self) -> Bool { @kind is :member(_, _) }

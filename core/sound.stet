@@ -127,6 +127,7 @@ pub fn is_in_word(slots: [Slot], words: [Word], index: Size) -> Bool {
   word = words.get(index / 32) else return false
   k = index % 32
   mask.code_in(word.members, k) == u64(slot.is_member())
+    and word.members & ~mask.low_bits == 0
     and mask.code_in(word.bytes_fields, k) == u64(slot.kind is :bytes)
     and mask.code_in(word.in_unions, k) == u64(slot.is_member() or slot.parent is not none)
     and word.size_planes.size <= 32

@@ -1,8 +1,8 @@
 // Where an update's values are, and that the tables for a word of the mask add up their sizes.
 
 import ../mask { code_in, code_of, low_bits }
-import ../meaning { size_at, value_start }
-import ../shape { Shape, slot_is_in_word, weighted }
+import ../meaning { Change, is_allowed, is_well_formed, size_at, unpacked, value_start }
+import ../shape { Shape, has_shortcuts, slot_has_tables, slot_is_in_word, weighted }
 
 // Whether these are the codes of a word of the mask, with zeros for the slots outside from..to.
 pub spec fn has_codes(update: [u8], word_index: Int, codes: u64, from: Int, to: Int) -> Bool {
@@ -26,6 +26,24 @@ pub proof fn no_values_between(shape: Shape, update: [u8], from: Int, to: Int) {
   claim value_start(shape, update, from) == value_start(shape, update, to)
 
   if from < to { no_values_between(shape, update, from, to - 1) }
+}
+
+// What code needs to know in order to read one change of a well-formed update.
+pub proof fn value_is_at(shape: Shape, update: [u8], index: Size) {
+  require is_well_formed(shape, update), index < shape.slots.size
+
+  spec slot = shape.slots[index]
+  spec code = code_of(update, index)
+  spec at = value_start(shape, update, index)
+  claim value_start(shape, update, index + 1) == at + slot.value_size(code) <= update.size
+  claim unpacked(shape, update)[index]
+    == Change { code, value: update[at..at + slot.value_size(code)] }
+  claim code != mask.add or slot.kind is not :bytes
+  claim has_shortcuts(slot), slot.end() <= shape.record_size
+
+  values_are_in_order(shape, update, index + 1, shape.slots.size)
+  slot_has_tables(shape, index)
+  prove is_allowed(shape, unpacked(shape, update), index)
 }
 
 // No update is larger than the one that sets every field.
