@@ -68,7 +68,7 @@ pub spec fn merged_field(earlier: Change, later: Change) -> Change {
 }
 
 // Any two sets, clears or additions have the effect of the one that they're folded into.
-proof fn folding_is_exact(slot: Slot, earlier: Change, later: Change, bytes: [u8]) {
+proof fn fields_fold_exactly(slot: Slot, earlier: Change, later: Change, bytes: [u8]) {
   require has_shortcuts(slot), not slot.is_member(), bytes.size == slot.size
   require earlier.value.size == slot.value_size(earlier.code), is_change(slot, later)
   claim new_bytes(slot, merged_field(earlier, later), bytes)
@@ -243,7 +243,7 @@ proof fn field_has_its_effect(
   field_afterward(shape, merged, record, index)
   if slot.parent is some(parent) { others_stay_replaced(shape, changes, index, change, parent) }
   prove merged[index] == merged_field(changes[index], change)
-  folding_is_exact(
+  fields_fold_exactly(
     slot,
     changes[index],
     change,
