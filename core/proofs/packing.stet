@@ -1,0 +1,265 @@
+// How a list of changes is kept in a buffer, and what an edit of the buffer does to it.
+
+import ../mask { Code, code_of, is_recoded }
+import ../meaning { Change, code, is_valid, is_well_formed, size_at, unpacked, value_start }
+import ../shape { Shape, slot_is_placed }
+import ./meeting { with_bits }
+import ./merging { has_sizes, is_update }
+import ./values { value_is_at }
+
+pub spec fn mask_size(shape: Shape) -> Int { mask.size_for(shape.slots.size) }
+
+// The values of the slots from..to, end to end.
+pub spec fn values_of(changes: [Change], from: Int, to: Int) -> [u8] {
+  decreases to - from
+
+  if to <= from { return [] }
+  values_of(changes, from, to - 1) + if 0 < to <= changes.size { changes[to - 1].value } else { [] }
+}
+
+// Where a slot's value goes when the changes are packed.
+pub spec fn position(shape: Shape, changes: [Change], index: Int) -> Int {
+  mask_size(shape) + values_of(changes, 0, index).size
+}
+
+pub spec fn has_mask(shape: Shape, buffer: [u8], changes: [Change]) -> Bool {
+  mask_size(shape) <= buffer.size
+    and every k in 0..4 * mask_size(shape) { code_of(buffer, k) == code(changes, k) }
+}
+
+// Whether the buffer's first `size` bytes are these changes, packed.
+pub spec fn packs(shape: Shape, buffer: [u8], size: Int, changes: [Change]) -> Bool {
+  has_sizes(shape, changes)
+    and has_mask(shape, buffer, changes)
+    and mask_size(shape) <= size <= buffer.size
+    and buffer[mask_size(shape)..size] == values_of(changes, 0, changes.size)
+}
+
+pub proof fn values_split(changes: [Change], from: Int, middle: Int, to: Int) {
+  require from <= middle <= to
+  decreases to - middle
+  claim values_of(changes, from, to)
+    == values_of(changes, from, middle) + values_of(changes, middle, to)
+
+  if middle < to { values_split(changes, from, middle, to - 1) }
+}
+
+pub proof fn same_values(a: [Change], b: [Change], from: Int, to: Int) {
+  require 0 <= from <= to <= a.size,
+    a.size == b.size,
+    every i in from..to { a[i].value == b[i].value }
+  decreases to - from
+  claim values_of(a, from, to) == values_of(b, from, to)
+
+  if from < to { same_values(a, b, from, to - 1) }
+}
+
+pub proof fn no_values(changes: [Change], from: Int, to: Int) {
+  require 0 <= from <= to <= changes.size, every i in from..to { changes[i].value.size == 0 }
+  decreases to - from
+  claim values_of(changes, from, to) == []
+
+  if from < to { no_values(changes, from, to - 1) }
+}
+
+pub proof fn same_mask(shape: Shape, a: [u8], b: [u8]) {
+  require mask_size(shape) <= min(a.size, b.size), every i in 0..mask_size(shape) { a[i] == b[i] }
+  claim every k in 0..4 * mask_size(shape) { code_of(a, k) == code_of(b, k) } by {
+    unfold code_of(a, k)
+    unfold code_of(b, k)
+  }
+}
+
+pub proof fn positions_match(shape: Shape, buffer: [u8], changes: [Change], index: Size) {
+  require has_sizes(shape, changes), has_mask(shape, buffer, changes), index <= shape.slots.size
+  decreases index
+  claim value_start(shape, buffer, index) == position(shape, changes, index)
+
+  if index > 0 { positions_match(shape, buffer, changes, index - 1) }
+}
+
+// There's always room for a list of changes.
+pub proof fn position_fits(shape: Shape, changes: [Change], index: Size) {
+  require has_sizes(shape, changes), index <= shape.slots.size
+  claim position(shape, changes, index)
+    <= position(shape, changes, shape.slots.size)
+    <= shape.max_update_size
+
+  values_split(changes, 0, index, shape.slots.size)
+  values_fit_their_slots(shape, changes, shape.slots.size)
+}
+
+proof fn values_fit_their_slots(shape: Shape, changes: [Change], count: Size) {
+  require has_sizes(shape, changes), count <= shape.slots.size
+  claim values_of(changes, 0, count).size <= shape.slots[..count].sum(slot => Int(slot.size))
+
+  if count > 0 { values_fit_their_slots(shape, changes, count - 1) }
+}
+
+// Finds the values of the slots from..to in the buffer.
+pub proof fn values_are_at(
+  shape: Shape,
+  buffer: [u8],
+  size: Int,
+  changes: [Change],
+  from: Size,
+  to: Size,
+) {
+  require packs(shape, buffer, size, changes), from <= to <= shape.slots.size
+
+  spec (start, end) = (position(shape, changes, from), position(shape, changes, to))
+  claim start <= end <= size
+    and buffer[mask_size(shape)..start] == values_of(changes, 0, from)
+    and buffer[start..end] == values_of(changes, from, to)
+    and buffer[end..size] == values_of(changes, to, changes.size)
+
+  values_split(changes, 0, from, to)
+  values_split(changes, 0, to, changes.size)
+  three_parts(
+    buffer,
+    mask_size(shape),
+    size,
+    values_of(changes, 0, from),
+    values_of(changes, from, to),
+    values_of(changes, to, changes.size),
+  )
+}
+
+proof fn three_parts(bytes: [u8], from: Int, to: Int, a: [u8], b: [u8], c: [u8]) {
+  require 0 <= from <= to <= bytes.size, bytes[from..to] == a + b + c
+  claim bytes[from..from + a.size] == a, bytes[from + a.size..from + a.size + b.size] == b
+  claim bytes[from + a.size + b.size..to] == c
+}
+
+pub proof fn unpacking_undoes_packing(shape: Shape, buffer: [u8], size: Int, changes: [Change]) {
+  require packs(shape, buffer, size, changes)
+
+  spec update = buffer[..size]
+  claim unpacked(shape, update) == changes
+  claim is_well_formed(shape, update) == is_valid(shape, changes)
+
+  same_mask(shape, update, buffer)
+  prove has_mask(shape, update, changes)
+  prove every i in 0..changes.size { unpacked(shape, update)[i] == changes[i] } by {
+    positions_match(shape, update, changes, i)
+    positions_match(shape, update, changes, i + 1)
+    values_are_at(shape, buffer, size, changes, i, i + 1)
+    prove values_of(changes, i, i + 1) == changes[i].value
+    prove update[position(shape, changes, i)..position(shape, changes, i + 1)] == changes[i].value
+  }
+
+  prove unpacked(shape, update) == changes
+  positions_match(shape, update, changes, shape.slots.size)
+}
+
+pub proof fn well_formed_is_update(shape: Shape, update: [u8]) {
+  require is_well_formed(shape, update)
+  claim is_update(shape, unpacked(shape, update))
+
+  spec changes = unpacked(shape, update)
+  prove every i in 0..changes.size {
+    changes[i].value.size == size_at(shape, i, changes[i].code)
+  } by {
+    value_is_at(shape, update, i)
+  }
+}
+
+pub spec fn no_changes(shape: Shape) -> [Change] {
+  opaque
+
+  claim result.size == shape.slots.size,
+    every change in result { change == Change { code: 0, value: [] } }
+
+  range_list(0, shape.slots.size).map(_ => Change { code: 0, value: [] })
+}
+
+pub proof fn zeros_pack_nothing(shape: Shape, buffer: [u8]) {
+  require mask_size(shape) <= buffer.size, every i in 0..mask_size(shape) { buffer[i] == 0 }
+  claim packs(shape, buffer, mask_size(shape), no_changes(shape)),
+    is_valid(shape, no_changes(shape))
+
+  no_values(no_changes(shape), 0, shape.slots.size)
+  prove every k in 0..4 * mask_size(shape) { code_of(buffer, k) == 0 } by {
+    unfold code_of(buffer, k)
+  }
+
+  prove every i in 0..shape.slots.size { meaning.is_allowed(shape, no_changes(shape), i) }
+}
+
+// A member has no value, so a change to its code moves nothing.
+pub proof fn member_is_recoded(
+  shape: Shape,
+  before: [u8],
+  buffer: [u8],
+  size: Int,
+  changes: [Change],
+  index: Size,
+  bits: Code,
+) {
+  require packs(shape, before, size, changes),
+    index < shape.slots.size,
+    shape.slots[index].is_member()
+  require is_recoded(before, buffer, index, code_of(before, index) | bits)
+  claim packs(shape, buffer, size, with_bits(changes, index, bits))
+
+  slot_is_placed(shape, index)
+  same_values(changes, with_bits(changes, index, bits), 0, changes.size)
+  prove buffer[mask_size(shape)..size] == before[mask_size(shape)..size]
+  prove has_sizes(shape, with_bits(changes, index, bits))
+  prove has_mask(shape, buffer, with_bits(changes, index, bits))
+}
+
+// Whether the values outside at..old_end are kept, with those after it moved to begin at new_end.
+pub spec fn is_moved(
+  shape: Shape,
+  before: [u8],
+  size: Int,
+  buffer: [u8],
+  at: Int,
+  old_end: Int,
+  new_end: Int,
+) -> Bool {
+  mask_size(shape) <= at <= old_end <= size <= before.size
+    and at <= new_end
+    and size + new_end - old_end <= buffer.size
+    and buffer.size == before.size
+    and (every i in mask_size(shape)..at { buffer[i] == before[i] })
+    and every i in new_end..size + new_end - old_end { buffer[i] == before[i + old_end - new_end] }
+}
+
+// Replacing the changes from..to takes their new mask, and their new values in place of the old.
+pub proof fn values_are_replaced(
+  shape: Shape,
+  before: [u8],
+  size: Int,
+  changes: [Change],
+  buffer: [u8],
+  merged: [Change],
+  from: Size,
+  to: Size,
+) {
+  require packs(shape, before, size, changes),
+    has_sizes(shape, merged),
+    has_mask(shape, buffer, merged),
+    from <= to <= changes.size
+  require every i in 0..changes.size { from <= i < to or merged[i].value == changes[i].value }
+
+  spec (at, old_end) = (position(shape, changes, from), position(shape, changes, to))
+  spec new_end = at + values_of(merged, from, to).size
+
+  require is_moved(shape, before, size, buffer, at, old_end, new_end),
+    buffer[at..new_end] == values_of(merged, from, to)
+
+  claim packs(shape, buffer, size + new_end - old_end, merged)
+
+  spec new_size = size + new_end - old_end
+  values_are_at(shape, before, size, changes, from, to)
+  same_values(changes, merged, 0, from)
+  same_values(changes, merged, to, changes.size)
+  values_split(merged, 0, from, to)
+  values_split(merged, 0, to, changes.size)
+  prove buffer[mask_size(shape)..at] == before[mask_size(shape)..at]
+  prove buffer[new_end..new_size] == before[old_end..size]
+  prove buffer[mask_size(shape)..new_size]
+    == buffer[mask_size(shape)..at] + buffer[at..new_end] + buffer[new_end..new_size]
+}
