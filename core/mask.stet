@@ -151,6 +151,18 @@ pub inline fn next_busy_word(update: [u8], from: Size, word_count: Size) -> Size
   index
 }
 
+// Returns a word's first codes, with zeros for the rest.
+pub inline fn codes_before(codes: u64, count: Size) -> u64 {
+  proved require count < 32
+  claim every k in 0..32 {
+    code_in(result, k) == if k < count { code_in(codes, k) } else { 0 }
+  }
+
+  claim never panics
+
+  codes & ((u64(1) << (2 * count)) - 1)
+}
+
 // Returns the low bit of each of these codes that isn't 0.
 pub inline fn touched(codes: u64) -> u64 {
   claim every k in 0..32 { code_in(result, k) == u64(code_in(codes, k) != 0) }

@@ -3,8 +3,8 @@
 
 import ../mask { Code }
 import ../meaning {
-  Change, accepts, after, effect, ends_in, has_tag, is_allowed, is_changed, is_replaced, is_valid,
-  requires, size_at, switches,
+  Change, accepts, after, effect, ends_in, has_tag, is_allowed, is_changed, is_in, is_replaced,
+  is_valid, requires, size_at, switches,
 }
 import ../shape {
   Shape, depth_bound, ranges_nest, siblings_agree, slot_has_tables, slot_is_placed, spans_by_parent,
@@ -409,5 +409,65 @@ pub proof fn meeting_all(
     needs_are_independent(shape, changes, needs, 0, last, last)
     meeting_one(shape, before, last, record)
     if to_meet(shape, changes, last) is some(bits) { prove sure == with_bits(before, last, bits) }
+  }
+}
+
+// Whether the slot is this member, or one around it.
+pub spec fn is_around(shape: Shape, member: Size?, slot: Size) -> Bool {
+  decreases depth_bound(member)
+  claim if result { slot < depth_bound(member) }
+
+  index = member else return false
+  index < shape.slots.size
+    and shape.first(index) <= index
+    and (slot == index or is_around(shape, shape.slots[index].parent, slot))
+}
+
+// The needs of a change that's directly inside this member.
+pub spec fn around(shape: Shape, member: Size?) -> [Bool] {
+  opaque
+
+  claim result.size == shape.slots.size
+  claim every i in 0..shape.slots.size { result[i] == is_around(shape, member, i) }
+
+  range_list(0, shape.slots.size).map(i => is_around(shape, member, i))
+}
+
+pub proof fn around_are_needs(shape: Shape, member: Size?) {
+  require shape.has_member(member)
+  decreases depth_bound(member)
+  claim are_needs(shape, around(shape, member))
+
+  if member is some(index) {
+    spec parent = shape.slots[index].parent
+    slot_is_placed(shape, index)
+    around_are_needs(shape, parent)
+    prove every i in 0..shape.slots.size {
+      around(shape, member)[i] == (i == index or around(shape, parent)[i])
+    }
+
+    prove every i in 0..shape.slots.size {
+      if around(shape, parent)[i] { i < shape.first(index) and shape.first(i) <= i }
+    }
+
+    if parent is some(outer) { prove around(shape, parent)[outer] }
+  }
+}
+
+pub proof fn tags_around(shape: Shape, record: [u8], member: Size?) {
+  require shape.has_member(member)
+  decreases depth_bound(member)
+  claim has_tags(shape, record, around(shape, member), shape.slots.size)
+    == is_in(shape, record, member)
+
+  if member is some(index) {
+    spec parent = shape.slots[index].parent
+    slot_is_placed(shape, index)
+    tags_around(shape, record, parent)
+    prove every i in 0..shape.slots.size {
+      around(shape, member)[i] == (i == index or around(shape, parent)[i])
+    }
+
+    prove around(shape, member)[index]
   }
 }
