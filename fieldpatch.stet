@@ -6,9 +6,12 @@ import ./core/apply
 import ./core/check
 import ./core/combine { Packed }
 import ./core/mask
-import ./core/meaning { accepts, effect, is_well_formed, unpacked }
-import ./core/numbers
-import ./core/shape { Shape }
+import ./core/meaning {
+  Change, bytes_at, is_well_formed, outcome, outcome_in, outcome_of_both, outcome_with,
+}
+import ./core/numbers { bytes_of, number_of }
+import ./core/proofs/packing { every_record_is_kept }
+import ./core/shape { Shape, slot_has_tables, slot_is_placed }
 import ./core/undo { loses_a_tag }
 
 pub type Number = numbers.Number
@@ -25,6 +28,22 @@ pub type Layout { shape: Frozen<Shape> }
 pub type NumberField { fingerprint: u64, slot: Size, number: Number }
 pub type BytesField { fingerprint: u64, slot: Size }
 pub type Member { fingerprint: u64, slot: Size }
+
+// Two layouts' fingerprints could be the same by chance, so these look at the slot too.
+inline fn NumberField.is_in(self, shape: Shape) -> Bool {
+  @fingerprint == shape.fingerprint
+    and shape.slots.get(@slot) is some(slot)
+    and slot.kind is :number(number)
+    and number == @number
+}
+
+inline fn BytesField.is_in(self, shape: Shape) -> Bool {
+  @fingerprint == shape.fingerprint and shape.slots.get(@slot) is some(slot) and slot.kind is :bytes
+}
+
+inline fn Member.is_in(self, shape: Shape) -> Bool {
+  @fingerprint == shape.fingerprint and shape.slots.get(@slot) is some(slot) and slot.is_member()
+}
 
 // The layout has nothing at this path, or has another kind of thing there.
 pub data NotFound { path: Text }
@@ -74,8 +93,18 @@ fn Layout.slot_at(self, path: Str) -> Size fails NotFound {
 
 // Returns none if the field belongs to a member that the record isn't in.
 pub fn Layout.get(self, record: [u8], field: NumberField) -> i128? {
-  require field.fingerprint == @shape.fingerprint, record.size == @shape.record_size
+  require field.is_in(@shape), record.size == @shape.record_size
+  claim result
+    == if @is_using(record, field.slot) {
+      some(field.number.value_of(number_of(bytes_at(@shape.slots[field.slot], record))))
+    } else {
+      none
+    }
 
+  claim never panics
+
+  proof slot_is_placed(@shape, field.slot)
+  proof slot_has_tables(@shape, field.slot)
   slot = @shape.slots[field.slot]
   if not @shape.is_in(record, slot.parent) { return none }
   field.number.value_of(numbers.load(record, slot.offset, field.number.size))
@@ -84,28 +113,40 @@ pub fn Layout.get(self, record: [u8], field: NumberField) -> i128? {
 // Returns none if the field belongs to a member that the record isn't in.
 pub fn Layout.get_bytes(self, record: [u8], field: BytesField) -> [u8]? {
   from record
-  require field.fingerprint == @shape.fingerprint, record.size == @shape.record_size
+  require field.is_in(@shape), record.size == @shape.record_size
+  claim result
+    == if @is_using(record, field.slot) {
+      some(bytes_at(@shape.slots[field.slot], record))
+    } else {
+      none
+    }
 
+  claim never panics
+
+  proof slot_is_placed(@shape, field.slot)
   slot = @shape.slots[field.slot]
   if not @shape.is_in(record, slot.parent) { return none }
   record[slot.offset..slot.offset + slot.size]
 }
 
 pub fn Layout.is_in(self, record: [u8], member: Member) -> Bool {
-  require member.fingerprint == @shape.fingerprint, record.size == @shape.record_size
+  require member.is_in(@shape), record.size == @shape.record_size
+  claim result == meaning.is_in(@shape, record, member.slot)
+  claim never panics
 
   @shape.is_in(record, member.slot)
 }
 
+// Whether the record is in each member around this slot.
+spec fn Layout.is_using(self, record: [u8], index: Size) -> Bool {
+  index < @shape.slots.size and meaning.is_in(@shape, record, @shape.slots[index].parent)
+}
+
 // Applies a packed update in place. The update may be any bytes at all, as from the network.
 pub fn Layout.apply(self, update: [u8], edit record: [u8]) fails Rejected {
-  spec changes = unpacked(@shape, update)
-  spec is_update = is_well_formed(@shape, update)
-  claim succeeds == (is_update and accepts(@shape, changes, old record))
-  claim if succeeds { record == effect(@shape, changes, old record) }
-  claim if fails {
-    (fails :wrong_member) == (is_update and record.size == @shape.record_size)
-  }
+  spec is_for_a_record = is_well_formed(@shape, update) and (old record).size == @shape.record_size
+  claim outcome(@shape, update, old record) == if succeeds { some(record) } else { none }
+  claim if fails { (fails :wrong_member) == is_for_a_record }
 
   claim if fails { record == old record }
   claim never allocates
@@ -133,38 +174,90 @@ pub fn Layout.apply_with_undo(self, update: [u8], edit record: [u8], edit undo: 
 // An update that more can be folded into. It's always packed and ready to send, and it starts with
 // room for the layout's largest update, so it never allocates again.
 pub type Update { shape: Frozen<Shape>, packed: Packed }
+  claim @packed.is_for(@shape)
+  claim every method { identical(@shape, old @shape) }
 
 // Returns an update that does nothing.
 pub fn Update.new(layout: Layout) -> Update {
+  claim identical(result.shape, layout.shape), result.does_nothing()
+
+  proof every_record_is_kept(layout.shape)
+
   Update { shape: layout.shape, packed: Packed.new(layout.shape) }
 }
 
-pub fn Update.bytes(self) -> [u8] { @packed.bytes() }
+pub fn Update.bytes(self) -> [u8] {
+  claim result == @packed.bytes(), is_well_formed(@shape, result)
+  claim never panics
+
+  @packed.bytes()
+}
+
+spec fn Update.does_nothing(self) -> Bool {
+  every record: List<u8> {
+    record.size != @shape.record_size or outcome(@shape, @bytes(), record) == some(record)
+  }
+}
 
 // Makes this an update that does nothing, as after it has been sent.
 pub fn Update.reset(edit self) {
+  claim @does_nothing()
   claim never allocates
+  claim never panics
 
+  proof every_record_is_kept(@shape)
   @packed.reset(@shape)
 }
 
 // Gives this update the effect of itself and then the later one, which may be any bytes at all. It
 // fails with :wrong_member if no record could accept them both.
 pub fn Update.fold_in(edit self, later: [u8]) fails Rejected {
+  claim every record: List<u8> {
+    outcome_of_both(@shape, (old self).bytes(), later, record) == @outcome_if(succeeds, record)
+  }
+
+  claim if fails { (fails :wrong_member) == is_well_formed(@shape, later) }
   claim if fails { identical(self, old self) }
   claim never allocates
+  claim never panics
+  claim terminates
 
   @packed.fold_in(@shape, later)
+}
+
+// A call that's refused stands for an update that every record rejects.
+spec fn Update.outcome_if(self, succeeded: Bool, record: [u8]) -> [u8]? {
+  if succeeded { outcome(@shape, @bytes(), record) } else { none }
+}
+
+// Whether this update does to every record what the earlier one and then this change would.
+spec fn Update.adds_change(
+  self,
+  earlier: Update,
+  index: Size,
+  change: Change,
+  succeeded: Bool,
+) -> Bool {
+  every record: List<u8> {
+    outcome_with(@shape, earlier.bytes(), index, change, record) == @outcome_if(succeeded, record)
+  }
 }
 
 // Each call below takes effect after what's in the update already, and makes the update require the
 // members around what it changes. It fails with :wrong_member if the update has ruled one out.
 
 pub fn Update.set(edit self, field: NumberField, value: i128) fails DoesNotFit | Rejected {
-  require field.fingerprint == @shape.fingerprint
+  require field.is_in(@shape)
+  spec change = Change { code: mask.set, value: bytes_of(u64.wrap(value), field.number.size) }
+  claim (fails DoesNotFit) == (not field.number.holds(value))
+  claim fails DoesNotFit or @adds_change(old self, field.slot, change, succeeds)
   claim if fails { identical(self, old self) }
   claim never allocates
+  claim never panics
+  claim terminates
 
+  proof slot_has_tables(@shape, field.slot)
+  proof numbers.first_bytes(u64.wrap(value), field.number.size)
   if not field.number.holds(value) { fail DoesNotFit {} }
   @packed.change(@shape, field.slot, mask.set, u64.wrap(value).le_bytes())
 }
@@ -172,53 +265,80 @@ pub fn Update.set(edit self, field: NumberField, value: i128) fails DoesNotFit |
 // The amount may be negative, and the sum wraps at the field's width. An amount that would wrap
 // whatever the field held doesn't fit.
 pub fn Update.add(edit self, field: NumberField, amount: i128) fails DoesNotFit | Rejected {
-  require field.fingerprint == @shape.fingerprint
+  require field.is_in(@shape)
+  spec change = Change { code: mask.add, value: bytes_of(u64.wrap(amount), field.number.size) }
+  claim (fails DoesNotFit) == (max(amount, -amount) >= 1 << (8 * field.number.size))
+  claim fails DoesNotFit or @adds_change(old self, field.slot, change, succeeds)
   claim if fails { identical(self, old self) }
   claim never allocates
+  claim never panics
+  claim terminates
 
+  proof slot_has_tables(@shape, field.slot)
+  proof numbers.first_bytes(u64.wrap(amount), field.number.size)
   if not (-field.number.span() < amount < field.number.span()) { fail DoesNotFit {} }
   @packed.change(@shape, field.slot, mask.add, u64.wrap(amount).le_bytes())
 }
 
 pub fn Update.clear(edit self, field: NumberField) fails Rejected {
-  require field.fingerprint == @shape.fingerprint
+  require field.is_in(@shape)
+  claim @adds_change(old self, field.slot, Change { code: mask.clear, value: [] }, succeeds)
   claim if fails { identical(self, old self) }
   claim never allocates
+  claim never panics
+  claim terminates
 
   @packed.change(@shape, field.slot, mask.clear, [])
 }
 
 pub fn Update.set_bytes(edit self, field: BytesField, value: [u8]) fails DoesNotFit | Rejected {
-  require field.fingerprint == @shape.fingerprint
+  require field.is_in(@shape)
+  claim (fails DoesNotFit) == (value.size != @shape.slots[field.slot].size)
+  claim fails DoesNotFit
+    or @adds_change(old self, field.slot, Change { code: mask.set, value }, succeeds)
   claim if fails { identical(self, old self) }
   claim never allocates
+  claim never panics
+  claim terminates
 
   if value.size != @shape.slots[field.slot].size { fail DoesNotFit {} }
   @packed.change(@shape, field.slot, mask.set, value)
 }
 
 pub fn Update.clear_bytes(edit self, field: BytesField) fails Rejected {
-  require field.fingerprint == @shape.fingerprint
+  require field.is_in(@shape)
+  claim @adds_change(old self, field.slot, Change { code: mask.clear, value: [] }, succeeds)
   claim if fails { identical(self, old self) }
   claim never allocates
+  claim never panics
+  claim terminates
 
   @packed.change(@shape, field.slot, mask.clear, [])
 }
 
 // Puts the union in this member with all of its bytes zero, whichever member it was in.
 pub fn Update.switch_to(edit self, member: Member) fails Rejected {
-  require member.fingerprint == @shape.fingerprint
+  require member.is_in(@shape)
+  claim @adds_change(old self, member.slot, Change { code: mask.switch, value: [] }, succeeds)
   claim if fails { identical(self, old self) }
   claim never allocates
+  claim never panics
+  claim terminates
 
   @packed.change(@shape, member.slot, mask.switch, [])
 }
 
 // Changes nothing, but has the update rejected unless the record is in this member at this point.
 pub fn Update.require_in(edit self, member: Member) fails Rejected {
-  require member.fingerprint == @shape.fingerprint
+  require member.is_in(@shape)
+  claim every record: List<u8> {
+    outcome_in(@shape, (old self).bytes(), member.slot, record) == @outcome_if(succeeds, record)
+  }
+
   claim if fails { identical(self, old self) }
   claim never allocates
+  claim never panics
+  claim terminates
 
   @packed.require_in(@shape, member.slot)
 }

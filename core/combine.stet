@@ -4,20 +4,21 @@
 // after its switches. So a switch discards the earlier changes inside its union, but has to keep
 // the earlier requirements, or the result would be accepted where its parts weren't.
 //
-// The claims here say which list of changes each call leaves. proofs/ shows what those lists do.
+// The private calls claim which list of changes they leave, and proofs/ shows what those lists do.
 
 part proofs/combining
 
 import ./check { Rejected }
 import ./mask { Code, code_of }
 import ./meaning {
-  Change, is_changed, is_valid, is_well_formed, requires, switches, unpacked, value_start,
+  Change, is_changed, is_valid, is_well_formed, outcome, outcome_in, outcome_of_both, outcome_with,
+  requires, switches, unpacked, value_start,
 }
 import ./numbers
 import ./proofs/effects { is_switched, reaches }
 import ./proofs/folding {
-  can_fold, folded, folding_is_valid, is_ready, needs_of, next_change_fits, requirements_are_needs,
-  with_changes,
+  can_fold, changing_is_exact, folded, folding_is_exact, folding_is_valid, requiring_is_exact,
+  is_ready, needs_of, next_change_fits, requirements_are_needs, with_changes,
 }
 import ./proofs/meeting {
   are_needs, around, around_are_needs, can_meet, is_around, is_required, meeting_all, met,
@@ -88,6 +89,16 @@ pub fn Packed.fold_in(edit self, shape: Shape, later: [u8]) fails Rejected {
     @holds(shape, folded(shape, ours, theirs)) and @is_for(shape)
   }
 
+  claim every record: List<u8> {
+    outcome_of_both(shape, (old self).bytes(), later, record)
+      == if succeeds { outcome(shape, @bytes(), record) } else { none }
+  } by {
+    if is_well_formed(shape, later) {
+      packing.well_formed_is_update(shape, later)
+      folding_is_exact(shape, ours, theirs, record)
+    }
+  }
+
   claim if fails {
     identical(self, old self) and (fails :wrong_member) == is_well_formed(shape, later)
   }
@@ -126,10 +137,16 @@ pub fn Packed.change(edit self, shape: Shape, index: Size, code: Code, value: [u
     index < shape.slots.size,
     shape.slots[index].value_size(code) <= value.size
   proved require is_change(shape.slots[index], change)
-  claim succeeds == can_meet(shape, ours, needs, shape.slots.size)
   claim if succeeds {
     @holds(shape, with_change(shape, met(shape, ours, needs, 0, shape.slots.size), index, change))
       and @is_for(shape)
+  }
+
+  claim every record: List<u8> {
+    outcome_with(shape, (old self).bytes(), index, change, record)
+      == if succeeds { outcome(shape, @bytes(), record) } else { none }
+  } by {
+    changing_is_exact(shape, ours, index, change, record)
   }
 
   claim if fails { identical(self, old self) and fails :wrong_member }
@@ -155,6 +172,13 @@ pub fn Packed.require_in(edit self, shape: Shape, member: Size?) fails Rejected 
     @holds(shape, met(shape, ours, needs, 0, count))
       and @is_for(shape)
       and meaning.ends_in(shape, @changes(shape), member)
+  }
+
+  claim every record: List<u8> {
+    outcome_in(shape, (old self).bytes(), member, record)
+      == if succeeds { outcome(shape, @bytes(), record) } else { none }
+  } by {
+    requiring_is_exact(shape, ours, member, record)
   }
 
   claim if fails { identical(self, old self) and fails :wrong_member }

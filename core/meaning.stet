@@ -4,6 +4,36 @@ import ./mask { Code }
 import ./numbers { overwritten, sum_of, zeros }
 import ./shape { Shape, Slot, depth_bound }
 
+// The record that an update leaves, or none if it's rejected.
+pub spec fn outcome(shape: Shape, update: [u8], record: [u8]) -> [u8]? {
+  changes = unpacked(shape, update)
+  if not is_well_formed(shape, update) or not accepts(shape, changes, record) { return none }
+  effect(shape, changes, record)
+}
+
+// The same for two updates in order, which is none if either is rejected.
+pub spec fn outcome_of_both(shape: Shape, earlier: [u8], later: [u8], record: [u8]) -> [u8]? {
+  outcome(shape, later, try outcome(shape, earlier, record))
+}
+
+// The record that an update leaves, or none unless that's in this member.
+pub spec fn outcome_in(shape: Shape, update: [u8], member: Size?, record: [u8]) -> [u8]? {
+  left = try outcome(shape, update, record)
+  if is_in(shape, left, member) { left } else { none }
+}
+
+// The record after an update and then one change, or none if the change's slot isn't in use.
+pub spec fn outcome_with(
+  shape: Shape,
+  update: [u8],
+  index: Size,
+  change: Change,
+  record: [u8],
+) -> [u8]? {
+  slot = try shape.slots.get(index)
+  changed(slot, change, try outcome_in(shape, update, slot.parent, record))
+}
+
 // What an update has for one slot. The value is empty unless the code calls for one.
 pub spec data Change { code: Code, value: [u8] }
 

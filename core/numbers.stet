@@ -142,15 +142,26 @@ fn add_in_short(edit number: [u8], amount: u64, is_kept: Bool) {
 }
 
 // Returns how many values the number can hold.
-pub fn Number.span(self) -> i128 { i128(all_ones[@size]) + 1 }
+pub fn Number.span(self) -> i128 {
+  claim result == 1 << (8 * @size)
+
+  i128(all_ones[@size]) + 1
+}
 
 pub fn Number.holds(self, value: i128) -> Bool {
+  spec count = 1 << (8 * @size)
+  claim result == if @is_signed { -count <= 2 * value < count } else { 0 <= value < count }
+
   lowest = if @is_signed { -@span() / 2 } else { 0 }
   lowest <= value < lowest + @span()
 }
 
 // Returns the value that's stored as these bits.
 pub fn Number.value_of(self, bits: u64) -> i128 {
+  claim if bits < @span() {
+    @holds(result) and (result == bits or result == bits - @span())
+  }
+
   if @holds(bits) { bits } else { i128(bits) - @span() }
 }
 
@@ -277,4 +288,8 @@ proof fn byte_is_rotated(a: u64, b: u64, by: Int, i: Int, k: Int) {
   require 0 <= by <= 8, 0 <= i < 8, k == (i + 8 - by) % 8
   claim byte_of(a.rotate_right(8 * by), k) == byte_of(a, i)
   claim byte_of(b.rotate_left(8 * by), i) == byte_of(b, k)
+}
+
+pub proof fn first_bytes(number: u64, size: Width) {
+  claim number.le_bytes()[..size] == bytes_of(number, size)
 }

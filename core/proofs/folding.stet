@@ -1,14 +1,16 @@
 // A folded update has the effect of its two parts in order, and is accepted where they both are.
 
 import ../meaning {
-  Change, accepts, after, effect, ends_in, is_allowed, is_changed, is_replaced, is_valid, requires,
-  size_at, switches,
+  Change, accepts, after, changed, effect, ends_in, is_allowed, is_changed, is_in, is_replaced,
+  is_valid, requires, size_at, switches,
 }
 import ../shape { Shape, ranges_nest, slot_is_placed }
 import ./effects {
   a_switch_replaces, changes_are_reached, no_changes_between, one_member, one_more_change, reaches,
 }
-import ./meeting { are_needs, can_meet, has_tags, meeting_all, met }
+import ./meeting {
+  are_needs, around, around_are_needs, can_meet, has_tags, meeting_all, met, tags_around,
+}
 import ./merging {
   a_change_has_its_effect, a_change_keeps_it_valid, is_change, is_update, with_change,
 }
@@ -209,5 +211,57 @@ pub proof fn folding_is_exact(shape: Shape, earlier: [Change], later: [Change], 
     changes_stay_valid(shape, sure, later, shape.slots.size)
     changes_have_their_effect(shape, sure, later, shape.slots.size, record)
     prove accepts(shape, both, record) == accepts(shape, sure, record)
+  }
+}
+
+pub proof fn requiring_is_exact(shape: Shape, changes: [Change], member: Size?, record: [u8]) {
+  require is_update(shape, changes), shape.has_member(member)
+
+  spec needs = around(shape, member)
+  spec sure = met(shape, changes, needs, 0, shape.slots.size)
+  spec passes =
+    accepts(shape, changes, record) and is_in(shape, effect(shape, changes, record), member)
+  claim passes
+    == (can_meet(shape, changes, needs, shape.slots.size) and accepts(shape, sure, record))
+  claim if can_meet(shape, changes, needs, shape.slots.size) {
+    is_update(shape, sure) and ends_in(shape, sure, member)
+  }
+
+  claim if passes {
+    effect(shape, sure, record) == effect(shape, changes, record)
+  }
+
+  around_are_needs(shape, member)
+  meeting_all(shape, changes, needs, shape.slots.size, record)
+  tags_around(shape, effect(shape, changes, record), member)
+}
+
+pub proof fn changing_is_exact(
+  shape: Shape,
+  changes: [Change],
+  index: Size,
+  change: Change,
+  record: [u8],
+) {
+  require is_update(shape, changes), index < shape.slots.size, is_change(shape.slots[index], change)
+
+  spec slot = shape.slots[index]
+  spec needs = around(shape, slot.parent)
+  spec sure = met(shape, changes, needs, 0, shape.slots.size)
+  spec merged = with_change(shape, sure, index, change)
+  spec passes =
+    accepts(shape, changes, record) and is_in(shape, effect(shape, changes, record), slot.parent)
+  claim passes
+    == (can_meet(shape, changes, needs, shape.slots.size) and accepts(shape, merged, record))
+  claim if passes {
+    effect(shape, merged, record) == changed(slot, change, effect(shape, changes, record))
+  }
+
+  slot_is_placed(shape, index)
+  requiring_is_exact(shape, changes, slot.parent, record)
+  if can_meet(shape, changes, needs, shape.slots.size) {
+    a_change_keeps_it_valid(shape, sure, index, change)
+    prove accepts(shape, merged, record) == accepts(shape, sure, record)
+    if passes { a_change_has_its_effect(shape, sure, index, change, record) }
   }
 }

@@ -1,8 +1,11 @@
 // How a list of changes is kept in a buffer, and what an edit of the buffer does to it.
 
 import ../mask { Code, code_of, is_recoded }
-import ../meaning { Change, code, is_valid, is_well_formed, size_at, unpacked, value_start }
+import ../meaning {
+  Change, accepts, code, effect, is_valid, is_well_formed, size_at, unpacked, value_start,
+}
 import ../shape { Shape, slot_is_placed }
+import ./effects { no_changes_between }
 import ./meeting { with_bits }
 import ./merging { has_sizes, is_update }
 import ./values { value_is_at }
@@ -171,6 +174,16 @@ pub spec fn no_changes(shape: Shape) -> [Change] {
     every change in result { change == Change { code: 0, value: [] } }
 
   range_list(0, shape.slots.size).map(_ => Change { code: 0, value: [] })
+}
+
+pub proof fn every_record_is_kept(shape: Shape) {
+  claim every record: List<u8> {
+    record.size != shape.record_size
+      or (accepts(shape, no_changes(shape), record)
+        and effect(shape, no_changes(shape), record) == record)
+  } by {
+    no_changes_between(shape, no_changes(shape), record, 0, shape.slots.size)
+  }
 }
 
 pub proof fn zeros_pack_nothing(shape: Shape, buffer: [u8]) {
