@@ -163,6 +163,21 @@ pub spec fn is_in(shape: Shape, record: [u8], member: Size?) -> Bool {
     and is_in(shape, record, shape.slots[index].parent)
 }
 
+// Whether a switch would overwrite a tag that's in use and names no member.
+pub spec fn loses_a_tag(shape: Shape, changes: [Change], record: [u8]) -> Bool {
+  any i in 0..shape.slots.size {
+    is_replaced(shape, changes, i) and has_unknown_tag(shape, record, i)
+  }
+}
+
+pub spec fn has_unknown_tag(shape: Shape, record: [u8], index: Size) -> Bool {
+  shape.slots.get(index) is some(slot)
+    and slot.kind is :member(_, union)
+    and is_in(shape, record, slot.parent)
+    and record.get(slot.offset) is some(tag)
+    and tag >= union.members_end - union.first
+}
+
 // The record after all of the changes, made one at a time in slot order.
 pub spec fn effect(shape: Shape, changes: [Change], record: [u8]) -> [u8] {
   after(shape, changes, record, shape.slots.size)

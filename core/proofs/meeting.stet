@@ -327,7 +327,7 @@ proof fn meeting_by_switch(shape: Shape, changes: [Change], index: Size, record:
   }
 }
 
-proof fn zeroed_union_is_unchanged(shape: Shape, changes: [Change], index: Size) {
+pub proof fn zeroed_union_is_unchanged(shape: Shape, changes: [Change], index: Size) {
   require is_valid(shape, changes),
     is_zeroed(shape, changes, index),
     shape.slots[index].is_member(),
