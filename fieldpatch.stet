@@ -7,10 +7,12 @@ import ./core/check
 import ./core/combine { Packed }
 import ./core/mask
 import ./core/meaning {
-  Change, bytes_at, is_well_formed, outcome, outcome_in, outcome_of_both, outcome_with,
+  Change, bytes_at, is_well_formed, outcome, outcome_in, outcome_of_both, outcome_with, requires,
+  unpacked,
 }
 import ./core/numbers { bytes_of, number_of }
-import ./core/proofs/packing { every_record_is_kept }
+import ./core/proofs/packing { every_record_is_kept, well_formed_is_update }
+import ./core/proofs/undoing { undo_is_accepted, undo_is_exact }
 import ./core/shape { Shape, slot_has_tables, slot_is_placed }
 import ./core/undo { loses_a_tag }
 
@@ -161,12 +163,36 @@ pub fn Layout.apply(self, update: [u8], edit record: [u8]) fails Rejected {
 // addition is undone by the opposite addition, so that keeps any others that were made since.
 pub fn Layout.apply_with_undo(self, update: [u8], edit record: [u8], edit undo: Update)
     fails Rejected {
-  require undo.shape.fingerprint == @shape.fingerprint
+  require undo.shape.fingerprint == @shape.fingerprint, undo.packed.has_room_for(@shape)
+  spec changes = unpacked(@shape, update)
+  spec applied = outcome(@shape, update, old record)
+  claim succeeds == (applied is not none and not meaning.loses_a_tag(@shape, changes, old record))
+  claim if succeeds {
+    applied == some(record) and outcome(@shape, undo.bytes(), record) == some(old record)
+  }
+
+  // The undo requires just the members that the update names and leaves the record in.
+  claim if succeeds {
+    every i in 0..@shape.slots.size {
+      requires(@shape, unpacked(@shape, undo.bytes()), i)
+        == (changes[i].code != 0 and meaning.is_in(@shape, record, i))
+    }
+  }
+
+  claim if succeeds { identical(undo.shape, @shape) }
   claim if fails { record == old record and identical(undo, old undo) }
   claim never allocates
+  claim never panics
+  claim terminates
 
   check.applies(@shape, update, record)
   if loses_a_tag(@shape, update, record) { fail :unknown_tag }
+  proof well_formed_is_update(@shape, update)
+  proof undo_is_accepted(@shape, changes, record)
+  proof undo_is_exact(@shape, changes, record)
+
+  // The two shapes are alike unless their fingerprints collide, and this makes it certain.
+  undo.shape = @shape
   undo.packed.replace_with_undo(@shape, update, record)
   apply.write(@shape, update, edit record)
 }

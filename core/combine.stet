@@ -28,6 +28,7 @@ import ./proofs/merging {
   a_change_keeps_it_valid, has_sizes, is_change, is_update, merged_field, with_change,
 }
 import ./proofs/packing { has_mask, is_moved, mask_size, no_changes, packs, position, values_of }
+import ./proofs/undoing { is_undoable, undo_is_accepted, undo_of }
 import ./proofs/values { value_is_at, word_has_values }
 import ./shape { Shape, Slot, Union, depth_bound, has_shortcuts, slot_has_tables, slot_is_placed }
 import ./undo
@@ -49,7 +50,7 @@ pub spec fn Packed.holds(self, shape: Shape, changes: [Change]) -> Bool {
     packing.unpacking_undoes_packing(shape, @buffer, @size, changes)
   }
 
-  @buffer.size == shape.max_update_size + undo.overrun and packs(shape, @buffer, @size, changes)
+  @has_room_for(shape) and packs(shape, @buffer, @size, changes)
 }
 
 pub spec fn Packed.is_for(self, shape: Shape) -> Bool {
@@ -77,7 +78,20 @@ pub fn Packed.reset(edit self, shape: Shape) {
 }
 
 pub fn Packed.replace_with_undo(edit self, shape: Shape, update: [u8], record: [u8]) {
+  spec changes = unpacked(shape, update)
+  proved require is_well_formed(shape, update),
+    is_undoable(shape, changes, record),
+    @has_room_for(shape)
+  claim @holds(shape, undo_of(shape, changes, record)), @is_for(shape)
+  claim never panics
+  claim terminates
+
   @size = undo.write(shape, update, record, edit @buffer)
+  proof undo_is_accepted(shape, changes, record)
+}
+
+pub inline fn Packed.has_room_for(self, shape: Shape) -> Bool {
+  @buffer.size == shape.max_update_size + undo.overrun
 }
 
 pub fn Packed.fold_in(edit self, shape: Shape, later: [u8]) fails Rejected {

@@ -118,19 +118,6 @@ pub inline fn word_at(update: [u8], first: Size, end: Size) -> u64 {
   numbers.load(update, first / 4, u8(size_for(count))) & (u64.max_value() >> (64 - 2 * count))
 }
 
-// Calls visit with the index and the codes of each word of the mask. It may skip those that are 0.
-pub inline fn each_busy_word<E>(update: [u8], slot_count: Size, visit: fn(Size, u64) fails E)
-    fails E {
-  word_count = (slot_count + slots_per_word - 1) / slots_per_word
-  var index: Size = 0
-  while index < word_count {
-    // Most of a wide mask is zeros, so this loop is kept as small as it can be.
-    while index < word_count - 1 and update.load_le64(8 * index) == 0 { index += 1 }
-    visit(index, word_at(update, index * slots_per_word, slot_count))
-    index += 1
-  }
-}
-
 // Returns the first word from this one on that isn't 0, or else the mask's last.
 pub inline fn next_busy_word(update: [u8], from: Size, word_count: Size) -> Size {
   proved require from < word_count, 8 * (word_count - 1) <= update.size
@@ -198,20 +185,6 @@ proof fn zero_word_has_no_codes(update: [u8], index: Size) {
   loaded_word_has_bytes(update, 8 * index)
   prove every i in 8 * index..8 * index + 8 { update[i] == 0 } by {
     prove update[i] == byte_of(0, i - 8 * index)
-  }
-}
-
-// Calls visit with each slot whose code isn't 0, in order.
-pub inline fn each_code(update: [u8], slot_count: Size, visit: fn(Size, Code)) {
-  each_busy_word(update, slot_count, (index, codes) => each_code_in(index, codes, visit))
-}
-
-pub inline fn each_code_in(word_index: Size, codes: u64, visit: fn(Size, Code)) {
-  var left = touched(codes)
-  while left != 0 {
-    bit = left.trailing_zeros()
-    visit(word_index * slots_per_word + bit / 2, (codes >> bit) & 3)
-    left &= left - 1
   }
 }
 

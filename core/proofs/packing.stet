@@ -92,7 +92,7 @@ pub proof fn position_fits(shape: Shape, changes: [Change], index: Size) {
   values_fit_their_slots(shape, changes, shape.slots.size)
 }
 
-proof fn values_fit_their_slots(shape: Shape, changes: [Change], count: Size) {
+pub proof fn values_fit_their_slots(shape: Shape, changes: [Change], count: Size) {
   require has_sizes(shape, changes), count <= shape.slots.size
   claim values_of(changes, 0, count).size <= shape.slots[..count].sum(slot => Int(slot.size))
 
