@@ -37,6 +37,8 @@ pub spec fn outcome_with(
 // What an update has for one slot. The value is empty unless the code calls for one.
 pub spec data Change { code: Code, value: [u8] }
 
+pub spec fn no_change() -> Change { Change { code: mask.nothing, value: [] } }
+
 // Returns a Change for each slot. The values follow the mask, in slot order.
 pub spec fn unpacked(shape: Shape, update: [u8]) -> [Change] {
   opaque
@@ -158,9 +160,7 @@ pub spec fn is_in(shape: Shape, record: [u8], member: Size?) -> Bool {
   decreases depth_bound(member)
 
   index = member else return true
-  has_tag(shape, record, index)
-    and shape.first(index) <= index
-    and is_in(shape, record, shape.slots[index].parent)
+  has_tag(shape, record, index) and is_in(shape, record, shape.parent(index))
 }
 
 // Whether a switch would overwrite a tag that's in use and names no member.

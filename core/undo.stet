@@ -5,7 +5,8 @@ part proofs/saving
 import ./combine { union_has_codes }
 import ./mask { Code, code_of, is_recoded }
 import ./meaning {
-  Change, is_in, is_replaced, is_well_formed, requires, size_at, switches, unpacked, value_start,
+  Change, is_in, is_replaced, is_well_formed, no_change, requires, size_at, switches, unpacked,
+  value_start,
 }
 import ./numbers { bytes_of, number_of, zeros }
 import ./proofs/effects { a_switch_replaces, is_switched, replaced_by_parent }

@@ -22,7 +22,8 @@ pub spec fn needs_of(shape: Shape, changes: [Change]) -> [Bool] {
   claim result.size == shape.slots.size
   claim every i in 0..shape.slots.size { result[i] == requires(shape, changes, i) }
 
-  range_list(0, shape.slots.size).map(i => requires(shape, changes, i))
+  range_list(0, shape.slots.size)
+    .map(i => 0 <= i < shape.slots.size and requires(shape, changes, i))
 }
 
 pub spec fn can_fold(shape: Shape, earlier: [Change], later: [Change]) -> Bool {

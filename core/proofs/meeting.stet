@@ -4,7 +4,7 @@
 import ../mask { Code }
 import ../meaning {
   Change, accepts, after, effect, ends_in, has_tag, is_allowed, is_changed, is_in, is_replaced,
-  is_valid, requires, size_at, switches,
+  is_valid, no_change, requires, size_at, switches,
 }
 import ../shape {
   Shape, depth_bound, ranges_nest, siblings_agree, slot_has_tables, slot_is_placed, spans_by_parent,
@@ -52,9 +52,7 @@ pub spec fn switches_around(shape: Shape, changes: [Change], member: Size?) -> B
 
   index = member else return false
   index < shape.slots.size
-    and shape.first(index) <= index
-    and (switches(shape, changes, index)
-      or switches_around(shape, changes, shape.slots[index].parent))
+    and (switches(shape, changes, index) or switches_around(shape, changes, shape.parent(index)))
 }
 
 pub spec fn with_bits(changes: [Change], index: Size, bits: Code) -> [Change] {
@@ -100,7 +98,11 @@ pub spec fn met(shape: Shape, changes: [Change], needs: [Bool], from: Int, to: I
     result[i] == met_at(shape, changes, i, from <= i < to and needs[i])
   }
 
-  range_list(0, changes.size).map(i => met_at(shape, changes, i, from <= i < to and needs[i]))
+  // An importer's proof needs a closure like this to have a value for any i.
+  range_list(0, changes.size).map(i => {
+    if not (0 <= i < min(changes.size, min(needs.size, shape.slots.size))) { return no_change() }
+    met_at(shape, changes, i, from <= i < to and needs[i])
+  })
 }
 
 spec fn met_at(shape: Shape, changes: [Change], index: Size, is_needed: Bool) -> Change {
@@ -418,9 +420,7 @@ pub spec fn is_around(shape: Shape, member: Size?, slot: Size) -> Bool {
   claim if result { slot < depth_bound(member) }
 
   index = member else return false
-  index < shape.slots.size
-    and shape.first(index) <= index
-    and (slot == index or is_around(shape, shape.slots[index].parent, slot))
+  index < shape.slots.size and (slot == index or is_around(shape, shape.parent(index), slot))
 }
 
 // The needs of a change that's directly inside this member.
@@ -430,7 +430,8 @@ pub spec fn around(shape: Shape, member: Size?) -> [Bool] {
   claim result.size == shape.slots.size
   claim every i in 0..shape.slots.size { result[i] == is_around(shape, member, i) }
 
-  range_list(0, shape.slots.size).map(i => is_around(shape, member, i))
+  range_list(0, shape.slots.size)
+    .map(i => 0 <= i < shape.slots.size and is_around(shape, member, i))
 }
 
 pub proof fn around_are_needs(shape: Shape, member: Size?) {

@@ -2,7 +2,8 @@
 
 import ../mask { Code, code_of, is_recoded }
 import ../meaning {
-  Change, accepts, code, effect, is_valid, is_well_formed, size_at, unpacked, value_start,
+  Change, accepts, code, effect, is_valid, is_well_formed, no_change, size_at, unpacked,
+  value_start,
 }
 import ../shape { Shape, slot_is_placed }
 import ./effects { no_changes_between }
@@ -170,10 +171,9 @@ pub proof fn well_formed_is_update(shape: Shape, update: [u8]) {
 pub spec fn no_changes(shape: Shape) -> [Change] {
   opaque
 
-  claim result.size == shape.slots.size,
-    every change in result { change == Change { code: 0, value: [] } }
+  claim result.size == shape.slots.size, every change in result { change == no_change() }
 
-  range_list(0, shape.slots.size).map(_ => Change { code: 0, value: [] })
+  range_list(0, shape.slots.size).map(_ => no_change())
 }
 
 pub proof fn every_record_is_kept(shape: Shape) {

@@ -41,7 +41,13 @@ spec fn written(shape: Shape, undo: [Change], done: Int, saved_until: Int) -> [C
   claim result.size == undo.size
   claim every i in 0..undo.size { result[i] == written_at(shape, undo, done, saved_until, i) }
 
-  range_list(0, undo.size).map(i => written_at(shape, undo, done, saved_until, i))
+  range_list(0, undo.size).map(i => {
+    if 0 <= i < min(undo.size, shape.slots.size) {
+      written_at(shape, undo, done, saved_until, i)
+    } else {
+      no_change()
+    }
+  })
 }
 
 spec fn written_at(
@@ -57,7 +63,7 @@ spec fn written_at(
   if index < saved_until {
     without_requirement(shape.slots[index], undo[index])
   } else {
-    Change { code: 0, value: [] }
+    no_change()
   }
 }
 
@@ -316,7 +322,7 @@ spec fn saved_at(shape: Shape, record: [u8], index: Size) -> Change {
   require index < shape.slots.size
 
   slot = shape.slots[index]
-  if not is_in(shape, record, slot.parent) { return Change { code: mask.nothing, value: [] } }
+  if not is_in(shape, record, slot.parent) { return no_change() }
   if not slot.is_member() {
     return restoring(meaning.bytes_at(slot, record), mask.nothing)
   }
@@ -401,7 +407,7 @@ proof fn next_to_save(
 proof fn field_has_room(shape: Shape, out: [u8], size: Size, changes: [Change], index: Size) {
   require packs(shape, out, size, changes),
     index < shape.slots.size,
-    every i in index..changes.size { changes[i] == Change { code: 0, value: [] } }
+    every i in index..changes.size { changes[i] == no_change() }
   claim size == position(shape, changes, index), size == position(shape, changes, index + 1)
   claim size + shape.slots[index].size <= shape.max_update_size, code_of(out, index) == 0
 
@@ -445,7 +451,7 @@ proof fn change_is_appended(
 ) {
   require packs(shape, before, size, changes),
     index < shape.slots.size,
-    every i in index..changes.size { changes[i] == Change { code: 0, value: [] } }
+    every i in index..changes.size { changes[i] == no_change() }
   require is_appended(before, stored, out, size, index, change),
     change.value.size == size_at(shape, index, change.code)
 

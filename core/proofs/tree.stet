@@ -27,6 +27,14 @@ pub spec fn Shape.has_member(self, member: Size?) -> Bool {
   index < @slots.size and @slots[index].is_member()
 }
 
+// A slot's parent. It's written so that a recursion through it plainly ends.
+pub spec fn Shape.parent(self, index: Size) -> Size? {
+  require index < @slots.size
+  claim result == @slots[index].parent by { prove is_placed(@slots, @record_size, index) }
+
+  if @slots[index].parent is some(parent) and parent < index { parent } else { none }
+}
+
 // This gets smaller with each step from a member to its parent.
 pub spec fn depth_bound(member: Size?) -> Int {
   if member is some(index) { index + 1 } else { 0 }

@@ -3,7 +3,7 @@
 import ../mask
 import ../meaning {
   Change, accepts, bytes_at, effect, ends_in, has_tag, is_allowed, is_changed, is_in, is_replaced,
-  is_valid, loses_a_tag, new_bytes, requires, size_at, switches,
+  is_valid, loses_a_tag, new_bytes, no_change, requires, size_at, switches,
 }
 import ../numbers { bytes_of, number_of, zeros }
 import ../shape {
@@ -31,7 +31,13 @@ pub spec fn undo_of(shape: Shape, changes: [Change], record: [u8]) -> [Change] {
   claim result.size == shape.slots.size
   claim every i in 0..shape.slots.size { result[i] == undo_at(shape, changes, record, i) }
 
-  range_list(0, shape.slots.size).map(i => undo_at(shape, changes, record, i))
+  range_list(0, shape.slots.size).map(i => {
+    if 0 <= i < min(changes.size, shape.slots.size) {
+      undo_at(shape, changes, record, i)
+    } else {
+      no_change()
+    }
+  })
 }
 
 pub spec fn undo_at(shape: Shape, changes: [Change], record: [u8], index: Size) -> Change {
@@ -47,12 +53,12 @@ pub spec fn undo_at(shape: Shape, changes: [Change], record: [u8], index: Size) 
     return if is_in(shape, record, slot.parent) {
       restoring(bytes_at(slot, record), mask.nothing)
     } else {
-      Change { code: mask.nothing, value: [] }
+      no_change()
     }
   }
 
   match changes[index].code {
-    0 => Change { code: mask.nothing, value: [] }
+    0 => no_change()
     1 => Change {
       code: mask.add,
       value: bytes_of(u64(0) -% number_of(changes[index].value), slot.size),
@@ -81,7 +87,7 @@ pub spec fn stays_in(shape: Shape, changes: [Change], member: Size?) -> Bool {
   if is_switched(shape, changes, index) { return switches(shape, changes, index) }
   requires(shape, changes, index)
     and (not is_replaced(shape, changes, index)
-      or (index == shape.first(index) and stays_in(shape, changes, shape.slots[index].parent)))
+      or (index == shape.first(index) and stays_in(shape, changes, shape.parent(index))))
 }
 
 pub proof fn record_was_in(shape: Shape, changes: [Change], record: [u8], index: Size) {
