@@ -2,6 +2,8 @@
 
 pub module
 
+must only panic explicitly
+
 import ./core/apply
 import ./core/check
 import ./core/combine { Packed }
@@ -90,6 +92,8 @@ pub fn Layout.member(self, path: Str) -> Member fails NotFound {
 }
 
 fn Layout.slot_at(self, path: Str) -> Size fails NotFound {
+  claim if succeeds { result < @shape.slots.size }
+
   @shape.slot_by_path.get(path) else fail NotFound { path }
 }
 

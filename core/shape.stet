@@ -84,6 +84,8 @@ pub data Word {
 }
 
 fn Word.new(slots: [Slot]) -> Word {
+  require slots.size <= mask.slots_per_word
+
   size_bits = u64(slots.map(slot => slot.size).max() else 0).bit_width()
   Word {
     members: set_where(slots, slot => slot.kind is :member(_, _)),
@@ -97,6 +99,8 @@ fn Word.new(slots: [Slot]) -> Word {
 }
 
 fn set_where(slots: [Slot], passes: fn(Slot) -> Bool) -> u64 {
+  require slots.size <= mask.slots_per_word
+
   var set = u64(0)
   for i, slot in slots { set |= u64(passes(slot)) << (2 * i) }
   set
@@ -127,6 +131,7 @@ pub type Shape {
   pub readonly fingerprint: u64,
 }
   claim is_sound(@slots, @words, @record_size)
+  claim every _, slot in @slot_by_path { slot < @slots.size }
   claim @words.size == (@slots.size + 31) / 32
   claim @max_update_size == mask.size_for(@slots.size) + @slots.sum(slot => Int(slot.size))
 
@@ -144,17 +149,40 @@ pub fn Shape.new(parts: [Part]) -> Shape fails BadLayout {
 
   Draft { slots, slot_by_path } = take draft
   if not check_tables(slots, words, record_size) { panic("a layout's tables were built wrongly") }
-  max_update_size = mask.size_for(slots.size) + slots.sum(slot => Int(slot.size))
+  if slot_by_path.any((_, slot) => slot >= slots.size) {
+    panic("a layout's paths were built wrongly")
+  }
+
+  var max_update_size = mask.size_for(slots.size)
+  for done, slot in slots {
+    invariant max_update_size
+      == mask.size_for(slots.size) + slots[..done].sum(each => Int(each.size))
+
+    max_update_size = total(max_update_size, slot.size)
+  }
+
   fingerprint = fnv.hash_64("{parts}")
   Shape { slots, words, slot_by_path, record_size, max_update_size, fingerprint }
 }
 
+// It would take millions of fields of 4 GiB each to reach this limit.
+fn total(a: Size, b: Size) -> Size {
+  claim result == a + b
+
+  Size.of(a + b) else panic("a layout has 2^56 bytes at most")
+}
+
 fn size_of(parts: [Part]) -> Size {
-  parts.sum(part => match part {
-    :number(_, number) => Int(number.size)
-    :bytes(_, size) => Int(size)
-    :union(_, members) => 1 + shared_size(members)
-  })
+  var sum: Size = 0
+  for part in parts {
+    sum = total(sum, match part {
+      :number(_, number) => Size(number.size)
+      :bytes(_, size) => size
+      :union(_, members) => total(1, shared_size(members))
+    })
+  }
+
+  sum
 }
 
 fn shared_size(members: [(Text, List<Part>)]) -> Size {
@@ -168,12 +196,14 @@ fn Draft.add_parts(edit self, parts: [Part], prefix: Str, parent: Size?, start: 
     fails BadLayout {
   var offset = start
   for part in parts {
-    offset += match part {
+    added = match part {
       :number(name, number) =>
         @add_slot(prefix + name, Slot(:number(number), parent, offset, number.size))
       :bytes(name, size) => @add_slot(prefix + name, Slot(:bytes, parent, offset, size))
       :union(name, members) => @add_union(prefix + name, members, parent, offset)
     }
+
+    offset = total(offset, added)
   }
 
   offset
@@ -206,7 +236,7 @@ fn Draft.add_union(
   }
 
   for tag, (name, parts) in members {
-    end = @add_parts(parts, "{path}.{name}.", first + tag, offset + 1)
+    end = @add_parts(parts, "{path}.{name}.", first + tag, total(offset, 1))
 
     // The bytes that a short member doesn't use are a field with no name. A record from elsewhere
     // may have something there, which a switch zeroes and its undo has to put back.
@@ -217,10 +247,12 @@ fn Draft.add_union(
   // Only now is it known where the union's slots end.
   union.end = @slots.size
   for tag in 0..members.size { @slots[first + tag].kind = :member(u8(tag), union) }
-  1 + size
+  total(1, size)
 }
 
 fn link_siblings(edit slots: [Slot]) {
+  require slots.size <= mask.slots_per_word
+
   for i in 0..slots.size {
     if slots[i].kind is :member(_, _) { continue }
     slots[i].sibling_fields =
@@ -249,17 +281,6 @@ pub inline fn Shape.values_size(self, update: [u8], from: Size, to: Size) -> Siz
   }
 
   size
-}
-
-// Whether the test passes for this member or for one around it. With none, there's nothing to test.
-pub inline fn Shape.any_around(self, member: Size?, passes: fn(Size) -> Bool) -> Bool {
-  var next = member
-  while next is some(index) {
-    if passes(index) { return true }
-    next = @slots[index].parent
-  }
-
-  false
 }
 
 // Whether the record is in this member, and in each member around it. With none, it always is.
