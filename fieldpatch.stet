@@ -9,11 +9,13 @@ import ./core/check
 import ./core/combine { Packed }
 import ./core/mask
 import ./core/meaning {
-  Change, bytes_at, is_well_formed, outcome, outcome_in, outcome_of_both, outcome_with, requires,
-  unpacked,
+  Change, bytes_at, is_changed, is_replaced, is_well_formed, outcome, outcome_in, outcome_of_both,
+  outcome_with, requires, unpacked,
 }
 import ./core/numbers { bytes_of, number_of }
+import ./core/proofs/effects { is_written, only_used_slots_are_written }
 import ./core/proofs/packing { every_record_is_kept, well_formed_is_update }
+import ./core/proofs/switching { is_same_change }
 import ./core/proofs/undoing { undo_is_accepted, undo_is_exact }
 import ./core/shape { Shape, slot_has_tables, slot_is_placed }
 import ./core/undo { loses_a_tag }
@@ -108,6 +110,7 @@ pub fn Layout.get(self, record: [u8], field: NumberField) -> i128? {
     }
 
   claim never panics
+  claim terminates
 
   proof slot_is_placed(@shape, field.slot)
   proof slot_has_tables(@shape, field.slot)
@@ -128,6 +131,7 @@ pub fn Layout.get_bytes(self, record: [u8], field: BytesField) -> [u8]? {
     }
 
   claim never panics
+  claim terminates
 
   proof slot_is_placed(@shape, field.slot)
   slot = @shape.slots[field.slot]
@@ -139,6 +143,7 @@ pub fn Layout.is_in(self, record: [u8], member: Member) -> Bool {
   require member.is_in(@shape), record.size == @shape.record_size
   claim result == meaning.is_in(@shape, record, member.slot)
   claim never panics
+  claim terminates
 
   @shape.is_in(record, member.slot)
 }
@@ -152,6 +157,16 @@ spec fn Layout.is_using(self, record: [u8], index: Size) -> Bool {
 pub fn Layout.apply(self, update: [u8], edit record: [u8]) fails Rejected {
   spec is_for_a_record = is_well_formed(@shape, update) and (old record).size == @shape.record_size
   claim outcome(@shape, update, old record) == if succeeds { some(record) } else { none }
+
+  // It never writes into a member that isn't in use.
+  claim every byte in 0..record.size {
+    record[byte] == (old record)[byte] or is_written(@shape, unpacked(@shape, update), record, byte)
+  } by {
+    if succeeds {
+      only_used_slots_are_written(@shape, unpacked(@shape, update), old record)
+    }
+  }
+
   claim if fails { (fails :wrong_member) == is_for_a_record }
 
   claim if fails { record == old record }
@@ -223,6 +238,8 @@ pub fn Update.bytes(self) -> [u8] {
   @packed.bytes()
 }
 
+spec fn Update.changes(self) -> [Change] { unpacked(@shape, @bytes()) }
+
 spec fn Update.does_nothing(self) -> Bool {
   every record: List<u8> {
     record.size != @shape.record_size or outcome(@shape, @bytes(), record) == some(record)
@@ -244,6 +261,15 @@ pub fn Update.reset(edit self) {
 pub fn Update.fold_in(edit self, later: [u8]) fails Rejected {
   claim every record: List<u8> {
     outcome_of_both(@shape, (old self).bytes(), later, record) == @outcome_if(succeeds, record)
+  }
+
+  // In a union that the later update switches, only its own changes are left.
+  claim if succeeds {
+    every i in 0..@shape.slots.size {
+      if is_replaced(@shape, unpacked(@shape, later), i) {
+        is_same_change(@shape, @changes(), unpacked(@shape, later), i)
+      }
+    }
   }
 
   claim if fails { (fails :wrong_member) == is_well_formed(@shape, later) }
@@ -350,6 +376,14 @@ pub fn Update.clear_bytes(edit self, field: BytesField) fails Rejected {
 pub fn Update.switch_to(edit self, member: Member) fails Rejected {
   require member.is_in(@shape)
   claim @adds_change(old self, member.slot, Change { code: mask.switch, value: [] }, succeeds)
+
+  // No other change to the union is left.
+  claim if succeeds {
+    every i in 0..@shape.slots.size {
+      if @shape.spans(member.slot, i) { is_changed(@shape, @changes(), i) == (i == member.slot) }
+    }
+  }
+
   claim if fails { identical(self, old self) }
   claim never allocates
   claim never panics

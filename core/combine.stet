@@ -28,6 +28,7 @@ import ./proofs/merging {
   a_change_keeps_it_valid, has_sizes, is_change, is_update, merged_field, with_change,
 }
 import ./proofs/packing { has_mask, is_moved, mask_size, no_changes, packs, position, values_of }
+import ./proofs/switching { is_same_change, only_the_later_changes_stay }
 import ./proofs/undoing { is_undoable, undo_is_accepted, undo_of }
 import ./proofs/values { value_is_at, word_has_values }
 import ./shape { Shape, Slot, Union, depth_bound, has_shortcuts, slot_has_tables, slot_is_placed }
@@ -113,6 +114,12 @@ pub fn Packed.fold_in(edit self, shape: Shape, later: [u8]) fails Rejected {
     }
   }
 
+  claim if succeeds {
+    every i in 0..shape.slots.size {
+      if meaning.is_replaced(shape, theirs, i) { is_same_change(shape, @changes(shape), theirs, i) }
+    }
+  }
+
   claim if fails {
     identical(self, old self) and (fails :wrong_member) == is_well_formed(shape, later)
   }
@@ -138,6 +145,7 @@ pub fn Packed.fold_in(edit self, shape: Shape, later: [u8]) fails Rejected {
     prove met(shape, ours, needs_of(shape, theirs), 0, shape.slots.size) == ours
   }
 
+  proof only_the_later_changes_stay(shape, @changes(shape), theirs)
   @merge_changes(shape, later)
 }
 

@@ -405,3 +405,29 @@ pub proof fn record_ends_in(shape: Shape, changes: [Change], record: [u8], membe
     record_ends_in(shape, changes, record, shape.slots[index].parent)
   }
 }
+
+// A byte only changes if it's in a slot that's changed, and that's in use afterward.
+pub proof fn only_used_slots_are_written(shape: Shape, changes: [Change], record: [u8]) {
+  require is_valid(shape, changes), accepts(shape, changes, record)
+
+  spec left = effect(shape, changes, record)
+  claim every byte in 0..record.size {
+    left[byte] == record[byte] or is_written(shape, changes, left, byte)
+  } by {
+    prove every i in 0..shape.slots.size {
+      if is_changed(shape, changes, i) { is_in(shape, left, shape.slots[i].parent) }
+    } by {
+      changes_are_reached(shape, changes, i)
+      record_ends_in(shape, changes, record, shape.slots[i].parent)
+    }
+
+    byte_is_untouched(shape, changes, record, 0, shape.slots.size, byte)
+  }
+}
+
+// Whether the byte is in a field or a union that's changed, and that this record is using.
+pub spec fn is_written(shape: Shape, changes: [Change], record: [u8], byte: Int) -> Bool {
+  any i, slot in shape.slots {
+    is_changed(shape, changes, i) and has_byte(slot, byte) and is_in(shape, record, slot.parent)
+  }
+}
