@@ -27,16 +27,21 @@ pub type BadLayout = shape.BadLayout
 pub type Rejected = check.Rejected
 
 // Describes one kind of record. A copy shares the original's tables.
-pub type Layout { shape: Frozen<Shape> }
+pub type Layout { internal readonly shape: Frozen<Shape> }
 
 // Each of these names one thing in a layout, so that its path is only looked up once. Passing one
 // to a different layout panics.
-pub type NumberField { fingerprint: u64, slot: Size, number: Number }
+pub type NumberField {
+  fingerprint: u64,
+  internal readonly slot: Size,
+  internal readonly number: Number,
+}
+
 pub type BytesField { fingerprint: u64, slot: Size }
-pub type Member { fingerprint: u64, slot: Size }
+pub type Member { fingerprint: u64, internal readonly slot: Size }
 
 // Two layouts' fingerprints could be the same by chance, so these look at the slot too.
-inline fn NumberField.is_in(self, shape: Shape) -> Bool {
+internal inline fn NumberField.is_in(self, shape: Shape) -> Bool {
   @fingerprint == shape.fingerprint
     and shape.slots.get(@slot) is some(slot)
     and slot.kind is :number(number)
@@ -47,7 +52,7 @@ inline fn BytesField.is_in(self, shape: Shape) -> Bool {
   @fingerprint == shape.fingerprint and shape.slots.get(@slot) is some(slot) and slot.kind is :bytes
 }
 
-inline fn Member.is_in(self, shape: Shape) -> Bool {
+internal inline fn Member.is_in(self, shape: Shape) -> Bool {
   @fingerprint == shape.fingerprint and shape.slots.get(@slot) is some(slot) and slot.is_member()
 }
 
@@ -218,7 +223,7 @@ pub fn Layout.apply_with_undo(self, update: [u8], edit record: [u8], edit undo: 
 
 // An update that more can be folded into. It's always packed and ready to send, and it starts with
 // room for the layout's largest update, so it never allocates again.
-pub type Update { shape: Frozen<Shape>, packed: Packed }
+pub type Update { internal readonly shape: Frozen<Shape>, packed: Packed }
   claim @packed.is_for(@shape)
   claim every method { identical(@shape, old @shape) }
 

@@ -293,3 +293,30 @@ proof fn byte_is_rotated(a: u64, b: u64, by: Int, i: Int, k: Int) {
 pub proof fn first_bytes(number: u64, size: Width) {
   claim number.le_bytes()[..size] == bytes_of(number, size)
 }
+
+pub proof fn value_reads_back(number: Number, value: i128) {
+  require number.holds(value)
+  claim number.value_of(number_of(bytes_of(u64.wrap(value), number.size))) == value by {
+    cases number
+  }
+
+  number_reads_back(u64.wrap(value), number.size)
+}
+
+pub proof fn sum_reads_back(number: Number, bytes: [u8], amount: i128) {
+  require bytes.size == number.size, -number.span() < amount < number.span()
+
+  spec sum = number.value_of(number_of(bytes)) + amount
+
+  require number.holds(sum)
+
+  claim number.value_of(number_of(sum_of(bytes, bytes_of(u64.wrap(amount), number.size))))
+      == sum by {
+    cases number
+  }
+
+  bytes_read_back(bytes)
+  number_reads_back(number_of(bytes), number.size)
+  sum_wraps(u64.wrap(amount), number_of(bytes), number.size)
+  number_reads_back(number_of(bytes) +% u64.wrap(amount), number.size)
+}

@@ -1,13 +1,14 @@
 // Laws of an update's effect on a record.
 
+import ../mask
 import ../meaning {
   Change, accepts, after, bytes_at, changed, effect, ends_in, has_tag, is_allowed, is_changed,
   is_in, is_replaced, is_valid, new_bytes, requires, switches,
 }
 import ../numbers { zeros }
 import ../shape {
-  Shape, Slot, depth_bound, parent_spans_child, parts_are_apart, ranges_nest, siblings_agree,
-  slot_has_tables, slot_is_placed, spans_by_parent,
+  Shape, Slot, area_start, depth_bound, parent_spans_child, parts_are_apart, ranges_nest,
+  siblings_agree, slot_has_tables, slot_is_placed, spans_by_parent,
 }
 
 pub proof fn one_more_change(shape: Shape, changes: [Change], record: [u8], index: Size) {
@@ -430,4 +431,53 @@ pub spec fn is_written(shape: Shape, changes: [Change], record: [u8], byte: Int)
   any i, slot in shape.slots {
     is_changed(shape, changes, i) and has_byte(slot, byte) and is_in(shape, record, slot.parent)
   }
+}
+
+// The tags that put a record in a member come before its contents.
+proof fn same_tags(shape: Shape, a: [u8], b: [u8], member: Size?, end: Size) {
+  require shape.has_member(member),
+    a.size == b.size,
+    area_start(shape.slots, member) <= end <= a.size
+  require every byte in 0..end { a[byte] == b[byte] }
+  decreases depth_bound(member)
+  claim is_in(shape, a, member) == is_in(shape, b, member)
+
+  if member is some(index) {
+    slot_is_placed(shape, index)
+    same_tags(shape, a, b, shape.slots[index].parent, end)
+  }
+}
+
+// A change leaves its own slot in use, with its new bytes.
+pub proof fn field_is_read_back(shape: Shape, record: [u8], index: Size, change: Change) {
+  require index < shape.slots.size, record.size == shape.record_size
+
+  spec slot = shape.slots[index]
+  spec left = changed(slot, change, record)
+  claim is_in(shape, left, slot.parent) == is_in(shape, record, slot.parent)
+  claim bytes_at(slot, left) == new_bytes(slot, change, bytes_at(slot, record))
+
+  slot_is_placed(shape, index)
+  unfold changed(slot, change, record)
+  same_tags(shape, left, record, slot.parent, slot.offset)
+}
+
+pub proof fn switch_is_read_back(shape: Shape, record: [u8], member: Size, field: Size) {
+  require field < shape.slots.size,
+    shape.slots[field].parent == member,
+    record.size == shape.record_size
+
+  spec switch = Change { code: mask.switch, value: [] }
+  spec left = changed(shape.slots[member], switch, record)
+  claim is_in(shape, left, member) == is_in(shape, record, shape.slots[member].parent)
+  claim numbers.number_of(bytes_at(shape.slots[field], left)) == 0
+
+  slot_is_placed(shape, field)
+  field_is_read_back(shape, record, member, switch)
+  byte_is_changed(shape.slots[member], switch, record, shape.slots[member].offset)
+  prove every byte in shape.slots[field].offset..shape.slots[field].end() { left[byte] == 0 } by {
+    byte_is_changed(shape.slots[member], switch, record, byte)
+  }
+
+  numbers.is_number_of(0, bytes_at(shape.slots[field], left))
 }
