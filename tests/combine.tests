@@ -125,3 +125,36 @@ test "a backlog has the effect of its updates in order, however they're grouped"
     }
   }
 }
+
+test "every malformed mask of a tiny layout is refused for the model's reason" {
+  world = World.tiny()
+  for update in world.every_update() {
+    for sent in [update, update + [0], update[..update.size - 1]] {
+      _ = model.unpack(world.spots, sent) catch reason {
+        expect combined_in(world.layout, [sent]) fails refusal and refusal == reason
+        continue
+      }
+    }
+  }
+}
+
+// It's proved that a fold is never refused needlessly. This is the other half.
+test "updates for unrelated records are only folded if some record accepts both" (seed: u64) {
+  var rng = random.new(seed)
+  world = World.random(edit rng)
+  for _ in 0..10 {
+    updates = List.filled_by(2, _ => world.random_update(edit rng, world.random_record(edit rng)))
+    var both = Update.new(world.layout)
+    both.fold_in(updates[0])
+    both.fold_in(updates[1]) catch :wrong_member { continue }
+
+    var record = world.layout.new_record()
+    for change in model.unpack(world.spots, both.bytes()) {
+      if change.step is :require_in and change.spot.role is :member(tag, _) {
+        record[change.spot.offset] = tag
+      }
+    }
+
+    expect model.outcome(world.spots, updates, record) is :changed(_)
+  }
+}
