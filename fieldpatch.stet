@@ -17,7 +17,7 @@ import ./core/proofs/effects { is_written, only_used_slots_are_written }
 import ./core/proofs/packing { every_record_is_kept, well_formed_is_update }
 import ./core/proofs/switching { is_same_change }
 import ./core/proofs/undoing { undo_is_accepted, undo_is_exact }
-import ./core/shape { Shape, slot_has_tables, slot_is_placed }
+import ./core/shape { Shape, slot_has_tables }
 import ./core/undo { loses_a_tag }
 
 pub type Number = numbers.Number
@@ -117,7 +117,6 @@ pub fn Layout.get(self, record: [u8], field: NumberField) -> i128? {
   claim never panics
   claim terminates
 
-  proof slot_is_placed(@shape, field.slot)
   proof slot_has_tables(@shape, field.slot)
   slot = @shape.slots[field.slot]
   if not @shape.is_in(record, slot.parent) { return none }
@@ -138,7 +137,6 @@ pub fn Layout.get_bytes(self, record: [u8], field: BytesField) -> [u8]? {
   claim never panics
   claim terminates
 
-  proof slot_is_placed(@shape, field.slot)
   slot = @shape.slots[field.slot]
   if not @shape.is_in(record, slot.parent) { return none }
   record[slot.offset..slot.offset + slot.size]

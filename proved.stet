@@ -1,9 +1,7 @@
 // SPEC.md's promises, as laws about the package's own calls. Each function that returns a Bool
 // makes some calls, and its claim says that it returns true for every layout, update and record.
 
-import ./core/meaning {
-  Change, bytes_at, changed, outcome, outcome_of_both, outcome_with, switches, unpacked,
-}
+import ./core/meaning { Change, bytes_at, outcome, outcome_of_both, switches, unpacked }
 import ./core/mask
 import ./core/numbers { bytes_of, number_of }
 import ./core/proofs/effects { field_is_read_back, switch_is_read_back }
@@ -39,7 +37,6 @@ fn all_at_once(layout: Layout, updates: [List<u8>], before: List<u8>) -> List<u8
 
   var waiting = Update.new(layout)
   for done, update in updates {
-    invariant identical(waiting.shape, layout.shape)
     invariant outcome(layout.shape, waiting.bytes(), before)
       == outcome_of_all(layout.shape, updates, done, before)
 
@@ -208,6 +205,4 @@ pub fn an_undo_restores(layout: Layout, update: [u8], edit record: List<u8>) -> 
 pub proof fn numbers_are_little_endian(bytes: List<u8>) {
   require bytes.size <= 8
   claim number_of(bytes) == little_endian(bytes)
-
-  numbers.is_number_of(bytes.load_le64_padded(), bytes)
 }

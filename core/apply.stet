@@ -1,13 +1,10 @@
 // Changes a record in place.
 
 import ./mask { Code }
-import ./meaning {
-  Change, changed, effect, after, is_well_formed, unpacked, value_start, is_allowed, bytes_at,
-}
+import ./meaning { Change, changed, effect, after, is_well_formed, unpacked, value_start, bytes_at }
 import ./numbers { overwritten, zeros }
-import ./proofs/effects { no_changes_between, one_more_change }
-import ./proofs/values { no_values_between, value_is_at }
-import ./shape { Shape, Slot, has_shortcuts, slot_has_tables }
+import ./proofs/values { value_is_at }
+import ./shape { Shape, Slot, has_shortcuts }
 import ./walk { Walk }
 
 // The update has to have passed check.applies for this record.
@@ -20,6 +17,7 @@ pub simd fn write(shape: Shape, update: [u8], edit record: [u8]) {
 
   var at = mask.size_for(shape.slots.size), walk = Walk.new()
   loop {
+    // The record has had the changes to the slots that the walk has passed, and no others.
     invariant walk.is_in(:changes, shape, update)
     invariant at == value_start(shape, update, walk.done),
       record == after(shape, changes, old record, walk.done)
@@ -29,7 +27,6 @@ pub simd fn write(shape: Shape, update: [u8], edit record: [u8]) {
     (index, code) = walk.next(:changes, shape, update) else break
     proof skipping(shape, update, old record, done, index)
     proof value_is_at(shape, update, index)
-    proof one_more_change(shape, changes, old record, index)
     slot = shape.slots[index]
     write_change(slot, code, update, at, edit record)
     at += slot.value_size(code)
@@ -50,10 +47,8 @@ inline fn write_change(slot: Slot, code: Code, update: [u8], at: Size, edit reco
 
   if code & slot.rare_bits != 0 {
     write_rare(slot, update[at..at + slot.value_size(code)], edit record)
-    proof rare_change(slot, Change { code, value }, old record, record)
   } else {
     added = numbers.load(update, at, slot.width * u8(mask.has_value(code)))
-    prove added == numbers.number_of(value) by { cases mask.has_value(code) }
     numbers.add(edit record, slot.offset, slot.width, added, is_kept: not mask.clears(code))
     proof short_change(slot, Change { code, value }, old record)
   }
@@ -80,16 +75,6 @@ spec fn rare_bytes(slot: Slot, value: [u8]) -> [u8] {
   if value.size == 0 { zeros(slot.size) } else { value }
 }
 
-proof fn rare_change(slot: Slot, change: Change, before: [u8], record: [u8]) {
-  require slot.end() <= before.size,
-    change.code >= 2,
-    change.value.size == slot.value_size(change.code)
-  require record == overwritten(before, slot.offset, rare_bytes(slot, change.value))
-  claim record == changed(slot, change, before)
-
-  prove meaning.new_bytes(slot, change, bytes_at(slot, before)) == rare_bytes(slot, change.value)
-}
-
 // One addition serves to add to a number, to clear it and to set it.
 proof fn short_change(slot: Slot, change: Change, record: [u8]) {
   require not slot.is_member(), slot.size <= 8, slot.end() <= record.size
@@ -104,10 +89,8 @@ proof fn short_change(slot: Slot, change: Change, record: [u8]) {
   spec sum = numbers.bytes_of(kept +% numbers.number_of(change.value), slot.size)
   claim changed(slot, change, record) == overwritten(record, slot.offset, sum)
 
-  numbers.zeros_are_0(slot.size)
-  numbers.is_number_of(0, [])
   numbers.bytes_read_back(change.value)
-  prove meaning.new_bytes(slot, change, bytes_at(slot, record)) == sum by { cases change.code }
+  prove meaning.new_bytes(slot, change, bytes_at(slot, record)) == sum
 }
 
 proof fn skipping(shape: Shape, update: [u8], record: [u8], from: Size, to: Size) {
@@ -118,7 +101,4 @@ proof fn skipping(shape: Shape, update: [u8], record: [u8], from: Size, to: Size
 
   claim after(shape, changes, record, to) == after(shape, changes, record, from)
   claim value_start(shape, update, to) == value_start(shape, update, from)
-
-  no_changes_between(shape, changes, record, from, to)
-  walk.no_values_are_skipped(:changes, shape, update, from, to)
 }

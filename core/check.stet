@@ -43,7 +43,6 @@ pub inline fn well_formed(shape: Shape, update: [u8], judge: fn(Size) -> u8) -> 
   while word_index < shape.words.size {
     spec done = min(32 * word_index, slot_count)
 
-    invariant word_index <= shape.words.size
     invariant seen.is_at(shape, changes, done),
       is_highest(shape, changes, done, judge, seen.highest)
     invariant size == value_start(shape, update, done)
@@ -130,12 +129,7 @@ inline fn Seen.allows_word(
     slot = shape.slots[index]
     code = mask.code_in(codes, k)
     if not @allows(shape, update, index, code) { return false }
-    spec allowed = self
     if slot.is_member() and mask.requires(code) { @highest = max(@highest, judge(index)) }
-    prove @is_at(shape, changes, index + 1) by {
-      unfold @is_at(shape, changes, index + 1)
-      unfold allowed.is_at(shape, changes, index + 1)
-    }
 
     proof siblings_are_settled(shape, changes, first, done, left, k)
     left &= (left - 1) & ~slot.sibling_fields
@@ -143,7 +137,6 @@ inline fn Seen.allows_word(
   }
 
   proof none_is_left(shape, changes, first, done)
-  proof skipping(shape, changes, self, done, end)
   true
 }
 
@@ -173,10 +166,7 @@ inline fn Seen.allows(edit self, shape: Shape, update: [u8], index: Size, code: 
   prove ends_in_parent == ends_in(shape, changes, slot.parent)
   prove was_in_parent
     == (slot.parent is none or (slot.parent is some(parent) and requires(shape, changes, parent)))
-  :member(_, union) = slot.kind else {
-    proof if ends_in_parent { seeing(shape, changes, old self, self, index) }
-    return ends_in_parent
-  }
+  :member(_, union) = slot.kind else return ends_in_parent
 
   if mask.requires(code) {
     if not was_in_parent or index < @required_until { return false }

@@ -11,8 +11,8 @@ part proofs/combining
 import ./check { Rejected }
 import ./mask { Code, code_of }
 import ./meaning {
-  Change, is_changed, is_valid, is_well_formed, outcome, outcome_in, outcome_of_both, outcome_with,
-  requires, switches, unpacked, value_start,
+  Change, is_valid, is_well_formed, outcome, outcome_in, outcome_of_both, outcome_with, requires,
+  switches, unpacked, value_start,
 }
 import ./numbers
 import ./proofs/effects { is_switched, reaches }
@@ -33,7 +33,7 @@ import ./proofs/undoing { is_undoable, undo_is_accepted, undo_of }
 import ./proofs/values { value_is_at, word_has_values }
 import ./shape { Shape, Slot, Union, depth_bound, has_shortcuts, slot_has_tables, slot_is_placed }
 import ./undo
-import ./walk { Walk, no_values_are_skipped, stops_at }
+import ./walk { Walk, stops_at }
 
 // A well-formed update, at the start of a buffer that could hold any other.
 pub type Packed { buffer: List<u8>, size: Size }
@@ -136,7 +136,6 @@ pub fn Packed.fold_in(edit self, shape: Shape, later: [u8]) fails Rejected {
   }
 
   if needed == 3 { fail :wrong_member }
-  proof packing.well_formed_is_update(shape, later)
   proof folding_is_valid(shape, ours, theirs)
 
   // The later requirements are judged against the earlier switches, so they have to go in first.
@@ -175,7 +174,6 @@ pub fn Packed.change(edit self, shape: Shape, index: Size, code: Code, value: [u
   claim never panics
   claim terminates
 
-  proof slot_is_placed(shape, index)
   @require_in(shape, shape.slots[index].parent)
   proof a_change_keeps_it_valid(shape, @changes(shape), index, change)
   proof packing.positions_match(shape, @buffer, @changes(shape), index)
@@ -210,10 +208,10 @@ pub fn Packed.require_in(edit self, shape: Shape, member: Size?) fails Rejected 
   if not @can_meet_around(shape, member) { fail :wrong_member }
   proof around_are_needs(shape, member)
   proof meeting_all(shape, ours, needs, count, [])
-  prove met(shape, ours, needs, depth_bound(member), count) == ours
 
   var next = member
   while next is some(index) {
+    // The members are met from the inside out, so the mask isn't valid again until the loop ends.
     invariant shape.has_member(next), is_rest_of(shape, needs, next)
     invariant @holds(shape, met(shape, ours, needs, depth_bound(next), count))
     decreases depth_bound(next)
@@ -265,10 +263,8 @@ inline fn Packed.code_to_meet(self, shape: Shape, index: Size) -> Code? {
   if @buffer.size < mask.size_for(shape.slots.size) { return none }
 
   proof slot_has_tables(shape, index)
-  proof slot_is_placed(shape, index)
   proof if @holds(shape, @changes(shape)) {
     union_has_codes(shape, @buffer, @changes(shape), index, union)
-    unfold to_meet(shape, @changes(shape), index)
   }
 
   own = mask.code_at(@buffer, index)
@@ -402,7 +398,6 @@ inline fn Packed.values_size(self, shape: Shape, from: Size, to: Size) -> Size {
   claim terminates
 
   proof packing.positions_match(shape, @buffer, ours, from)
-  proof packing.positions_match(shape, @buffer, ours, to)
   proof packing.position_fits(shape, ours, to)
   shape.values_size(@buffer, from, to)
 }
@@ -419,7 +414,6 @@ inline fn Packed.values_size_in_word(self, shape: Shape, index: Size) -> Size {
   first = word_index * mask.slots_per_word
   before = mask.codes_before(mask.word_at(@buffer, first, shape.slots.size), index - first)
   proof packing.positions_match(shape, @buffer, ours, first)
-  proof packing.positions_match(shape, @buffer, ours, index)
   proof word_has_values(shape, @buffer, word_index, before, first, index)
   shape.words[word_index].values_size(before)
 }
@@ -498,7 +492,6 @@ inline fn merge_value(
   claim never panics
 
   if slot.width > 0 {
-    proof numbers.bytes_read_back(value)
     added = numbers.load(later, later_at, slot.width)
     numbers.add(edit buffer, at, slot.width, added, is_kept)
   } else {
@@ -537,7 +530,6 @@ fn Packed.merge_switch(edit self, shape: Shape, member: Size, union: Union, at: 
   }
 
   mask.add_to_code(edit @buffer, member, mask.switch)
-  prove has_mask(shape, @buffer, merged)
   proof packing.values_are_replaced(
     shape,
     old @buffer,

@@ -102,11 +102,7 @@ pub inline fn word_at(update: [u8], first: Size, end: Size) -> u64 {
   claim never panics
 
   count = end - first
-  if count >= slots_per_word {
-    proof loaded_word_has_bytes(update, first / 4)
-    proof word_has_codes(update.load_le64(first / 4), update, first, 32)
-    return update.load_le64(first / 4)
-  }
+  if count >= slots_per_word { return update.load_le64(first / 4) }
 
   proof word_has_codes(
     numbers.number_of(update[first / 4..first / 4 + size_for(count)]),
@@ -127,13 +123,7 @@ pub inline fn next_busy_word(update: [u8], from: Size, word_count: Size) -> Size
 
   // Most of a wide mask is zeros, so this loop is kept as small as it can be.
   var index = from
-  while index < word_count - 1 and update.load_le64(8 * index) == 0 {
-    invariant from <= index < word_count
-    invariant every k in 32 * from..32 * index { code_of(update, k) == 0 }
-
-    proof zero_word_has_no_codes(update, index)
-    index += 1
-  }
+  while index < word_count - 1 and update.load_le64(8 * index) == 0 { index += 1 }
 
   index
 }
@@ -176,16 +166,6 @@ pub inline fn first_in(left: u64) -> Size {
 pub proof fn codes_are_separate(a: u64, b: u64) {
   claim every k in 0..32 { code_in(a & b, k) == code_in(a, k) & code_in(b, k) }
   claim every k in 0..32 { code_in(a & ~b, k) == code_in(a, k) & (3 - code_in(b, k)) }
-}
-
-proof fn zero_word_has_no_codes(update: [u8], index: Size) {
-  require 8 * index + 8 <= update.size, update.load_le64(8 * index) == 0
-  claim every k in 32 * index..32 * index + 32 { code_of(update, k) == 0 }
-
-  loaded_word_has_bytes(update, 8 * index)
-  prove every i in 8 * index..8 * index + 8 { update[i] == 0 } by {
-    prove update[i] == byte_of(0, i - 8 * index)
-  }
 }
 
 // Returns the word of the mask that has the slot `from`, with zeros for those outside from..to.
@@ -240,7 +220,6 @@ proof fn merging_finds_bits(all: u64, codes: u64, update: [u8], from: Size, to: 
   claim ((all | codes) & ~low_bits != 0)
     == (all & ~low_bits != 0 or any k in from..min(base + 32, to) { switches(code_of(update, k)) })
 
-  prove (codes & low_bits != 0) == any k in 0..32 { requires(code_in(codes, k)) } by bits
   prove (codes & ~low_bits != 0) == any k in 0..32 { switches(code_in(codes, k)) } by bits
   prove every k in from..min(base + 32, to) { code_of(update, k) == code_in(codes, k - base) }
 }
@@ -259,8 +238,6 @@ proof fn word_has_codes(word: u64, update: [u8], first: Size, count: Size) {
   require first % 4 == 0, count <= 32, first + count <= 4 * update.size
   require every k in 0..size_for(count) { byte_of(word, k) == update[first / 4 + k] }
   claim every k in 0..count { code_in(word, k) == code_of(update, first + k) }
-
-  prove every k in 0..32 { code_in(word, k) == code_in(byte_of(word, k / 4), k % 4) } by bits
 }
 
 proof fn low_codes_are_kept(word: u64, count: Size) {
@@ -287,7 +264,5 @@ proof fn last_byte_has_codes(update: [u8], slot_count: Size) {
     == any k in slot_count..first + 4 { code_of(update, k) != 0 }
 
   spec byte = update[slot_count / 4]
-  prove (byte >> (2 * (slot_count % 4)) != 0)
-    == any k in 0..4 { k >= slot_count % 4 and code_in(byte, k) != 0 }
   prove every k in 0..4 { code_of(update, first + k) == code_in(byte, k) }
 }

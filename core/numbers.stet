@@ -124,7 +124,6 @@ fn load_from_short(number: [u8]) -> u64 {
   claim result == number_of(number)
   claim never panics
 
-  proof is_number_of(number.load_le64_padded(), number)
   number.load_le64_padded()
 }
 
@@ -134,7 +133,6 @@ fn add_in_short(edit number: [u8], amount: u64, is_kept: Bool) {
   claim number == bytes_of(kept +% amount, number.size)
   claim never panics
 
-  proof is_number_of(number.load_le64_padded(), number)
   proof masking_keeps_low_bytes(number.load_le64_padded(), u8(number.size))
   proof is_number_of(number.load_le64_padded() & all_ones[number.size], number)
   sum = added_in(number.load_le64_padded(), u8(number.size), amount, is_kept)
@@ -165,16 +163,9 @@ pub fn Number.value_of(self, bits: u64) -> i128 {
   if @holds(bits) { bits } else { i128(bits) - @span() }
 }
 
-proof fn same_bytes(a: u64, b: u64) {
-  require every k in 0..8 { byte_of(a, k) == byte_of(b, k) }
-  claim a == b by bits
-}
-
 pub proof fn is_number_of(number: u64, bytes: [u8]) {
   require every k in 0..8 { byte_of(number, k) == (bytes.get(k) else 0) }
   claim number == number_of(bytes)
-
-  same_bytes(number, number_of(bytes))
 }
 
 proof fn rotation_moves_bytes(word: u64, by: Int) {
@@ -193,7 +184,6 @@ proof fn masking_keeps_low_bytes(word: u64, size: Width) {
 proof fn number_reads_back(number: u64, size: Width) {
   claim number_of(bytes_of(number, size)) == number & all_ones[size]
 
-  masking_keeps_low_bytes(number, size)
   is_number_of(number & all_ones[size], bytes_of(number, size))
 }
 
@@ -202,7 +192,6 @@ pub proof fn sum_wraps(a: u64, b: u64, size: Width) {
   claim bytes_of(number_of(bytes_of(a, size)) +% b, size) == bytes_of(a +% b, size)
   claim bytes_of(b +% number_of(bytes_of(a, size)), size) == bytes_of(b +% a, size)
 
-  number_reads_back(a, size)
   prove every k in 0..8 {
     k >= size or byte_of((a & all_ones[size]) +% b, k) == byte_of(a +% b, k)
   } by bits
@@ -216,8 +205,6 @@ pub proof fn bytes_read_back(bytes: [u8]) {
 pub proof fn zeros_are_0(size: Int) {
   claim number_of(zeros(size)) == 0
   claim if size <= 8 { bytes_of(0, size) == zeros(size) }
-
-  is_number_of(0, zeros(size))
 }
 
 pub proof fn sums_regroup(a: [u8], b: [u8], c: [u8]) {
@@ -279,8 +266,6 @@ proof fn window_is_stored(
   } by {
     spec k = (i + 8 - at) % 8
     byte_is_rotated(before.load_le64(start), changed, at - start, i - start, k)
-    prove after[i] == byte_of(after.load_le64(start), i - start)
-    prove before[i] == byte_of(before.load_le64(start), i - start)
   }
 }
 
@@ -296,11 +281,7 @@ pub proof fn first_bytes(number: u64, size: Width) {
 
 pub proof fn value_reads_back(number: Number, value: i128) {
   require number.holds(value)
-  claim number.value_of(number_of(bytes_of(u64.wrap(value), number.size))) == value by {
-    cases number
-  }
-
-  number_reads_back(u64.wrap(value), number.size)
+  claim number.value_of(number_of(bytes_of(u64.wrap(value), number.size))) == value
 }
 
 pub proof fn sum_reads_back(number: Number, bytes: [u8], amount: i128) {
@@ -310,10 +291,7 @@ pub proof fn sum_reads_back(number: Number, bytes: [u8], amount: i128) {
 
   require number.holds(sum)
 
-  claim number.value_of(number_of(sum_of(bytes, bytes_of(u64.wrap(amount), number.size))))
-      == sum by {
-    cases number
-  }
+  claim number.value_of(number_of(sum_of(bytes, bytes_of(u64.wrap(amount), number.size)))) == sum
 
   bytes_read_back(bytes)
   number_reads_back(number_of(bytes), number.size)

@@ -154,12 +154,7 @@ pub fn Shape.new(parts: [Part]) -> Shape fails BadLayout {
   }
 
   var max_update_size = mask.size_for(slots.size)
-  for done, slot in slots {
-    invariant max_update_size
-      == mask.size_for(slots.size) + slots[..done].sum(each => Int(each.size))
-
-    max_update_size = total(max_update_size, slot.size)
-  }
+  for slot in slots { max_update_size = total(max_update_size, slot.size) }
 
   fingerprint = fnv.hash_64("{parts}")
   Shape { slots, words, slot_by_path, record_size, max_update_size, fingerprint }
@@ -269,7 +264,6 @@ pub inline fn Shape.values_size(self, update: [u8], from: Size, to: Size) -> Siz
 
   var size: Size = 0, start = from
   while start < to {
-    invariant from <= start
     invariant size == value_start(self, update, min(start, to)) - value_start(self, update, from)
     decreases to + 32 - start
 

@@ -5,20 +5,18 @@ part proofs/saving
 import ./combine { union_has_codes }
 import ./mask { Code, code_of, is_recoded }
 import ./meaning {
-  Change, is_in, is_replaced, is_well_formed, no_change, requires, size_at, switches, unpacked,
-  value_start,
+  Change, is_in, is_replaced, is_well_formed, no_change, size_at, switches, unpacked, value_start,
 }
-import ./numbers { bytes_of, number_of, zeros }
+import ./numbers { bytes_of }
 import ./proofs/effects { a_switch_replaces, is_switched, replaced_by_parent }
 import ./proofs/meeting { with_bits }
-import ./proofs/merging { has_sizes }
-import ./proofs/packing { has_mask, mask_size, no_changes, packs, position, values_of }
+import ./proofs/packing { mask_size, packs, position }
 import ./proofs/undoing { is_undoable, parent_is_required, restoring, stays_in, undo_of }
 import ./proofs/values { value_is_at }
 import ./shape {
   Shape, Slot, Union, has_shortcuts, ranges_nest, slot_has_tables, slot_is_placed, spans_by_parent,
 }
-import ./walk { Walk, no_values_are_skipped, stops_at }
+import ./walk { Walk, stops_at }
 
 // Whether a switch in this update would overwrite a tag that names no member. No update could put
 // such a tag back.
@@ -34,7 +32,6 @@ pub fn loses_a_tag(shape: Shape, update: [u8], record: [u8]) -> Bool {
     invariant walk.is_in(:switches, shape, update), keeps_tags(shape, changes, record, walk.done)
     decreases shape.slots.size - walk.done
 
-    spec done = walk.done
     (member, _) = walk.next(:switches, shape, update) else break
     proof slot_has_tables(shape, member)
     :member(_, union) = shape.slots[member].kind else never
@@ -43,10 +40,6 @@ pub fn loses_a_tag(shape: Shape, update: [u8], record: [u8]) -> Bool {
 
       proof a_switch_replaces(shape, changes, member, index)
       if has_unknown_tag(shape, record, index) { return true }
-    }
-
-    prove every i in done..member { not switches(shape, changes, i) } by {
-      prove not stops_at(:switches, shape, update, i)
     }
   }
 
@@ -60,7 +53,6 @@ inline fn has_unknown_tag(shape: Shape, record: [u8], index: Size) -> Bool {
   claim never panics
   claim terminates
 
-  proof slot_is_placed(shape, index)
   slot = shape.slots[index]
   slot.kind is :member(_, union)
     and record[slot.offset] >= union.members_end - union.first
@@ -243,8 +235,6 @@ inline fn save_value(slot: Slot, record: [u8], edit out: [u8], at: Size) -> Code
 
   if slot.width > 0 {
     number = numbers.load(record, slot.offset, slot.width)
-    proof numbers.bytes_read_back(bytes)
-    proof numbers.zeros_are_0(slot.size)
     save_number(number, slot.width, edit out, at)
     return mask.set * u64(number != 0)
   }
@@ -261,5 +251,4 @@ inline fn save_number(number: u64, _width: numbers.Width, edit out: [u8], at: Si
   claim never panics
 
   out.store_le64(at, number)
-  proof loaded_word_has_bytes(out, at)
 }

@@ -1,9 +1,9 @@
 // Visits an update's slots in order, and skips those whose codes are of no interest.
 
 import ./mask { Code, code_in, code_of }
-import ./meaning { size_at, value_start }
-import ./proofs/values { has_codes, no_values_between }
-import ./shape { Shape, slot_has_tables, slot_is_in_word }
+
+import ./proofs/values { has_codes }
+import ./shape { Shape, slot_is_in_word }
 
 // Which slots a walk stops at. A change is a switch, or any code for a field.
 pub type Stops = all | changes | switches | requirements
@@ -63,10 +63,8 @@ pub inline fn Walk.next(edit self, stops: Stops, shape: Shape, update: [u8]) -> 
   claim terminates
 
   while @left == 0 {
-    invariant @is_in(stops, shape, update), @done == old @done
     decreases shape.words.size - @next_word
 
-    proof none_is_left(self, stops, shape, update)
     if @next_word == shape.words.size { return none }
     busy = mask.next_busy_word(update, @next_word, shape.words.size)
     @codes = mask.word_at(update, busy * mask.slots_per_word, shape.slots.size)
@@ -93,19 +91,6 @@ inline fn stops_in(stops: Stops, members: u64, codes: u64) -> u64 {
   })
 }
 
-pub proof fn no_values_are_skipped(stops: Stops, shape: Shape, update: [u8], from: Size, to: Size) {
-  require stops is :all | :changes, from <= to <= shape.slots.size
-  require every i in from..to { not stops_at(stops, shape, update, i) }
-  claim value_start(shape, update, to) == value_start(shape, update, from)
-
-  prove every i in from..to { size_at(shape, i, code_of(update, i)) == 0 } by {
-    slot_has_tables(shape, i)
-    prove not stops_at(stops, shape, update, i)
-  }
-
-  no_values_between(shape, update, from, to)
-}
-
 proof fn word_has_stops(stops: Stops, shape: Shape, update: [u8], word_index: Size, codes: u64) {
   spec first = 32 * word_index
 
@@ -118,28 +103,14 @@ proof fn word_has_stops(stops: Stops, shape: Shape, update: [u8], word_index: Si
   } by {
     slot_is_in_word(shape, first)
     code_is_stop(stops, members, codes, k)
-    if first + k < shape.slots.size {
-      slot_is_in_word(shape, first + k)
-      prove (first + k) / 32 == word_index and (first + k) % 32 == k
-    }
+    if first + k < shape.slots.size { slot_is_in_word(shape, first + k) }
   }
 }
 
 proof fn code_is_stop(stops: Stops, members: u64, codes: u64, k: Int) {
   require members & ~mask.low_bits == 0, 0 <= k < 32
   claim (code_in(stops_in(stops, members, codes), k) != 0)
-      == is_stop(stops, code_in(members, k) != 0, code_in(codes, k)) by {
-    cases stops
-  }
-}
-
-proof fn none_is_left(walk: Walk, stops: Stops, shape: Shape, update: [u8]) {
-  require walk.is_in(stops, shape, update), walk.left == 0
-
-  spec first = 32 * (walk.next_word - 1)
-  claim every i in walk.done..first + 32 { not stops_at(stops, shape, update, i) } by {
-    prove code_in(walk.left, i - first) == 0
-  }
+    == is_stop(stops, code_in(members, k) != 0, code_in(codes, k))
 }
 
 proof fn first_is_next(walk: Walk, stops: Stops, shape: Shape, update: [u8], k: Size) {

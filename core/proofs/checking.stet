@@ -84,14 +84,6 @@ proof fn skipping(shape: Shape, changes: [Change], seen: Seen, from: Size, to: S
 
   claim seen.is_at(shape, changes, to)
   claim every i in from..to { not requires(shape, changes, i) }
-
-  prove every i in from..to {
-    is_allowed(shape, changes, i) and seen.has_noted(shape, changes, to, i)
-  }
-
-  prove every i in 0..from { seen.has_noted(shape, changes, to, i) } by {
-    prove seen.has_noted(shape, changes, from, i)
-  }
 }
 
 proof fn what_was_seen(shape: Shape, changes: [Change], seen: Seen, index: Size) {
@@ -122,10 +114,7 @@ proof fn what_was_seen(shape: Shape, changes: [Change], seen: Seen, index: Size)
     } by {
       spans_by_parent(shape, i, index)
       ranges_nest(shape, i, parent)
-      ranges_nest(shape, i, index)
     }
-
-    unfold is_replaced(shape, changes, parent)
   }
 }
 
@@ -157,8 +146,6 @@ proof fn seeing(shape: Shape, changes: [Change], before: Seen, seen: Seen, index
 
   prove every i in 0..index { seen.has_noted(shape, changes, index + 1, i) } by {
     slot_has_tables(shape, i)
-    slot_has_tables(shape, index)
-    prove before.has_noted(shape, changes, index, i)
   }
 
   prove every i in 0..index {
@@ -168,8 +155,6 @@ proof fn seeing(shape: Shape, changes: [Change], before: Seen, seen: Seen, index
   } by {
     ranges_nest(shape, i, index)
   }
-
-  prove seen.has_noted(shape, changes, index + 1, index)
 }
 
 proof fn additions_are_found(shape: Shape, update: [u8], word_index: Size, codes: u64) {
@@ -187,16 +172,9 @@ proof fn additions_are_found(shape: Shape, update: [u8], word_index: Size, codes
   }
 
   spec fields = shape.words[word_index].bytes_fields
-  prove (found == 0) == every k in 0..32 { mask.code_in(found, k) == 0 } by bits
   prove every i in first..min(first + 32, shape.slots.size) {
     adds_to_bytes(shape, changes, i) == (mask.code_in(found, i - first) != 0)
   } by {
-    slot_is_in_word(shape, i)
-    prove mask.code_in(codes, i - first) == changes[i].code
-    prove mask.code_in(fields, i - first) == u64(shape.slots[i].kind is :bytes) by {
-      prove i / 32 == word_index and i % 32 == i - first
-    }
-
     addition_is_found(codes, fields, i - first)
   }
 
@@ -204,7 +182,6 @@ proof fn additions_are_found(shape: Shape, update: [u8], word_index: Size, codes
     prove every k in 0..32 { mask.code_in(found, k) == 0 } by {
       if first + k < shape.slots.size {
         prove is_allowed(shape, changes, first + k)
-        prove not adds_to_bytes(shape, changes, first + k)
       } else {
         addition_is_found(codes, fields, k)
       }
@@ -258,9 +235,7 @@ proof fn first_is_next(
 
 proof fn none_is_left(shape: Shape, changes: [Change], first: Size, done: Size) {
   require first <= done, is_left(shape, changes, first, done, 0)
-  claim every i in done..min(first + 32, shape.slots.size) { is_settled(shape, changes, i) } by {
-    prove mask.code_in(0, i - first) == 0
-  }
+  claim every i in done..min(first + 32, shape.slots.size) { is_settled(shape, changes, i) }
 }
 
 proof fn siblings_are_settled(
@@ -291,7 +266,6 @@ proof fn siblings_are_settled(
     }
   } by {
     prove (first + j) % 32 == j
-    prove not shape.slots[first + k].is_member()
     prove ends_in(shape, changes, shape.slots[first + k].parent)
   }
 }

@@ -71,8 +71,6 @@ pub proof fn union_has_codes(
   prove every k in union.first..union.members_end {
     switches(shape, changes, k) == mask.switches(code_of(buffer, k))
       and requires(shape, changes, k) == mask.requires(code_of(buffer, k))
-  } by {
-    prove shape.first(k) == shape.first(index)
   }
 }
 
@@ -85,11 +83,7 @@ proof fn skipping(shape: Shape, changes: [Change], later: [u8], from: Size, to: 
   claim with_changes(shape, changes, theirs, to) == with_changes(shape, changes, theirs, from)
   claim value_start(shape, later, to) == value_start(shape, later, from)
 
-  no_values_are_skipped(:changes, shape, later, from, to)
-  if from < to {
-    skipping(shape, changes, later, from, to - 1)
-    prove not stops_at(:changes, shape, later, to - 1)
-  }
+  if from < to { skipping(shape, changes, later, from, to - 1) }
 }
 
 // The slots before a member in its range are members too, so they have no values.
@@ -97,8 +91,6 @@ proof fn members_have_no_values(shape: Shape, changes: [Change], index: Size) {
   require has_sizes(shape, changes), index < shape.slots.size
   claim every i in shape.first(index)..index { changes[i].value == [] } by {
     slot_has_tables(shape, index)
-    prove shape.first(i) == shape.first(index)
-    slot_is_placed(shape, i)
   }
 }
 
@@ -115,7 +107,6 @@ proof fn earlier_values_stay(
   claim position(shape, merged, earlier) == position(shape, changes, earlier)
 
   members_have_no_values(shape, changes, index)
-  packing.same_values(merged, changes, 0, earlier)
 }
 
 proof fn union_has_values(shape: Shape, buffer: [u8], size: Int, changes: [Change], member: Size) {
@@ -136,8 +127,6 @@ proof fn union_has_values(shape: Shape, buffer: [u8], size: Int, changes: [Chang
   packing.no_values(merged, first, past)
   prove every i in 0..merged.size {
     merged[i].value.size == meaning.size_at(shape, i, merged[i].code)
-  } by {
-    slot_is_placed(shape, i)
   }
 }
 
@@ -246,8 +235,6 @@ proof fn field_is_merged(
   field_has_room(shape, before, size, changes, index, change)
   slot_is_placed(shape, index)
   packing.same_mask(shape, buffer, resized)
-  prove has_mask(shape, buffer, merged)
-  prove values_of(merged, index, index + 1) == merged[index].value
   prove merged[index].value.size == slot.value_size(merged[index].code)
   if is_kept { prove resized[at..at + slot.size] == changes[index].value }
   prove buffer[at..at + merged[index].value.size] == merged[index].value

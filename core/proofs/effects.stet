@@ -2,13 +2,13 @@
 
 import ../mask
 import ../meaning {
-  Change, accepts, after, bytes_at, changed, effect, ends_in, has_tag, is_allowed, is_changed,
-  is_in, is_replaced, is_valid, new_bytes, requires, switches,
+  Change, accepts, after, bytes_at, changed, effect, ends_in, has_tag, is_changed, is_in,
+  is_replaced, is_valid, new_bytes, requires, switches,
 }
 import ../numbers { zeros }
 import ../shape {
-  Shape, Slot, area_start, depth_bound, parent_spans_child, parts_are_apart, ranges_nest,
-  siblings_agree, slot_has_tables, slot_is_placed, spans_by_parent,
+  Shape, Slot, area_start, depth_bound, ranges_nest, slot_has_tables, slot_is_placed,
+  spans_by_parent,
 }
 
 pub proof fn one_more_change(shape: Shape, changes: [Change], record: [u8], index: Size) {
@@ -29,11 +29,7 @@ pub proof fn no_changes_between(
   decreases to
   claim after(shape, changes, record, to) == after(shape, changes, record, from)
 
-  if from < to {
-    no_changes_between(shape, changes, record, from, to - 1)
-    one_more_change(shape, changes, record, to - 1)
-    unfold changed(shape.slots[to - 1], changes[to - 1], after(shape, changes, record, to - 1))
-  }
+  if from < to { no_changes_between(shape, changes, record, from, to - 1) }
 }
 
 // Whether the changes make sure that the slot is in use afterward.
@@ -61,9 +57,6 @@ pub proof fn replaced_by_parent(shape: Shape, changes: [Change], index: Size) {
   } by {
     spans_by_parent(shape, outer, index)
   }
-
-  unfold is_replaced(shape, changes, index)
-  if shape.slots[index].parent is some(parent) { unfold is_replaced(shape, changes, parent) }
 }
 
 pub proof fn a_switch_replaces(shape: Shape, changes: [Change], member: Size, index: Size) {
@@ -81,19 +74,12 @@ pub proof fn one_member(shape: Shape, changes: [Change], a: Size, b: Size) {
   claim not (requires(shape, changes, a) and requires(shape, changes, b))
   claim not (switches(shape, changes, a) and switches(shape, changes, b))
   claim not (ends_in(shape, changes, a) and ends_in(shape, changes, b))
-
-  prove is_allowed(shape, changes, a) and is_allowed(shape, changes, b)
-
-  if switches(shape, changes, a) { a_switch_replaces(shape, changes, a, b) }
-  if switches(shape, changes, b) { a_switch_replaces(shape, changes, b, a) }
 }
 
 pub proof fn changes_are_reached(shape: Shape, changes: [Change], index: Size) {
   require is_valid(shape, changes),
     is_changed(shape, changes, index) or ends_in(shape, changes, index)
   claim reaches(shape, changes, index)
-
-  prove is_allowed(shape, changes, index)
 
   replaced_by_parent(shape, changes, index)
 }
@@ -111,13 +97,9 @@ pub proof fn reached_are_apart(shape: Shape, changes: [Change], a: Size, b: Size
   spec (ours, theirs) = (shape.slots[a].parent, shape.slots[b].parent)
   slot_is_placed(shape, a)
   slot_is_placed(shape, b)
-  if ours == theirs {
-    parts_are_apart(shape, a, b)
-    return
-  }
+  if ours == theirs { return }
 
   if ours is some(parent) {
-    parent_spans_child(shape, a, parent)
     changes_are_reached(shape, changes, parent)
     if shape.past(parent) <= b {
       reached_are_apart(shape, changes, parent, b)
@@ -128,8 +110,6 @@ pub proof fn reached_are_apart(shape: Shape, changes: [Change], a: Size, b: Size
   }
 
   if theirs is some(parent) {
-    parent_spans_child(shape, b, parent)
-    changes_are_reached(shape, changes, parent)
     if shape.past(a) <= parent {
       reached_are_apart(shape, changes, a, parent)
       return
@@ -141,7 +121,6 @@ pub proof fn reached_are_apart(shape: Shape, changes: [Change], a: Size, b: Size
     if ours is some(other) {
       ranges_nest(shape, parent, other)
       ranges_nest(shape, other, parent)
-      one_member(shape, changes, parent, other)
     }
   }
 }
@@ -187,18 +166,6 @@ pub proof fn byte_is_untouched(
 
   if from < to {
     byte_is_untouched(shape, changes, record, from, to - 1, byte)
-    if is_changed(shape, changes, to - 1) {
-      one_more_change(shape, changes, record, to - 1)
-      slot_is_placed(shape, to - 1)
-      byte_is_changed(
-        shape.slots[to - 1],
-        changes[to - 1],
-        after(shape, changes, record, to - 1),
-        byte,
-      )
-    } else {
-      no_changes_between(shape, changes, record, to - 1, to)
-    }
   }
 }
 
@@ -218,7 +185,6 @@ pub proof fn later_changes_miss(
     and effect(shape, changes, record)[byte]
       == after(shape, changes, record, shape.past(index))[byte]
 
-  slot_is_placed(shape, index)
   later_changes_are_apart(shape, changes, index)
   byte_is_untouched(shape, changes, record, shape.past(index), shape.slots.size, byte)
 }
@@ -228,7 +194,6 @@ pub proof fn later_changes_are_apart(shape: Shape, changes: [Change], index: Siz
   claim every i in shape.past(index)..shape.slots.size {
     if is_changed(shape, changes, i) { are_apart(shape.slots[index], shape.slots[i]) }
   } by {
-    changes_are_reached(shape, changes, i)
     reached_are_apart(shape, changes, index, i)
   }
 }
@@ -252,15 +217,9 @@ proof fn earlier_changes_zero(
   if count == 0 { return }
   spec last = count - 1
   earlier_changes_zero(shape, changes, record, index, byte, last)
-  if not is_changed(shape, changes, last) {
-    no_changes_between(shape, changes, record, last, count)
-    return
-  }
+  if not is_changed(shape, changes, last) { return }
 
-  one_more_change(shape, changes, record, last)
-  slot_is_placed(shape, last)
   byte_is_changed(shape.slots[last], changes[last], after(shape, changes, record, last), byte)
-  changes_are_reached(shape, changes, last)
   if shape.spans(last, index) {
     ranges_nest(shape, last, index)
   } else {
@@ -291,7 +250,6 @@ pub proof fn byte_on_arrival(
     and after(shape, changes, record, shape.first(index))[byte]
       == if is_zeroed(shape, changes, index) { 0 } else { record[byte] }
 
-  slot_is_placed(shape, index)
   earlier_changes_zero(shape, changes, record, index, byte, shape.first(index))
   prove every i in 0..shape.slots.size {
     (i < shape.first(index) and shape.spans(i, index))
@@ -300,8 +258,6 @@ pub proof fn byte_on_arrival(
     spans_by_parent(shape, i, index)
     if shape.spans(i, index) { ranges_nest(shape, i, index) }
   }
-
-  if shape.slots[index].parent is some(parent) { unfold is_replaced(shape, changes, parent) }
 }
 
 // What an update leaves in a field that it reaches.
@@ -326,13 +282,10 @@ pub proof fn field_afterward(shape: Shape, changes: [Change], record: [u8], inde
     byte_on_arrival(shape, changes, record, index, slot.offset + k)
   }
 
-  prove bytes_at(slot, before) == start
-  one_more_change(shape, changes, record, index)
   prove every k in 0..slot.size {
     effect(shape, changes, record)[slot.offset + k] == new_bytes(slot, changes[index], start)[k]
   } by {
     later_changes_miss(shape, changes, record, index, slot.offset + k)
-    byte_is_changed(slot, changes[index], before, slot.offset + k)
   }
 }
 
@@ -374,20 +327,11 @@ pub proof fn tag_afterward(shape: Shape, changes: [Change], record: [u8], index:
     }
   } by {
     slot_has_tables(shape, other)
-    siblings_agree(shape, other, index)
     prove every i in 0..shape.slots.size {
       if i != other and shape.first(i) == shape.first(other) { not switches(shape, changes, i) }
-    } by {
-      one_member(shape, changes, i, other)
     }
 
     one_more_change(shape, changes, record, other)
-    byte_is_changed(
-      shape.slots[other],
-      changes[other],
-      after(shape, changes, record, other),
-      offset,
-    )
     byte_is_untouched(shape, changes, record, other + 1, shape.past(index), offset)
   }
 }
@@ -400,8 +344,6 @@ pub proof fn record_ends_in(shape: Shape, changes: [Change], record: [u8], membe
 
   if member is some(index) {
     changes_are_reached(shape, changes, index)
-    slot_is_placed(shape, index)
-    replaced_by_parent(shape, changes, index)
     tag_afterward(shape, changes, record, index)
     record_ends_in(shape, changes, record, shape.slots[index].parent)
   }
@@ -418,7 +360,6 @@ pub proof fn only_used_slots_are_written(shape: Shape, changes: [Change], record
     prove every i in 0..shape.slots.size {
       if is_changed(shape, changes, i) { is_in(shape, left, shape.slots[i].parent) }
     } by {
-      changes_are_reached(shape, changes, i)
       record_ends_in(shape, changes, record, shape.slots[i].parent)
     }
 
@@ -442,10 +383,7 @@ proof fn same_tags(shape: Shape, a: [u8], b: [u8], member: Size?, end: Size) {
   decreases depth_bound(member)
   claim is_in(shape, a, member) == is_in(shape, b, member)
 
-  if member is some(index) {
-    slot_is_placed(shape, index)
-    same_tags(shape, a, b, shape.slots[index].parent, end)
-  }
+  if member is some(index) { same_tags(shape, a, b, shape.slots[index].parent, end) }
 }
 
 // A change leaves its own slot in use, with its new bytes.
@@ -457,8 +395,6 @@ pub proof fn field_is_read_back(shape: Shape, record: [u8], index: Size, change:
   claim is_in(shape, left, slot.parent) == is_in(shape, record, slot.parent)
   claim bytes_at(slot, left) == new_bytes(slot, change, bytes_at(slot, record))
 
-  slot_is_placed(shape, index)
-  unfold changed(slot, change, record)
   same_tags(shape, left, record, slot.parent, slot.offset)
 }
 
@@ -475,9 +411,5 @@ pub proof fn switch_is_read_back(shape: Shape, record: [u8], member: Size, field
   slot_is_placed(shape, field)
   field_is_read_back(shape, record, member, switch)
   byte_is_changed(shape.slots[member], switch, record, shape.slots[member].offset)
-  prove every byte in shape.slots[field].offset..shape.slots[field].end() { left[byte] == 0 } by {
-    byte_is_changed(shape.slots[member], switch, record, byte)
-  }
-
-  numbers.is_number_of(0, bytes_at(shape.slots[field], left))
+  prove every byte in shape.slots[field].offset..shape.slots[field].end() { left[byte] == 0 }
 }

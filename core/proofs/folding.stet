@@ -1,16 +1,11 @@
 // A folded update has the effect of its two parts in order, and is accepted where they both are.
 
 import ../meaning {
-  Change, accepts, after, changed, effect, ends_in, is_allowed, is_changed, is_in, is_replaced,
-  is_valid, requires, size_at, switches,
+  Change, accepts, after, changed, effect, ends_in, is_changed, is_in, is_valid, requires, switches,
 }
-import ../shape { Shape, ranges_nest, slot_is_placed }
-import ./effects {
-  a_switch_replaces, changes_are_reached, no_changes_between, one_member, one_more_change, reaches,
-}
-import ./meeting {
-  are_needs, around, around_are_needs, can_meet, has_tags, meeting_all, met, tags_around,
-}
+import ../shape { Shape, ranges_nest }
+import ./effects { a_switch_replaces, changes_are_reached, reaches }
+import ./meeting { are_needs, around, around_are_needs, can_meet, meeting_all, met, tags_around }
 import ./merging {
   a_change_has_its_effect, a_change_keeps_it_valid, is_change, is_update, with_change,
 }
@@ -67,24 +62,6 @@ pub spec fn is_ready(shape: Shape, changes: [Change], later: [Change]) -> Bool {
 pub proof fn requirements_are_needs(shape: Shape, changes: [Change]) {
   require is_valid(shape, changes)
   claim are_needs(shape, needs_of(shape, changes))
-
-  prove every i in 0..shape.slots.size {
-    if requires(shape, changes, i) and shape.slots[i].parent is some(parent) {
-      requires(shape, changes, parent)
-    }
-  } by {
-    prove is_allowed(shape, changes, i)
-  }
-
-  prove every i in 0..shape.slots.size {
-    every other in 0..i {
-      if shape.first(other) == shape.first(i) {
-        not (requires(shape, changes, i) and requires(shape, changes, other))
-      }
-    }
-  } by {
-    one_member(shape, changes, i, other)
-  }
 }
 
 // By the time that a later change goes in, the result is sure of the member that it's in.
@@ -116,9 +93,6 @@ proof fn change_is_reached(shape: Shape, changes: [Change], later: [Change], ind
   claim reaches(shape, changes, index), is_change(shape.slots[index], later[index])
 
   changes_are_reached(shape, later, index)
-  slot_is_placed(shape, index)
-  prove is_allowed(shape, later, index)
-  prove later[index].value.size == size_at(shape, index, later[index].code)
 }
 
 proof fn changes_stay_valid(shape: Shape, changes: [Change], later: [Change], count: Size) {
@@ -143,7 +117,6 @@ proof fn changes_stay_valid(shape: Shape, changes: [Change], later: [Change], co
     } by {
       ranges_nest(shape, last, i)
       a_switch_replaces(shape, later, last, i)
-      if shape.first(i) == shape.first(last) { one_member(shape, later, i, last) }
     }
   }
 }
@@ -176,9 +149,6 @@ proof fn changes_have_their_effect(
       later[last],
       record,
     )
-    one_more_change(shape, later, start, last)
-  } else {
-    no_changes_between(shape, later, start, last, count)
   }
 }
 
@@ -188,7 +158,6 @@ pub proof fn folding_is_valid(shape: Shape, earlier: [Change], later: [Change]) 
   spec sure = met(shape, earlier, needs_of(shape, later), 0, shape.slots.size)
   claim is_ready(shape, sure, later), is_update(shape, folded(shape, earlier, later))
 
-  requirements_are_needs(shape, later)
   meeting_all(shape, earlier, needs_of(shape, later), shape.slots.size, [])
   changes_stay_valid(shape, sure, later, shape.slots.size)
 }
@@ -204,14 +173,11 @@ pub proof fn folding_is_exact(shape: Shape, earlier: [Change], later: [Change], 
 
   spec needs = needs_of(shape, later)
   spec sure = met(shape, earlier, needs, 0, shape.slots.size)
-  requirements_are_needs(shape, later)
   meeting_all(shape, earlier, needs, shape.slots.size, record)
   if record.size != shape.record_size { return }
-  prove accepts(shape, later, between) == has_tags(shape, between, needs, shape.slots.size)
   if can_fold(shape, earlier, later) {
     changes_stay_valid(shape, sure, later, shape.slots.size)
     changes_have_their_effect(shape, sure, later, shape.slots.size, record)
-    prove accepts(shape, both, record) == accepts(shape, sure, record)
   }
 }
 
@@ -258,11 +224,8 @@ pub proof fn changing_is_exact(
     effect(shape, merged, record) == changed(slot, change, effect(shape, changes, record))
   }
 
-  slot_is_placed(shape, index)
   requiring_is_exact(shape, changes, slot.parent, record)
   if can_meet(shape, changes, needs, shape.slots.size) {
-    a_change_keeps_it_valid(shape, sure, index, change)
-    prove accepts(shape, merged, record) == accepts(shape, sure, record)
     if passes { a_change_has_its_effect(shape, sure, index, change, record) }
   }
 }

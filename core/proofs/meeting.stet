@@ -3,16 +3,13 @@
 
 import ../mask { Code }
 import ../meaning {
-  Change, accepts, after, effect, ends_in, has_tag, is_allowed, is_changed, is_in, is_replaced,
-  is_valid, no_change, requires, size_at, switches,
+  Change, accepts, effect, ends_in, has_tag, is_allowed, is_changed, is_in, is_replaced, is_valid,
+  no_change, requires, size_at, switches,
 }
-import ../shape {
-  Shape, depth_bound, ranges_nest, siblings_agree, slot_has_tables, slot_is_placed, spans_by_parent,
-}
+import ../shape { Shape, depth_bound, slot_has_tables, slot_is_placed }
 import ./effects {
-  a_switch_replaces, byte_is_changed, byte_is_untouched, byte_on_arrival, changes_are_reached,
-  is_switched, is_zeroed, later_changes_miss, one_member, reaches, record_ends_in,
-  replaced_by_parent, tag_afterward,
+  byte_is_untouched, byte_on_arrival, changes_are_reached, is_switched, is_zeroed,
+  later_changes_miss, reaches, replaced_by_parent, tag_afterward,
 }
 import ./merging {
   a_change_has_its_effect, a_change_keeps_it_valid, effects_agree, is_update, with_change,
@@ -138,10 +135,7 @@ pub proof fn needs_are_independent(
   }
 
   prove is_switched(shape, partly, index) == is_switched(shape, changes, index)
-  prove is_required(shape, partly, index) == is_required(shape, changes, index)
   same_switches_around(shape, changes, needs, from, to, shape.slots[index].parent)
-  unfold to_meet(shape, partly, index)
-  unfold to_meet(shape, changes, index)
 }
 
 proof fn same_switches_around(
@@ -160,7 +154,6 @@ proof fn same_switches_around(
   if member is some(index) and index < shape.slots.size {
     slot_is_placed(shape, index)
     same_switches_around(shape, changes, needs, from, to, shape.slots[index].parent)
-    unfold to_meet(shape, changes, index)
   }
 }
 
@@ -170,7 +163,6 @@ proof fn a_switch_around_replaces(shape: Shape, changes: [Change], member: Size?
   claim member is some(index) and is_replaced(shape, changes, index)
 
   if member is some(index) {
-    slot_is_placed(shape, index)
     replaced_by_parent(shape, changes, index)
     if not switches(shape, changes, index) {
       a_switch_around_replaces(shape, changes, shape.slots[index].parent)
@@ -190,11 +182,9 @@ pub proof fn a_change_needs_a_member(shape: Shape, changes: [Change], member: Si
     shape.first(other) == shape.first(member) and ends_in(shape, changes, other)
   }
 
-  ranges_nest(shape, member, inner)
   changes_are_reached(shape, changes, inner)
-  if shape.first(inner) == shape.first(member) {
-    prove ends_in(shape, changes, inner)
-  } else if shape.slots[inner].parent is some(parent) {
+  if shape.first(inner) == shape.first(member) {} else if shape.slots[inner].parent
+      is some(parent) {
     a_change_needs_a_member(shape, changes, member, parent)
   }
 }
@@ -220,12 +210,9 @@ proof fn meeting_one(shape: Shape, changes: [Change], index: Size, record: [u8])
     not (accepts(shape, changes, record) and has_tag(shape, effect(shape, changes, record), index))
   }
 
-  unfold to_meet(shape, changes, index)
   spec parent = shape.slots[index].parent
   slot_has_tables(shape, index)
-  replaced_by_parent(shape, changes, index)
   if switches_around(shape, changes, parent) { a_switch_around_replaces(shape, changes, parent) }
-  prove switches_around(shape, changes, parent) == is_zeroed(shape, changes, index)
   if record.size == shape.record_size { tag_afterward(shape, changes, record, index) }
   if to_meet(shape, changes, index) is some(bits) {
     if bits == mask.nothing { prove with_bits(changes, index, bits) == changes }
@@ -259,29 +246,15 @@ proof fn meeting_by_requirement(shape: Shape, changes: [Change], index: Size, re
 
   prove every i in 0..shape.slots.size {
     is_replaced(shape, sure, i) == is_replaced(shape, changes, i)
-  } by {
-    unfold is_replaced(shape, sure, i)
-    unfold is_replaced(shape, changes, i)
-  }
-
-  if shape.slots[index].parent is some(parent) {
-    if switches(shape, changes, parent) { a_switch_replaces(shape, changes, parent, parent) }
-    prove requires(shape, changes, parent)
   }
 
   prove every i in 0..shape.slots.size { is_allowed(shape, sure, i) } by {
-    slot_is_placed(shape, i)
     prove is_allowed(shape, changes, i)
-    unfold is_allowed(shape, changes, i)
-    unfold is_allowed(shape, sure, i)
   }
 
-  prove is_update(shape, sure)
   if record.size == shape.record_size {
     effects_agree(shape, sure, changes, record, 0, 0, shape.slots.size)
     tag_afterward(shape, changes, record, index)
-    prove effect(shape, sure, record) == effect(shape, changes, record)
-    prove has_tag(shape, effect(shape, changes, record), index) == has_tag(shape, record, index)
   }
 }
 
@@ -319,13 +292,6 @@ proof fn meeting_by_switch(shape: Shape, changes: [Change], index: Size, record:
     } by {
       unchanged_range_afterward(shape, changes, record, index, byte)
     }
-
-    prove every byte in 0..record.size { effect(shape, sure, record)[byte] == zeroed[byte] } by {
-      byte_is_changed(shape.slots[index], switch, zeroed, byte)
-    }
-
-    prove effect(shape, sure, record) == zeroed
-    prove has_tag(shape, zeroed, index)
   }
 }
 
@@ -341,7 +307,6 @@ pub proof fn zeroed_union_is_unchanged(shape: Shape, changes: [Change], index: S
   prove every other in 0..shape.slots.size {
     if shape.first(other) == shape.first(index) { not ends_in(shape, changes, other) }
   } by {
-    siblings_agree(shape, other, index)
     replaced_by_parent(shape, changes, other)
   }
 
@@ -396,10 +361,7 @@ pub proof fn meeting_all(
     not passes
   }
 
-  if count == 0 {
-    prove sure == changes
-    return
-  }
+  if count == 0 { return }
 
   spec last = count - 1
   spec before = met(shape, changes, needs, 0, last)
@@ -407,7 +369,6 @@ pub proof fn meeting_all(
   if not needs[last] {
     prove sure == before
   } else if can_meet(shape, changes, needs, last) {
-    slot_is_placed(shape, last)
     needs_are_independent(shape, changes, needs, 0, last, last)
     meeting_one(shape, before, last, record)
     if to_meet(shape, changes, last) is some(bits) { prove sure == with_bits(before, last, bits) }
@@ -441,17 +402,7 @@ pub proof fn around_are_needs(shape: Shape, member: Size?) {
 
   if member is some(index) {
     spec parent = shape.slots[index].parent
-    slot_is_placed(shape, index)
     around_are_needs(shape, parent)
-    prove every i in 0..shape.slots.size {
-      around(shape, member)[i] == (i == index or around(shape, parent)[i])
-    }
-
-    prove every i in 0..shape.slots.size {
-      if around(shape, parent)[i] { i < shape.first(index) and shape.first(i) <= i }
-    }
-
-    if parent is some(outer) { prove around(shape, parent)[outer] }
   }
 }
 
@@ -465,10 +416,5 @@ pub proof fn tags_around(shape: Shape, record: [u8], member: Size?) {
     spec parent = shape.slots[index].parent
     slot_is_placed(shape, index)
     tags_around(shape, record, parent)
-    prove every i in 0..shape.slots.size {
-      around(shape, member)[i] == (i == index or around(shape, parent)[i])
-    }
-
-    prove around(shape, member)[index]
   }
 }

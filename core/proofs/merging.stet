@@ -6,11 +6,8 @@ import ../meaning {
   new_bytes, requires, size_at, switches,
 }
 import ../numbers { overwritten, sum_of, zeros }
-import ../shape {
-  Shape, Slot, has_shortcuts, ranges_nest, slot_has_tables, slot_is_placed, spans_by_parent,
-}
+import ../shape { Shape, Slot, has_shortcuts, ranges_nest, slot_has_tables, spans_by_parent }
 import ./effects {
-  a_switch_replaces, are_apart, byte_is_changed, byte_is_untouched, changes_are_reached,
   field_afterward, has_byte, is_zeroed, later_changes_are_apart, later_changes_miss,
   no_changes_between, one_more_change, reached_are_apart, reaches,
 }
@@ -99,29 +96,17 @@ pub proof fn a_change_keeps_it_valid(shape: Shape, changes: [Change], index: Siz
 
   claim switches(shape, merged, index) == shape.slots[index].is_member()
 
-  prove every i in 0..shape.slots.size { requires(shape, merged, i) == requires(shape, changes, i) }
   prove every i in 0..shape.slots.size {
     shape.spans(index, i) or ends_in(shape, merged, i) == ends_in(shape, changes, i)
   } by {
     others_stay_replaced(shape, changes, index, change, i)
   }
 
-  prove reaches(shape, merged, index) by {
-    if shape.slots[index].parent is some(parent) {
-      others_stay_replaced(shape, changes, index, change, parent)
-    }
-  }
-
   prove every i in 0..shape.slots.size { is_allowed(shape, merged, i) } by {
     slot_stays_allowed(shape, changes, index, change, i)
   }
 
-  prove every i in 0..shape.slots.size {
-    merged[i].value.size == size_at(shape, i, merged[i].code)
-  } by {
-    slot_is_placed(shape, i)
-    prove changes[i].value.size == size_at(shape, i, changes[i].code)
-  }
+  prove every i in 0..shape.slots.size { merged[i].value.size == size_at(shape, i, merged[i].code) }
 }
 
 pub proof fn others_stay_replaced(
@@ -142,9 +127,6 @@ pub proof fn others_stay_replaced(
   } by {
     if shape.spans(index, i) { ranges_nest(shape, index, i) }
   }
-
-  unfold is_replaced(shape, merged, other)
-  unfold is_replaced(shape, changes, other)
 }
 
 proof fn slot_stays_allowed(shape: Shape, changes: [Change], index: Size, change: Change, i: Size) {
@@ -164,17 +146,10 @@ proof fn slot_stays_allowed(shape: Shape, changes: [Change], index: Size, change
 
   prove is_allowed(shape, changes, i)
   unfold is_allowed(shape, changes, i)
-  unfold is_allowed(shape, merged, i)
   spans_by_parent(shape, index, i)
-  prove every other in shape.first(i)..i {
-    if shape.first(other) == shape.first(i) { shape.spans(index, other) == shape.spans(index, i) }
-  } by {
-    spans_by_parent(shape, index, other)
-  }
 
   if not shape.spans(index, i) and shape.slots[i].parent is some(parent) {
     others_stay_replaced(shape, changes, index, change, parent)
-    prove ends_in(shape, merged, parent) == ends_in(shape, changes, parent)
   }
 }
 
@@ -202,21 +177,9 @@ pub proof fn a_change_has_its_effect(
       effect(shape, merged, record)[byte] == wanted[byte]
     } by {
       switch_has_its_effect(shape, changes, index, change, record, byte)
-      byte_is_changed(slot, change, effect(shape, changes, record), byte)
     }
   } else {
     field_has_its_effect(shape, changes, index, change, record)
-    prove every byte in slot.offset..slot.end() {
-      effect(shape, merged, record)[byte] == wanted[byte]
-    } by {
-      prove effect(shape, merged, record)[byte]
-        == bytes_at(slot, effect(shape, merged, record))[byte - slot.offset]
-      byte_is_changed(slot, change, effect(shape, changes, record), byte)
-    }
-  }
-
-  prove every byte in 0..record.size { effect(shape, merged, record)[byte] == wanted[byte] } by {
-    byte_is_changed(slot, change, effect(shape, changes, record), byte)
   }
 }
 
@@ -242,7 +205,6 @@ proof fn field_has_its_effect(
   field_afterward(shape, changes, record, index)
   field_afterward(shape, merged, record, index)
   if slot.parent is some(parent) { others_stay_replaced(shape, changes, index, change, parent) }
-  prove merged[index] == merged_field(changes[index], change)
   fields_fold_exactly(
     slot,
     changes[index],
@@ -276,7 +238,6 @@ proof fn switch_has_its_effect(
   later_changes_miss(shape, merged, record, index, byte)
   no_changes_between(shape, merged, record, index + 1, shape.past(index))
   one_more_change(shape, merged, record, index)
-  byte_is_changed(shape.slots[index], merged[index], after(shape, merged, record, index), byte)
 }
 
 proof fn outside_is_the_same(
@@ -304,7 +265,6 @@ proof fn outside_is_the_same(
     if shape.spans(index, i) {
       ranges_nest(shape, index, i)
     } else if i < index and is_changed(shape, changes, i) and not shape.slots[i].is_member() {
-      changes_are_reached(shape, changes, i)
       reached_are_apart(shape, changes, i, index)
     }
   }
@@ -353,50 +313,11 @@ pub proof fn effects_agree(
   if count == 0 { return }
   spec last = count - 1
   effects_agree(shape, a, b, record, from, to, last)
-  prove differs_only_inside(shape, a, b, last, from, to)
   if not is_changed(shape, a, last) and not is_changed(shape, b, last) {
-    no_changes_between(shape, a, record, last, count)
     no_changes_between(shape, b, record, last, count)
     return
   }
 
   one_more_change(shape, a, record, last)
   one_more_change(shape, b, record, last)
-  slot_is_placed(shape, last)
-  changes_agree(
-    shape.slots[last],
-    a[last],
-    b[last],
-    after(shape, a, record, last),
-    after(shape, b, record, last),
-    from,
-    to,
-  )
-}
-
-proof fn changes_agree(
-  slot: Slot,
-  ours: Change,
-  theirs: Change,
-  a: [u8],
-  b: [u8],
-  from: Int,
-  to: Int,
-) {
-  require agree_outside(a, b, from, to), slot.end() <= a.size
-
-  spec is_inside = from <= slot.offset and slot.end() <= to
-
-  require is_inside
-    or (ours == theirs and (slot.is_member() or slot.end() <= from or to <= slot.offset))
-
-  claim agree_outside(changed(slot, ours, a), changed(slot, theirs, b), from, to)
-
-  if not is_inside and not slot.is_member() { prove bytes_at(slot, a) == bytes_at(slot, b) }
-  prove every byte in 0..a.size {
-    from <= byte < to or changed(slot, ours, a)[byte] == changed(slot, theirs, b)[byte]
-  } by {
-    byte_is_changed(slot, ours, a, byte)
-    byte_is_changed(slot, theirs, b, byte)
-  }
 }

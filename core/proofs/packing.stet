@@ -9,7 +9,6 @@ import ../shape { Shape, slot_is_placed }
 import ./effects { no_changes_between }
 import ./meeting { with_bits }
 import ./merging { has_sizes, is_update }
-import ./values { value_is_at }
 
 pub spec fn mask_size(shape: Shape) -> Int { mask.size_for(shape.slots.size) }
 
@@ -68,10 +67,7 @@ pub proof fn no_values(changes: [Change], from: Int, to: Int) {
 
 pub proof fn same_mask(shape: Shape, a: [u8], b: [u8]) {
   require mask_size(shape) <= min(a.size, b.size), every i in 0..mask_size(shape) { a[i] == b[i] }
-  claim every k in 0..4 * mask_size(shape) { code_of(a, k) == code_of(b, k) } by {
-    unfold code_of(a, k)
-    unfold code_of(b, k)
-  }
+  claim every k in 0..4 * mask_size(shape) { code_of(a, k) == code_of(b, k) }
 }
 
 pub proof fn positions_match(shape: Shape, buffer: [u8], changes: [Change], index: Size) {
@@ -117,22 +113,7 @@ pub proof fn values_are_at(
     and buffer[start..end] == values_of(changes, from, to)
     and buffer[end..size] == values_of(changes, to, changes.size)
 
-  values_split(changes, 0, from, to)
   values_split(changes, 0, to, changes.size)
-  three_parts(
-    buffer,
-    mask_size(shape),
-    size,
-    values_of(changes, 0, from),
-    values_of(changes, from, to),
-    values_of(changes, to, changes.size),
-  )
-}
-
-proof fn three_parts(bytes: [u8], from: Int, to: Int, a: [u8], b: [u8], c: [u8]) {
-  require 0 <= from <= to <= bytes.size, bytes[from..to] == a + b + c
-  claim bytes[from..from + a.size] == a, bytes[from + a.size..from + a.size + b.size] == b
-  claim bytes[from + a.size + b.size..to] == c
 }
 
 pub proof fn unpacking_undoes_packing(shape: Shape, buffer: [u8], size: Int, changes: [Change]) {
@@ -143,16 +124,10 @@ pub proof fn unpacking_undoes_packing(shape: Shape, buffer: [u8], size: Int, cha
   claim is_well_formed(shape, update) == is_valid(shape, changes)
 
   same_mask(shape, update, buffer)
-  prove has_mask(shape, update, changes)
   prove every i in 0..changes.size { unpacked(shape, update)[i] == changes[i] } by {
-    positions_match(shape, update, changes, i)
-    positions_match(shape, update, changes, i + 1)
     values_are_at(shape, buffer, size, changes, i, i + 1)
-    prove values_of(changes, i, i + 1) == changes[i].value
-    prove update[position(shape, changes, i)..position(shape, changes, i + 1)] == changes[i].value
   }
 
-  prove unpacked(shape, update) == changes
   positions_match(shape, update, changes, shape.slots.size)
 }
 
@@ -161,11 +136,7 @@ pub proof fn well_formed_is_update(shape: Shape, update: [u8]) {
   claim is_update(shape, unpacked(shape, update))
 
   spec changes = unpacked(shape, update)
-  prove every i in 0..changes.size {
-    changes[i].value.size == size_at(shape, i, changes[i].code)
-  } by {
-    value_is_at(shape, update, i)
-  }
+  prove every i in 0..changes.size { changes[i].value.size == size_at(shape, i, changes[i].code) }
 }
 
 pub spec fn no_changes(shape: Shape) -> [Change] {
@@ -192,11 +163,6 @@ pub proof fn zeros_pack_nothing(shape: Shape, buffer: [u8]) {
     is_valid(shape, no_changes(shape))
 
   no_values(no_changes(shape), 0, shape.slots.size)
-  prove every k in 0..4 * mask_size(shape) { code_of(buffer, k) == 0 } by {
-    unfold code_of(buffer, k)
-  }
-
-  prove every i in 0..shape.slots.size { meaning.is_allowed(shape, no_changes(shape), i) }
 }
 
 // A member has no value, so a change to its code moves nothing.
@@ -216,10 +182,6 @@ pub proof fn member_is_recoded(
   claim packs(shape, buffer, size, with_bits(changes, index, bits))
 
   slot_is_placed(shape, index)
-  same_values(changes, with_bits(changes, index, bits), 0, changes.size)
-  prove buffer[mask_size(shape)..size] == before[mask_size(shape)..size]
-  prove has_sizes(shape, with_bits(changes, index, bits))
-  prove has_mask(shape, buffer, with_bits(changes, index, bits))
 }
 
 // Whether the values outside at..old_end are kept, with those after it moved to begin at new_end.
@@ -265,14 +227,7 @@ pub proof fn values_are_replaced(
 
   claim packs(shape, buffer, size + new_end - old_end, merged)
 
-  spec new_size = size + new_end - old_end
   values_are_at(shape, before, size, changes, from, to)
-  same_values(changes, merged, 0, from)
-  same_values(changes, merged, to, changes.size)
   values_split(merged, 0, from, to)
   values_split(merged, 0, to, changes.size)
-  prove buffer[mask_size(shape)..at] == before[mask_size(shape)..at]
-  prove buffer[new_end..new_size] == before[old_end..size]
-  prove buffer[mask_size(shape)..new_size]
-    == buffer[mask_size(shape)..at] + buffer[at..new_end] + buffer[new_end..new_size]
 }

@@ -20,16 +20,6 @@ proof fn no_tag_is_lost(shape: Shape, update: [u8], record: [u8], done: Size) {
     every i in done..shape.slots.size { not stops_at(:switches, shape, update, i) }
 
   claim not meaning.loses_a_tag(shape, changes, record)
-
-  prove every i in done..shape.slots.size { not switches(shape, changes, i) } by {
-    prove not stops_at(:switches, shape, update, i)
-  }
-
-  prove every i in 0..shape.slots.size {
-    not (is_replaced(shape, changes, i) and meaning.has_unknown_tag(shape, record, i))
-  } by {
-    unfold is_replaced(shape, changes, i)
-  }
 }
 
 // What's been written of an undo: all of it before `done`, and all but its requirements before
@@ -119,18 +109,13 @@ proof fn nothing_is_written(shape: Shape, undo: [Change], out: [u8]) {
   claim packs(shape, out, mask_size(shape), written(shape, undo, 0, 0))
 
   packing.zeros_pack_nothing(shape, out)
-  prove written(shape, undo, 0, 0) == no_changes(shape)
 }
 
 proof fn skipping(shape: Shape, update: [u8], from: Size, to: Size) {
   require from <= to <= shape.slots.size,
     every i in from..to { not stops_at(:all, shape, update, i) }
   claim value_start(shape, update, to) == value_start(shape, update, from)
-  claim every i in from..to { unpacked(shape, update)[i].code == 0 } by {
-    prove not stops_at(:all, shape, update, i)
-  }
-
-  no_values_are_skipped(:all, shape, update, from, to)
+  claim every i in from..to { unpacked(shape, update)[i].code == 0 }
 }
 
 // Up to the next switched union, a slot is replaced just if it has been saved.
@@ -155,15 +140,11 @@ proof fn replaced_is_saved(
 
   claim if done <= slot < saved_until { is_replaced(shape, changes, slot) }
 
-  unfold is_saved_until(shape, changes, done, saved_until)
-  unfold is_replaced(shape, changes, slot)
   prove every i in 0..shape.slots.size {
     if switches(shape, changes, i) and shape.spans(i, slot) {
       (if slot >= done { slot } else { next }) < saved_until
     }
   } by {
-    prove is_switched(shape, changes, i)
-    if i < done { prove finds_a_switch(shape, changes, i) }
     if next < shape.slots.size {
       spans_by_parent(shape, i, next)
       if shape.spans(i, next) { ranges_nest(shape, i, next) }
@@ -224,7 +205,6 @@ proof fn reaching_a_slot(
         or written(shape, undo, index, saved_until) == written(shape, undo, index + 1, saved_until))
   }
 
-  slot_is_placed(shape, index)
   passing_a_slot(shape, changes, done, saved_until, index)
   if is_opened {
     union_is_new(shape, changes, done, saved_until, index)
@@ -258,8 +238,6 @@ proof fn passing_a_slot(
 
   claim is_saved_until(shape, changes, index + 1, until)
 
-  unfold is_saved_until(shape, changes, done, saved_until)
-  unfold is_saved_until(shape, changes, index + 1, until)
   prove every i in 0..done {
     if index < shape.past(i) { shape.past(index) <= shape.past(i) }
   } by {
@@ -273,17 +251,11 @@ proof fn union_is_new(shape: Shape, changes: [Change], done: Size, saved_until: 
     opens(shape, changes, saved_until, index)
   claim done <= shape.first(index), saved_until <= shape.first(index)
 
-  unfold is_saved_until(shape, changes, done, saved_until)
   slot_has_tables(shape, index)
-  if shape.first(index) < done {
-    prove shape.first(done - 1) == shape.first(index)
-    prove finds_a_switch(shape, changes, done - 1)
-  }
 
   prove every i in 0..done {
     if shape.first(index) < shape.past(i) { index < shape.past(i) }
   } by {
-    prove shape.first(shape.first(index)) == shape.first(index)
     ranges_nest(shape, i, shape.first(index))
   }
 }
@@ -353,12 +325,6 @@ proof fn opening_a_union(
   slot_has_tables(shape, index)
   prove shape.first(first) == first
   parent_is_required(shape, changes, record, index)
-  prove every i in first..past {
-    without_requirement(shape.slots[i], undo[i]) == saved_at(shape, record, i)
-  } by {
-    slot_is_placed(shape, i)
-    prove is_replaced(shape, changes, i)
-  }
 
   prove every i in first..index { undo[i] == without_requirement(shape.slots[i], undo[i]) } by {
     unfold stays_in(shape, changes, i)
@@ -393,15 +359,11 @@ proof fn next_to_save(
   claim is_in(shape, record, slot.parent)
     or written(shape, undo, union.first, index) == written(shape, undo, union.first, index + 1)
 
-  slot_has_tables(shape, index)
   slot_is_placed(shape, index)
   slot_has_tables(shape, union.first)
   ranges_nest(shape, union.first, index)
   field_has_room(shape, out, size, written(shape, undo, union.first, index), index)
-  if index >= union.members_end and slot.parent is some(parent) {
-    slot_is_placed(shape, parent)
-    prove written(shape, undo, union.first, index)[parent] == saved_at(shape, record, parent)
-  }
+  if index >= union.members_end and slot.parent is some(parent) { slot_is_placed(shape, parent) }
 }
 
 proof fn field_has_room(shape: Shape, out: [u8], size: Size, changes: [Change], index: Size) {
@@ -414,8 +376,6 @@ proof fn field_has_room(shape: Shape, out: [u8], size: Size, changes: [Change], 
   packing.no_values(changes, index, changes.size)
   packing.values_split(changes, 0, index, changes.size)
   packing.values_fit_their_slots(shape, changes, index)
-  prove shape.slots[..index + 1].sum(slot => Int(slot.size))
-    <= shape.slots.sum(slot => Int(slot.size))
 }
 
 // Whether these bytes have been written at `at`, and those before them kept.
@@ -459,10 +419,6 @@ proof fn change_is_appended(
   claim packs(shape, out, size + change.value.size, longer)
 
   field_has_room(shape, before, size, changes, index)
-  packing.same_mask(shape, stored, before)
-  prove has_mask(shape, out, longer)
-  prove values_of(longer, index, index + 1) == change.value
-  prove out[size..size + change.value.size] == change.value
   packing.values_are_replaced(shape, before, size, changes, out, longer, index, index + 1)
 }
 
@@ -497,8 +453,6 @@ proof fn slot_is_saved(
     index,
     change,
   )
-  prove written(shape, undo, first, index).with_item_at(index, change)
-    == written(shape, undo, first, index + 1)
 }
 
 proof fn field_is_undone(
@@ -533,8 +487,6 @@ proof fn field_is_undone(
     index,
     undo[index],
   )
-  prove written(shape, undo, index, saved_until).with_item_at(index, undo[index])
-    == written(shape, undo, index + 1, saved_until)
 }
 
 proof fn member_is_undone(

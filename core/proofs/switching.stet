@@ -1,10 +1,8 @@
 // A switch leaves nothing of a union's former contents, in a record or in a waiting update.
 
-import ../meaning { Change, after, effect, is_changed, is_replaced, is_valid, size_at, switches }
+import ../meaning { Change, after, effect, is_changed, is_replaced, is_valid, switches }
 import ../shape { Shape, ranges_nest, slot_is_placed }
-import ./effects {
-  byte_is_changed, changes_are_reached, later_changes_miss, one_member, one_more_change,
-}
+import ./effects { later_changes_miss, one_member, one_more_change }
 import ./folding { with_changes }
 import ./merging { is_update }
 
@@ -25,7 +23,6 @@ pub proof fn only_the_later_changes_stay(shape: Shape, changes: [Change], later:
   claim every i in 0..shape.slots.size {
     if is_replaced(shape, later, i) { is_same_change(shape, merged, later, i) }
   } by {
-    unfold is_replaced(shape, later, i)
     prove every member in 0..shape.slots.size {
       if switches(shape, later, member) and shape.spans(member, i) {
         is_same_change(shape, merged, later, i)
@@ -65,7 +62,6 @@ proof fn slot_is_discarded(
     slot_is_discarded(shape, changes, later, member, index, last)
   }
 
-  prove later[index].value.size == size_at(shape, index, later[index].code)
   if index < last and shape.spans(last, index) {
     ranges_nest(shape, last, index)
     one_member(shape, later, last, index)
@@ -89,13 +85,11 @@ pub proof fn former_contents_are_gone(
   claim meaning.bytes_at(slot, effect(shape, changes, a))
     == meaning.bytes_at(slot, effect(shape, changes, b))
 
-  changes_are_reached(shape, changes, member)
   unions_stay_alike(shape, changes, member, a, b, shape.past(member))
   prove every byte in slot.offset..slot.end() {
     effect(shape, changes, a)[byte] == effect(shape, changes, b)[byte]
   } by {
     later_changes_miss(shape, changes, a, member, byte)
-    later_changes_miss(shape, changes, b, member, byte)
   }
 }
 
@@ -120,20 +114,8 @@ proof fn unions_stay_alike(
   }
 
   spec last = count - 1
-  spec (ours, theirs) = (after(shape, changes, a, last), after(shape, changes, b, last))
-  slot_is_placed(shape, last)
   ranges_nest(shape, member, last)
   one_more_change(shape, changes, a, last)
   one_more_change(shape, changes, b, last)
-  if member < last {
-    unions_stay_alike(shape, changes, member, a, b, last)
-    prove meaning.bytes_at(shape.slots[last], ours) == meaning.bytes_at(shape.slots[last], theirs)
-  }
-
-  prove every byte in slot.offset..slot.end() {
-    after(shape, changes, a, count)[byte] == after(shape, changes, b, count)[byte]
-  } by {
-    byte_is_changed(shape.slots[last], changes[last], ours, byte)
-    byte_is_changed(shape.slots[last], changes[last], theirs, byte)
-  }
+  if member < last { unions_stay_alike(shape, changes, member, a, b, last) }
 }

@@ -60,8 +60,6 @@ pub proof fn slot_is_placed(shape: Shape, index: Size) {
       and shape.slots[parent].offset < slot.offset
       and slot.end() <= shape.slots[parent].end()
   }
-
-  prove is_placed(shape.slots, shape.record_size, index)
 }
 
 // What the code reads from a slot, in the terms above.
@@ -81,14 +79,7 @@ pub proof fn slot_has_tables(shape: Shape, index: Size) {
   }
 
   prove is_placed(shape.slots, shape.record_size, index)
-  if slot.kind is :member(_, union) {
-    prove is_placed(shape.slots, shape.record_size, union.first)
-    prove every k in 0..shape.slots.size {
-      (shape.first(k) == union.first) == (union.first <= k < union.members_end)
-    } by {
-      prove is_placed(shape.slots, shape.record_size, k)
-    }
-  }
+  if slot.kind is :member(_, union) { prove is_placed(shape.slots, shape.record_size, union.first) }
 }
 
 pub proof fn slot_is_in_word(shape: Shape, index: Size) {
@@ -101,8 +92,6 @@ pub proof fn parent_spans_child(shape: Shape, index: Size, parent: Size) {
   claim parent < shape.first(index),
     shape.first(parent) <= parent,
     shape.past(index) <= shape.past(parent)
-
-  prove is_placed(shape.slots, shape.record_size, index)
 }
 
 pub proof fn siblings_agree(shape: Shape, a: Size, b: Size) {
@@ -135,11 +124,7 @@ pub proof fn ranges_nest(shape: Shape, outer: Size, inner: Size) {
   prove is_placed(shape.slots, shape.record_size, inner)
 
   if shape.first(inner) != shape.first(outer) {
-    prove belongs_with(shape.slots[inner], inner, shape.slots[shape.first(outer)])
-    if shape.slots[inner].parent is some(parent) {
-      parent_spans_child(shape, inner, parent)
-      ranges_nest(shape, outer, parent)
-    }
+    if shape.slots[inner].parent is some(parent) { ranges_nest(shape, outer, parent) }
   }
 }
 
@@ -155,15 +140,6 @@ pub proof fn spans_by_parent(shape: Shape, outer: Size, inner: Size) {
     parent_spans_child(shape, inner, parent)
     if shape.spans(outer, parent) { ranges_nest(shape, outer, parent) }
   }
-}
-
-pub proof fn parts_are_apart(shape: Shape, a: Size, b: Size) {
-  require a < b < shape.slots.size,
-    shape.past(a) <= b,
-    shape.slots[a].parent == shape.slots[b].parent
-  claim shape.slots[a].end() <= shape.slots[b].offset
-
-  prove is_apart(shape.slots, shape.slots.size)
 }
 
 // The part of a member, or of the whole record, that has this byte.

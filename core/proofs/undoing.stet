@@ -3,13 +3,10 @@
 import ../mask
 import ../meaning {
   Change, accepts, bytes_at, effect, ends_in, has_tag, is_allowed, is_changed, is_in, is_replaced,
-  is_valid, loses_a_tag, new_bytes, no_change, requires, size_at, switches,
+  is_valid, loses_a_tag, no_change, requires, size_at, switches,
 }
 import ../numbers { bytes_of, number_of, zeros }
-import ../shape {
-  Shape, area_end, area_start, depth_bound, ranges_nest, siblings_agree, slot_has_tables,
-  slot_is_placed,
-}
+import ../shape { Shape, area_end, area_start, depth_bound, slot_has_tables, slot_is_placed }
 import ./effects {
   changes_are_reached, field_afterward, has_byte, is_switched, one_member, reaches, record_ends_in,
   replaced_by_parent,
@@ -95,28 +92,14 @@ pub proof fn record_was_in(shape: Shape, changes: [Change], record: [u8], index:
   decreases index
   claim is_in(shape, record, index)
 
-  slot_is_placed(shape, index)
-  prove is_allowed(shape, changes, index)
   if shape.slots[index].parent is some(parent) { record_was_in(shape, changes, record, parent) }
-}
-
-proof fn sure_members_stay(shape: Shape, changes: [Change], member: Size?) {
-  require ends_in(shape, changes, member)
-  claim stays_in(shape, changes, member)
-
-  unfold stays_in(shape, changes, member)
-  if member is some(index) { replaced_by_parent(shape, changes, index) }
 }
 
 proof fn parents_stay(shape: Shape, changes: [Change], index: Size) {
   require is_valid(shape, changes), index < shape.slots.size, stays_in(shape, changes, index)
   claim stays_in(shape, changes, shape.slots[index].parent)
 
-  unfold stays_in(shape, changes, index)
-  if ends_in(shape, changes, index) {
-    changes_are_reached(shape, changes, index)
-    sure_members_stay(shape, changes, shape.slots[index].parent)
-  }
+  if ends_in(shape, changes, index) { changes_are_reached(shape, changes, index) }
 }
 
 // A union that's inside a switched one, and isn't switched itself, is left as zeros.
@@ -131,13 +114,10 @@ proof fn union_is_zeroed(shape: Shape, changes: [Change], record: [u8], index: S
   decreases index
   claim byte < record.size and effect(shape, changes, record)[byte] == 0
 
-  slot_is_placed(shape, index)
-  replaced_by_parent(shape, changes, index)
   if reaches(shape, changes, index) {
     zeroed_union_is_unchanged(shape, changes, index)
     unchanged_range_afterward(shape, changes, record, index, byte)
   } else if shape.slots[index].parent is some(parent) {
-    unfold stays_in(shape, changes, parent)
     union_is_zeroed(shape, changes, record, parent, byte)
   }
 }
@@ -149,14 +129,8 @@ pub proof fn staying_is_ending_in(shape: Shape, changes: [Change], record: [u8],
   spec left = effect(shape, changes, record)
   claim stays_in(shape, changes, index) == (changes[index].code != 0 and is_in(shape, left, index))
 
-  unfold stays_in(shape, changes, index)
-  slot_is_placed(shape, index)
   slot_has_tables(shape, index)
-  replaced_by_parent(shape, changes, index)
-  prove is_allowed(shape, changes, index)
-  if ends_in(shape, changes, index) {
-    record_ends_in(shape, changes, record, index)
-  } else if is_switched(shape, changes, index) {
+  if ends_in(shape, changes, index) {} else if is_switched(shape, changes, index) {
     prove every other in 0..shape.slots.size {
       if switches(shape, changes, other) and shape.first(other) == shape.first(index) {
         not has_tag(shape, left, index)
@@ -176,9 +150,6 @@ pub proof fn staying_is_ending_in(shape: Shape, changes: [Change], record: [u8],
 proof fn one_tag(shape: Shape, record: [u8], a: Size, b: Size) {
   require a < shape.slots.size, b < shape.slots.size, a != b, shape.first(a) == shape.first(b)
   claim not (has_tag(shape, record, a) and has_tag(shape, record, b))
-
-  slot_has_tables(shape, a)
-  slot_has_tables(shape, b)
 }
 
 // The member of this one's union that the record's tag names. It may be past the last of them.
@@ -202,11 +173,8 @@ proof fn union_is_switched_back(shape: Shape, changes: [Change], record: [u8], i
 
   slot_has_tables(shape, index)
   prove not meaning.has_unknown_tag(shape, record, index)
-  prove back < shape.slots.size and shape.first(back) == shape.first(index)
   slot_has_tables(shape, back)
-  siblings_agree(shape, back, index)
   replaced_by_parent(shape, changes, index)
-  replaced_by_parent(shape, changes, back)
   prove is_in(shape, record, back)
 }
 
@@ -220,22 +188,7 @@ pub proof fn parent_is_required(shape: Shape, changes: [Change], record: [u8], i
   claim if shape.slots[index].parent is some(parent) { requires(shape, changes, parent) }
   claim is_in(shape, record, shape.slots[index].parent)
 
-  prove reaches(shape, changes, index) by {
-    if is_changed(shape, changes, index) { changes_are_reached(shape, changes, index) }
-    prove every other in 0..shape.slots.size {
-      if switches(shape, changes, other) and shape.first(other) == shape.first(index) {
-        reaches(shape, changes, index)
-      }
-    } by {
-      changes_are_reached(shape, changes, other)
-    }
-  }
-
-  if shape.slots[index].parent is some(parent) {
-    slot_is_placed(shape, index)
-    replaced_by_parent(shape, changes, parent)
-    record_was_in(shape, changes, record, parent)
-  }
+  if shape.slots[index].parent is some(parent) { record_was_in(shape, changes, record, parent) }
 }
 
 proof fn the_same_are_replaced(shape: Shape, changes: [Change], record: [u8], index: Size) {
@@ -245,9 +198,6 @@ proof fn the_same_are_replaced(shape: Shape, changes: [Change], record: [u8], in
   spec undo = undo_of(shape, changes, record)
   claim is_replaced(shape, undo, index) == is_replaced(shape, changes, index)
 
-  slot_is_placed(shape, index)
-  replaced_by_parent(shape, changes, index)
-  replaced_by_parent(shape, undo, index)
   if shape.slots[index].parent is some(parent) {
     the_same_are_replaced(shape, changes, record, parent)
   }
@@ -274,8 +224,6 @@ proof fn undo_ends_in(shape: Shape, changes: [Change], record: [u8], index: Size
       and (is_replaced(shape, changes, index) or requires(shape, changes, index)))
 
   the_same_are_replaced(shape, changes, record, index)
-  replaced_by_parent(shape, changes, index)
-  unfold stays_in(shape, changes, index)
   if requires(shape, changes, index) { record_was_in(shape, changes, record, index) }
 }
 
@@ -305,13 +253,7 @@ proof fn undo_is_allowed(shape: Shape, changes: [Change], record: [u8], index: S
   } by {
     one_tag(shape, record, other, index)
     one_member(shape, changes, other, index)
-    unfold stays_in(shape, changes, index)
-    unfold stays_in(shape, changes, other)
   }
-
-  prove is_allowed(shape, changes, index)
-  unfold is_allowed(shape, changes, index)
-  unfold is_allowed(shape, undo, index)
 }
 
 pub proof fn undo_is_accepted(shape: Shape, changes: [Change], record: [u8]) {
@@ -369,11 +311,8 @@ proof fn byte_is_restored(
 
   spec index = shape.part_at(member, byte)
   spec slot = shape.slots[index]
-  slot_is_placed(shape, index)
   if not slot.is_member() {
     field_is_restored(shape, changes, record, index)
-    prove effect(shape, undo, left)[byte]
-      == bytes_at(slot, effect(shape, undo, left))[byte - slot.offset]
     return
   }
 
@@ -381,7 +320,6 @@ proof fn byte_is_restored(
   if back < shape.slots.size
       and shape.first(back) == shape.first(index)
       and ends_in(shape, undo, back) {
-    siblings_agree(shape, back, index)
     if byte == slot.offset {
       tag_is_restored(shape, changes, record, back)
     } else {
@@ -403,11 +341,7 @@ proof fn undo_reaches(shape: Shape, changes: [Change], record: [u8], index: Size
     effects.is_zeroed(shape, undo, index) == effects.is_zeroed(shape, changes, index)
   claim effects.is_zeroed(shape, changes, index) or reaches(shape, changes, index)
 
-  slot_is_placed(shape, index)
-  if shape.slots[index].parent is some(parent) {
-    undo_ends_in(shape, changes, record, parent)
-    the_same_are_replaced(shape, changes, record, parent)
-  }
+  if shape.slots[index].parent is some(parent) { undo_ends_in(shape, changes, record, parent) }
 }
 
 proof fn field_is_restored(shape: Shape, changes: [Change], record: [u8], index: Size) {
@@ -425,7 +359,6 @@ proof fn field_is_restored(shape: Shape, changes: [Change], record: [u8], index:
   undo_is_accepted(shape, changes, record)
   undo_reaches(shape, changes, record, index)
   replaced_by_parent(shape, changes, index)
-  prove is_replaced(shape, changes, index) == effects.is_zeroed(shape, changes, index)
   field_afterward(shape, undo, left, index)
   if not is_replaced(shape, changes, index) {
     field_afterward(shape, changes, record, index)
@@ -483,9 +416,7 @@ proof fn union_is_left_alone(
     }
   } by {
     slot_has_tables(shape, other)
-    siblings_agree(shape, other, index)
     undo_ends_in(shape, changes, record, other)
-    if requires(shape, changes, other) { record_was_in(shape, changes, record, other) }
   }
 
   prove every i in shape.first(index)..shape.past(index) {
@@ -496,5 +427,4 @@ proof fn union_is_left_alone(
   }
 
   unchanged_range_afterward(shape, undo, left, index, byte)
-  unchanged_range_afterward(shape, changes, record, index, byte)
 }

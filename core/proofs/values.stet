@@ -1,8 +1,8 @@
 // Where an update's values are, and that the tables for a word of the mask add up their sizes.
 
 import ../mask { code_in, code_of, low_bits }
-import ../meaning { Change, is_allowed, is_well_formed, size_at, unpacked, value_start }
-import ../shape { Shape, has_shortcuts, slot_has_tables, slot_is_in_word, weighted }
+import ../meaning { Change, is_well_formed, size_at, unpacked, value_start }
+import ../shape { Shape, has_shortcuts, slot_is_in_word, weighted }
 
 // Whether these are the codes of a word of the mask, with zeros for the slots outside from..to.
 pub spec fn has_codes(update: [u8], word_index: Int, codes: u64, from: Int, to: Int) -> Bool {
@@ -40,10 +40,6 @@ pub proof fn value_is_at(shape: Shape, update: [u8], index: Size) {
     == Change { code, value: update[at..at + slot.value_size(code)] }
   claim code != mask.add or slot.kind is not :bytes
   claim has_shortcuts(slot), slot.end() <= shape.record_size
-
-  values_are_in_order(shape, update, index + 1, shape.slots.size)
-  slot_has_tables(shape, index)
-  prove is_allowed(shape, unpacked(shape, update), index)
 }
 
 // No update is larger than the one that sets every field.
@@ -51,7 +47,6 @@ pub proof fn values_fit(shape: Shape, update: [u8], index: Size) {
   require index <= shape.slots.size
   claim value_start(shape, update, index) <= shape.max_update_size
 
-  values_are_in_order(shape, update, index, shape.slots.size)
   values_fit_so_far(shape, update, shape.slots.size)
 }
 
@@ -118,12 +113,7 @@ proof fn first_codes_have_values(
   one_more_code(planes, codes, count - 1)
   spec index = 32 * word_index + count - 1
   prove code_in(codes, count - 1) == if from <= index < to { code_of(update, index) } else { 0 }
-  if from <= index < to {
-    slot_is_in_word(shape, index)
-    prove weighted(planes, u64(1) << (2 * (count - 1))) == shape.slots[index].size
-    prove value_start(shape, update, index + 1)
-      == value_start(shape, update, index) + size_at(shape, index, code_of(update, index))
-  }
+  if from <= index < to { slot_is_in_word(shape, index) }
 }
 
 proof fn nothing_weighs_0(planes: [u64]) { claim weighted(planes, 0) == 0 }
