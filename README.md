@@ -84,11 +84,25 @@ These times are from bench/main.stet, on one core of an AMD EPYC, for random str
 Each call scans the mask, and folding in a value that's new moves the values after it. So building that last kind of update a change at a time takes about 0.3 s.
 
 ## What's proved
-- A rejected update changes no byte of the record, of the undo, or of the update that it was to be folded into. A refused `set`, `add` or other change leaves its update as it was.
-- Applying, producing an undo, folding and adding changes never allocate.
-- The arithmetic on one number of any width: a sum wraps without carrying into its neighbors, any two sets, clears or additions equal the one that they fold into, and the opposite addition undoes an addition (proved.stet).
+These hold for every layout, every record and any bytes given as an update. The claims are on the calls in fieldpatch.stet, and proved.stet has laws about several calls. core/meaning.stet states the format above for them.
+
+- **Applying.** `apply` accepts an update exactly when it's well formed, and the record has the right size and is in each member that it requires. It then makes the update's changes in slot order. It only writes to fields and unions that the update changes, and that are in use afterward.
+- **The wrong member.** A well-formed update that requires a member which the record isn't in fails with `:wrong_member`, even if a switch has discarded the change that needed it.
+- **Combining.** Any number of updates that are folded together leave the bytes that they would one by one, and are accepted by exactly the records that would accept them all. `fold_in` never refuses an update that some record would accept in that order.
+- **Building.** `set`, `add`, `clear`, `switch_to` and the others each give an update the effect of itself and then that change. A number that's set is read back, and an addition gives the exact sum if that fits the field.
+- **Switching.** What a switched union ends up holding doesn't depend on what it held. In a waiting update, no earlier change to that union is left.
+- **Undoing.** `apply_with_undo` does what `apply` does, unless a switch would overwrite a tag that names no member, and then it refuses. The record that it leaves accepts the undo, which puts back every byte. The undo requires just the members that the update named and left the record in.
+- **Refusing.** A rejected update changes no byte of the record, of the undo, or of the update that it was to be folded into. A refused `set`, `add` or other change leaves its update as it was.
+- **No crashes.** Applying, producing an undo, folding and adding changes never panic, always end and never allocate. That's given a field, a member or an undo from the same layout.
+
+`stet add` counts without using these claims, so it still reports 3 panics, 4 guards and 9 loops that may not end. The panics, and the guards on how deeply unions nest, are in `Layout.new`, and no loop that an update can reach is left unproved. To rely on that in your own proof, put `claim never panics` on your function that calls the package, as slow/importer.sh does. `must not panic` doesn't use a package's claims, and refuses those calls.
+
+## What's checked at run time
+- The proofs rely on a layout's tables being sound: its parts nest, don't overlap and cover every byte. Building them isn't proved, so `Layout.new` checks them each time, and would panic if they weren't. It also panics on a layout of over 2^56 bytes, or one that's nested too deeply for the stack.
+- It's a panic to use a field, a member or an undo with a different layout, or to read from a record of the wrong size. Layouts are told apart by a 64-bit hash of their description. The tests try each such call.
 
 ## What's only tested
-The loops that walk masks and find values aren't proved. So it's only tested that a whole combined update equals its parts, that a switch discards what it should, that exactly the malformed and wrong-member updates are rejected, that an undo restores every byte, and that no update can cause a panic. The tests compare the package with a plain version (tests/model.tests), on every mask and every pair of updates of a tiny layout, and on random layouts with nested unions.
-
-Indexes are checked at run time. It's a panic to use a field, a member or an undo with a different layout, or to read from a record of the wrong size.
+- That `Layout.new` puts each part where the format says, that it refuses just the layouts that it should, and that a path leads to its own field or member.
+- That core/meaning.stet says what this page does, including which masks are well formed. The tests compare the package with a separate plain version (tests/model.tests), on every mask and every pair of updates of a tiny layout, and on random layouts with nested unions.
+- That `fold_in` does refuse parts which no record could accept in order. If it didn't, every record would reject the result.
+- Which reason a refusal gives, apart from `DoesNotFit`, and the `:wrong_member` of `apply` and `fold_in`.

@@ -1,7 +1,6 @@
 // Visits an update's slots in order, and skips those whose codes are of no interest.
 
 import ./mask { Code, code_in, code_of }
-
 import ./proofs/values { has_codes }
 import ./shape { Shape, slot_is_in_word }
 
