@@ -14,7 +14,7 @@ import ./core/meaning {
 }
 import ./core/numbers { bytes_of, number_of }
 import ./core/proofs/effects { is_written, only_used_slots_are_written }
-import ./core/proofs/packing { every_record_is_kept, well_formed_is_update }
+import ./core/proofs/packing { every_record_is_kept, update_fits, well_formed_is_update }
 import ./core/proofs/switching { is_same_change }
 import ./core/proofs/undoing { undo_is_accepted, undo_is_exact }
 import ./core/shape { Shape, slot_has_tables }
@@ -220,7 +220,7 @@ pub fn Layout.apply_with_undo(self, update: [u8], edit record: [u8], edit undo: 
 }
 
 // An update that more can be folded into. It's always packed and ready to send, and it starts with
-// room for the layout's largest update, so it never allocates again.
+// room for a mask and a whole record's values, so it never allocates again.
 pub type Update { internal readonly shape: Frozen<Shape>, packed: Packed }
   claim @packed.is_for(@shape)
   claim every method { identical(@shape, old @shape) }
@@ -236,6 +236,12 @@ pub fn Update.new(layout: Layout) -> Update {
 
 pub fn Update.bytes(self) -> [u8] {
   claim result == @packed.bytes(), is_well_formed(@shape, result)
+
+  // However much has been folded in, it's no larger than a mask and a record.
+  claim result.size <= mask.size_for(@shape.slots.size) + @shape.record_size by {
+    update_fits(@shape, @packed.changes(@shape))
+  }
+
   claim never panics
 
   @packed.bytes()

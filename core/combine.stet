@@ -393,12 +393,12 @@ inline fn Packed.values_size(self, shape: Shape, from: Size, to: Size) -> Size {
   spec ours = @changes(shape)
   proved require @holds(shape, ours), from <= to <= shape.slots.size
   claim result == position(shape, ours, to) - position(shape, ours, from),
-    position(shape, ours, to) <= shape.max_update_size
+    position(shape, ours, to) <= @size
   claim never panics
   claim terminates
 
   proof packing.positions_match(shape, @buffer, ours, from)
-  proof packing.position_fits(shape, ours, to)
+  proof packing.values_are_at(shape, @buffer, @size, ours, from, to)
   shape.values_size(@buffer, from, to)
 }
 
@@ -407,13 +407,14 @@ inline fn Packed.values_size_in_word(self, shape: Shape, index: Size) -> Size {
   spec ours = @changes(shape)
   proved require @holds(shape, ours), index < shape.slots.size
   claim result == position(shape, ours, index) - position(shape, ours, index / 32 * 32),
-    position(shape, ours, index) <= shape.max_update_size
+    position(shape, ours, index) <= @size
   claim never panics
 
   word_index = index / mask.slots_per_word
   first = word_index * mask.slots_per_word
   before = mask.codes_before(mask.word_at(@buffer, first, shape.slots.size), index - first)
   proof packing.positions_match(shape, @buffer, ours, first)
+  proof packing.values_are_at(shape, @buffer, @size, ours, first, index)
   proof word_has_values(shape, @buffer, word_index, before, first, index)
   shape.words[word_index].values_size(before)
 }
@@ -448,7 +449,8 @@ inline fn Packed.merge_change(
     return @merge_switch(shape, index, union, at)
   }
 
-  proof field_has_room(shape, @buffer, @size, ours, index, change)
+  proof field_is_located(shape, @buffer, @size, ours, index, change)
+  proof packing.update_fits(shape, with_change(shape, ours, index, change))
   earlier = mask.code_at(@buffer, index)
   kept = mask.surviving(earlier, code)
   merged = code | kept

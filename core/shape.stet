@@ -15,6 +15,9 @@ import ./proofs/values { word_has_values }
 // A union's tag is one byte.
 const max_members = 256
 
+// The largest Size.
+pub const max_size = 1 << 56
+
 // One part of a record. A union lists its members, each with a name and parts of its own.
 pub type Part = number(Text, Number) | bytes(Text, u32) | union(Text, List<(Text, List<Part>)>)
 
@@ -133,7 +136,12 @@ pub type Shape {
   claim is_sound(@slots, @words, @record_size)
   claim every _, slot in @slot_by_path { slot < @slots.size }
   claim @words.size == (@slots.size + 31) / 32
-  claim @max_update_size == mask.size_for(@slots.size) + @slots.sum(slot => Int(slot.size))
+
+  // An update only has values for fields that are in use together.
+  claim @max_update_size == mask.size_for(@slots.size) + @record_size
+
+  // Even a malformed mask calls for a size that can be counted.
+  claim mask.size_for(@slots.size) + @slots.sum(slot => Int(slot.size)) <= max_size
 
 // The slots of a shape that's being built.
 data Draft { slots: List<Slot> = [], slot_by_path: Map<Text, Size> = Map() }
@@ -153,9 +161,10 @@ pub fn Shape.new(parts: [Part]) -> Shape fails BadLayout {
     panic("a layout's paths were built wrongly")
   }
 
-  var max_update_size = mask.size_for(slots.size)
-  for slot in slots { max_update_size = total(max_update_size, slot.size) }
+  var with_every_value = mask.size_for(slots.size)
+  for slot in slots { with_every_value = total(with_every_value, slot.size) }
 
+  max_update_size = total(mask.size_for(slots.size), record_size)
   fingerprint = fnv.hash_64("{parts}")
   Shape { slots, words, slot_by_path, record_size, max_update_size, fingerprint }
 }

@@ -8,10 +8,13 @@ import ./meaning {
   Change, is_in, is_replaced, is_well_formed, no_change, size_at, switches, unpacked, value_start,
 }
 import ./numbers { bytes_of }
-import ./proofs/effects { a_switch_replaces, is_switched, replaced_by_parent }
+import ./proofs/effects { a_switch_replaces, is_switched, reaches, replaced_by_parent }
 import ./proofs/meeting { with_bits }
+import ./proofs/merging { is_update }
 import ./proofs/packing { mask_size, packs, position }
-import ./proofs/undoing { is_undoable, parent_is_required, restoring, stays_in, undo_of }
+import ./proofs/undoing {
+  is_undoable, parent_is_required, restoring, stays_in, undo_is_accepted, undo_of,
+}
 import ./proofs/values { value_is_at }
 import ./shape {
   Shape, Slot, Union, has_shortcuts, ranges_nest, slot_has_tables, slot_is_placed, spans_by_parent,
@@ -94,7 +97,9 @@ pub simd fn write(shape: Shape, update: [u8], record: [u8], edit out: [u8]) -> S
         undo_member(shape, update, record, index, code, edit out, size, saved_until)
     } else if index >= saved_until {
       spec before = out
-      proof field_has_room(shape, out, size, written(shape, undo, index, saved_until), index)
+      proof undo_is_accepted(shape, changes, record)
+      proof effects.changes_are_reached(shape, undo, index)
+      proof field_has_room(shape, undo, out, size, index, saved_until, index)
       undo_code = if code == mask.add {
         save_number(u64(0) -% numbers.load(update, at, slot.width), slot.width, edit out, size)
         mask.add

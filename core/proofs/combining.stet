@@ -130,7 +130,7 @@ proof fn union_has_values(shape: Shape, buffer: [u8], size: Int, changes: [Chang
   }
 }
 
-proof fn field_has_room(
+proof fn field_is_located(
   shape: Shape,
   buffer: [u8],
   size: Int,
@@ -152,12 +152,12 @@ proof fn field_has_room(
     code_of(buffer, index) == changes[index].code
   claim at + old_size == position(shape, changes, index + 1) <= size,
     buffer[at..at + old_size] == changes[index].value
-  claim size + shape.slots[index].value_size(merged[index].code) - old_size <= shape.max_update_size
+  claim size + shape.slots[index].value_size(merged[index].code) - old_size
+    == position(shape, merged, shape.slots.size)
 
   slot_is_placed(shape, index)
   packing.values_are_at(shape, buffer, size, changes, index, index + 1)
   prove values_of(changes, index, index + 1) == changes[index].value
-  packing.position_fits(shape, merged, index)
   packing.same_values(changes, merged, 0, index)
   packing.same_values(changes, merged, index + 1, changes.size)
   packing.values_split(changes, 0, index + 1, changes.size)
@@ -232,7 +232,7 @@ proof fn field_is_merged(
     merged,
   )
 
-  field_has_room(shape, before, size, changes, index, change)
+  field_is_located(shape, before, size, changes, index, change)
   slot_is_placed(shape, index)
   packing.same_mask(shape, buffer, resized)
   prove merged[index].value.size == slot.value_size(merged[index].code)

@@ -84,7 +84,7 @@ pub proof fn changes_are_reached(shape: Shape, changes: [Change], index: Size) {
   replaced_by_parent(shape, changes, index)
 }
 
-// Slots that are in use together have different bytes, unless one is in the other's range.
+// Slots that are in use together have their bytes in order, unless one is in the other's range.
 pub proof fn reached_are_apart(shape: Shape, changes: [Change], a: Size, b: Size) {
   require is_valid(shape, changes),
     reaches(shape, changes, a),
@@ -92,7 +92,7 @@ pub proof fn reached_are_apart(shape: Shape, changes: [Change], a: Size, b: Size
     a < b,
     shape.past(a) <= b
   decreases a + b
-  claim are_apart(shape.slots[a], shape.slots[b])
+  claim shape.slots[a].end() <= shape.slots[b].offset
 
   spec (ours, theirs) = (shape.slots[a].parent, shape.slots[b].parent)
   slot_is_placed(shape, a)

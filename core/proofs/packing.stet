@@ -6,7 +6,7 @@ import ../meaning {
   value_start,
 }
 import ../shape { Shape, slot_is_placed }
-import ./effects { no_changes_between }
+import ./effects { changes_are_reached, no_changes_between, reached_are_apart, reaches }
 import ./meeting { with_bits }
 import ./merging { has_sizes, is_update }
 
@@ -78,22 +78,66 @@ pub proof fn positions_match(shape: Shape, buffer: [u8], changes: [Change], inde
   if index > 0 { positions_match(shape, buffer, changes, index - 1) }
 }
 
-// There's always room for a list of changes.
-pub proof fn position_fits(shape: Shape, changes: [Change], index: Size) {
-  require has_sizes(shape, changes), index <= shape.slots.size
-  claim position(shape, changes, index)
-    <= position(shape, changes, shape.slots.size)
-    <= shape.max_update_size
+// There's always room for an update's changes.
+pub proof fn update_fits(shape: Shape, changes: [Change]) {
+  require is_update(shape, changes)
+  claim position(shape, changes, shape.slots.size) <= shape.max_update_size
 
-  values_split(changes, 0, index, shape.slots.size)
-  values_fit_their_slots(shape, changes, shape.slots.size)
+  prove every i in 0..shape.slots.size { shape.slots[i].end() <= shape.record_size } by {
+    slot_is_placed(shape, i)
+  }
+
+  values_fit_before(shape, changes, shape.slots.size, shape.record_size)
 }
 
-pub proof fn values_fit_their_slots(shape: Shape, changes: [Change], count: Size) {
-  require has_sizes(shape, changes), count <= shape.slots.size
-  claim values_of(changes, 0, count).size <= shape.slots[..count].sum(slot => Int(slot.size))
+// After the values that come before it, there's room for that of any field that's in use.
+pub proof fn field_fits(shape: Shape, changes: [Change], index: Size) {
+  require is_update(shape, changes), reaches(shape, changes, index)
+  claim position(shape, changes, index) + shape.slots[index].size <= shape.max_update_size
 
-  if count > 0 { values_fit_their_slots(shape, changes, count - 1) }
+  slot_is_placed(shape, index)
+  earlier_values_end_before(shape, changes, index)
+  values_fit_before(shape, changes, index, shape.slots[index].offset)
+}
+
+// Whether each of the first `count` slots that has a value is before this byte of the record.
+spec fn ends_before(shape: Shape, changes: [Change], count: Size, byte: Size) -> Bool {
+  every i in 0..min(count, min(changes.size, shape.slots.size)) {
+    changes[i].value.is_empty() or shape.slots[i].end() <= byte
+  }
+}
+
+proof fn earlier_values_end_before(shape: Shape, changes: [Change], index: Size) {
+  require is_update(shape, changes), reaches(shape, changes, index)
+  claim ends_before(shape, changes, index, shape.slots[index].offset)
+
+  prove every i in 0..index {
+    if not changes[i].value.is_empty() { shape.slots[i].end() <= shape.slots[index].offset }
+  } by {
+    slot_is_placed(shape, i)
+    changes_are_reached(shape, changes, i)
+    reached_are_apart(shape, changes, i, index)
+  }
+}
+
+// An update's values take no more room than the part of the record that they're for.
+proof fn values_fit_before(shape: Shape, changes: [Change], count: Size, byte: Size) {
+  require is_update(shape, changes),
+    count <= shape.slots.size,
+    ends_before(shape, changes, count, byte)
+  decreases count
+  claim values_of(changes, 0, count).size <= byte
+
+  if count == 0 { return }
+  spec last = count - 1
+  if changes[last].value.is_empty() {
+    values_fit_before(shape, changes, last, byte)
+  } else {
+    slot_is_placed(shape, last)
+    changes_are_reached(shape, changes, last)
+    earlier_values_end_before(shape, changes, last)
+    values_fit_before(shape, changes, last, shape.slots[last].offset)
+  }
 }
 
 // Finds the values of the slots from..to in the buffer.

@@ -278,7 +278,7 @@ proof fn all_is_written(
 
 // Whether the record is in the member around this union, and the undo rebuilds what it has there.
 spec fn rebuilds(shape: Shape, undo: [Change], record: [u8], union: Union) -> Bool {
-  undo.size == shape.slots.size
+  is_update(shape, undo)
     and record.size == shape.record_size
     and union.first < shape.slots.size
     and shape.slots[union.first].kind is :member(_, own)
@@ -325,6 +325,7 @@ proof fn opening_a_union(
   slot_has_tables(shape, index)
   prove shape.first(first) == first
   parent_is_required(shape, changes, record, index)
+  undo_is_accepted(shape, changes, record)
 
   prove every i in first..index { undo[i] == without_requirement(shape.slots[i], undo[i]) } by {
     unfold stays_in(shape, changes, i)
@@ -344,10 +345,11 @@ proof fn next_to_save(
   require packs(shape, out, size, written(shape, undo, union.first, index))
 
   spec slot = shape.slots[index]
-  claim has_shortcuts(slot),
-    slot.end() <= record.size,
-    size + slot.size <= shape.max_update_size,
-    code_of(out, index) == 0
+  claim has_shortcuts(slot), slot.end() <= record.size, code_of(out, index) == 0
+  claim if not slot.is_member() and is_in(shape, record, slot.parent) {
+    size + slot.size <= shape.max_update_size
+  }
+
   claim if index < union.members_end {
     is_in(shape, record, slot.parent)
   } else {
@@ -362,20 +364,48 @@ proof fn next_to_save(
   slot_is_placed(shape, index)
   slot_has_tables(shape, union.first)
   ranges_nest(shape, union.first, index)
-  field_has_room(shape, out, size, written(shape, undo, union.first, index), index)
-  if index >= union.members_end and slot.parent is some(parent) { slot_is_placed(shape, parent) }
+  next_value_goes_last(shape, out, size, written(shape, undo, union.first, index), index)
+  if index >= union.members_end and slot.parent is some(parent) {
+    slot_is_placed(shape, parent)
+    if is_in(shape, record, parent) {
+      field_has_room(shape, undo, out, size, union.first, index, index)
+    }
+  }
 }
 
-proof fn field_has_room(shape: Shape, out: [u8], size: Size, changes: [Change], index: Size) {
+// There's room to save the next field, if the undo leaves it in use.
+proof fn field_has_room(
+  shape: Shape,
+  undo: [Change],
+  out: [u8],
+  size: Size,
+  done: Size,
+  saved_until: Size,
+  index: Size,
+) {
+  require is_update(shape, undo), reaches(shape, undo, index), index == max(done, saved_until)
+
+  spec partly = written(shape, undo, done, saved_until)
+
+  require packs(shape, out, size, partly)
+
+  claim size + shape.slots[index].size <= shape.max_update_size, code_of(out, index) == 0
+
+  next_value_goes_last(shape, out, size, partly, index)
+  prove every i in 0..index { partly[i].value == undo[i].value } by { slot_is_placed(shape, i) }
+  packing.same_values(partly, undo, 0, index)
+  packing.field_fits(shape, undo, index)
+}
+
+proof fn next_value_goes_last(shape: Shape, out: [u8], size: Size, changes: [Change], index: Size) {
   require packs(shape, out, size, changes),
     index < shape.slots.size,
     every i in index..changes.size { changes[i] == no_change() }
   claim size == position(shape, changes, index), size == position(shape, changes, index + 1)
-  claim size + shape.slots[index].size <= shape.max_update_size, code_of(out, index) == 0
+  claim code_of(out, index) == 0
 
   packing.no_values(changes, index, changes.size)
   packing.values_split(changes, 0, index, changes.size)
-  packing.values_fit_their_slots(shape, changes, index)
 }
 
 // Whether these bytes have been written at `at`, and those before them kept.
@@ -418,7 +448,7 @@ proof fn change_is_appended(
   spec longer = changes.with_item_at(index, change)
   claim packs(shape, out, size + change.value.size, longer)
 
-  field_has_room(shape, before, size, changes, index)
+  next_value_goes_last(shape, before, size, changes, index)
   packing.values_are_replaced(shape, before, size, changes, out, longer, index, index + 1)
 }
 

@@ -2,7 +2,7 @@
 
 import ../mask { code_in, code_of, low_bits }
 import ../meaning { Change, is_well_formed, size_at, unpacked, value_start }
-import ../shape { Shape, has_shortcuts, slot_is_in_word, weighted }
+import ../shape { Shape, has_shortcuts, max_size, slot_is_in_word, weighted }
 
 // Whether these are the codes of a word of the mask, with zeros for the slots outside from..to.
 pub spec fn has_codes(update: [u8], word_index: Int, codes: u64, from: Int, to: Int) -> Bool {
@@ -42,10 +42,10 @@ pub proof fn value_is_at(shape: Shape, update: [u8], index: Size) {
   claim has_shortcuts(slot), slot.end() <= shape.record_size
 }
 
-// No update is larger than the one that sets every field.
+// No mask calls for more values than the one that sets every field.
 pub proof fn values_fit(shape: Shape, update: [u8], index: Size) {
   require index <= shape.slots.size
-  claim value_start(shape, update, index) <= shape.max_update_size
+  claim value_start(shape, update, index) <= max_size
 
   values_fit_so_far(shape, update, shape.slots.size)
 }
@@ -73,7 +73,7 @@ pub proof fn word_has_values(
   spec planes = shape.words[word_index].size_planes
   claim planes.size <= 32
   claim weighted(planes, codes) == value_start(shape, update, to) - value_start(shape, update, from)
-  claim value_start(shape, update, to) <= shape.max_update_size
+  claim value_start(shape, update, to) <= max_size
 
   slot_is_in_word(shape, 32 * word_index)
   values_fit(shape, update, to)
