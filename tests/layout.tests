@@ -46,3 +46,9 @@ test "a layout that can't be used is refused" {
   huge: List<Part> = [:bytes("a", u32.max_value()), :bytes("b", 1)]
   expect Layout.new([:union("u", [("empty", []), ("huge", huge)])]) fails :too_large("u")
 }
+
+test "two unions can't have the same path, even if their members differ" {
+  twins: List<Part> = [:union("phase", [("playing", [])]), :union("phase", [("over", [])])]
+  expect Layout.new(twins) fails :repeated_name("phase")
+  expect Layout.new([:union("u", [("m", twins)])]) fails :repeated_name("u.m.phase")
+}
