@@ -1,4 +1,6 @@
-import fieldpatch { Layout, NotFound, Part }
+import fieldpatch { Layout, NotFound, Part, Update }
+import random { Rng }
+import ./model
 import ./samples { dead_ball, match_parts, warm_up }
 
 test "fields are packed in order, and a union is a tag and then its largest member" {
@@ -51,4 +53,51 @@ test "two unions can't have the same path, even if their members differ" {
   twins: List<Part> = [:union("phase", [("playing", [])]), :union("phase", [("over", [])])]
   expect Layout.new(twins) fails :repeated_name("phase")
   expect Layout.new([:union("u", [("m", twins)])]) fails :repeated_name("u.m.phase")
+}
+
+// These have so few names that two paths are often the same.
+fn parts_with_few_names(edit rng: Rng, depth: Int) -> List<Part> {
+  names: List<Text> = ["a", "b", "c", "a.b"]
+  List.filled_by(rng.below(4), _ => {
+    name = names[rng.below(4)]
+    if depth == 0 or rng.chance(0.3) { return :number(name, :u8) }
+    members = List.filled_by(1 + rng.below(2), _ => {
+      (names[rng.below(4)], parts_with_few_names(edit rng, depth - 1))
+    })
+
+    :union(name, members)
+  })
+}
+
+test "in any layout that's accepted, a switch leaves the union's other members" (seed: u64) {
+  var rng = random.new(seed)
+  parts = parts_with_few_names(edit rng, 1 + rng.below(2))
+  layout = Layout.new(parts) catch :repeated_name(_) { return }
+  spots = model.spots_of(parts)
+  var record = layout.new_record()
+  for spot in spots {
+    :member(_, union) = spot.role else continue
+    var update = Update.new(layout)
+    update.switch_to(layout.member(spot.path))
+    layout.apply(update.bytes(), edit record) catch :wrong_member { continue }
+    for other in spots {
+      if other.role is :member(_, theirs) and theirs == union {
+        expect layout.is_in(record, layout.member(other.path)) == (other.path == spot.path)
+      }
+    }
+  }
+}
+
+test "a layout is refused just if a path names two unions, or two fields or members" (seed: u64) {
+  var rng = random.new(seed)
+  parts = parts_with_few_names(edit rng, 1 + rng.below(2))
+  spots = model.spots_of(parts)
+  paths = spots.map(spot => spot.path).filter(path => not path.is_empty())
+  unions = spots.filter_map(spot => if spot.role is :member(0, union) { some(union) } else { none })
+  _ = Layout.new(parts) catch :repeated_name(path) {
+    expect paths.count(other => other == path) > 1 or unions.count(other => other == path) > 1
+    return
+  }
+
+  expect Set.of(paths).size == paths.size and Set.of(unions).size == unions.size
 }
