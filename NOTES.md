@@ -18,4 +18,4 @@
 - A number that's outside its field's range isn't set, and an amount that would wrap whatever the field held isn't added. Both fail with `DoesNotFit`, as do bytes of the wrong size.
 - A switch needs no particular member beforehand, so `apply` accepts one even if the union's tag names no member. `apply_with_undo` refuses that with `:unknown_tag`, since no update could put the tag back.
 - An undo requires each member that its update required or switched to and left the record in, so it's rejected once play has moved to another. That includes a required first member that a switch further out has put the record back in.
-- A layout is refused if a path names two fields or members, if a union has no members, or if a member leaves 4 GiB or more of its union unused.
+- A layout is refused if a path names two fields or members, or two unions, if a union has no members, or if a member leaves 4 GiB or more of its union unused.

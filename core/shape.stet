@@ -144,7 +144,11 @@ pub type Shape {
   claim mask.size_for(@slots.size) + @slots.sum(slot => Int(slot.size)) <= max_size
 
 // The slots of a shape that's being built.
-data Draft { slots: List<Slot> = [], slot_by_path: Map<Text, Size> = Map() }
+data Draft {
+  slots: List<Slot> = [],
+  slot_by_path: Map<Text, Size> = Map(),
+  union_paths: Set<Text> = Set(),
+}
 
 pub fn Shape.new(parts: [Part]) -> Shape fails BadLayout {
   var draft = Draft {}, words = List<Word>()
@@ -155,7 +159,7 @@ pub fn Shape.new(parts: [Part]) -> Shape fails BadLayout {
     words.push(Word(slots))
   }
 
-  Draft { slots, slot_by_path } = take draft
+  Draft { slots, slot_by_path, .. } = take draft
   if not check_tables(slots, words, record_size) { panic("a layout's tables were built wrongly") }
   if slot_by_path.any((_, slot) => slot >= slots.size) {
     panic("a layout's paths were built wrongly")
@@ -231,6 +235,10 @@ fn Draft.add_union(
 ) -> Size fails BadLayout {
   if members.is_empty() { fail :no_members(path) }
   if members.size > max_members { fail :too_many_members(path) }
+
+  // Two unions with one path would look like a single union that can be in two members at once.
+  if @union_paths.has(path) { fail :repeated_name(path) }
+  @union_paths.add(path)
 
   first = @slots.size
   size = shared_size(members)
