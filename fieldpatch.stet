@@ -188,6 +188,7 @@ pub fn Layout.apply_with_undo(self, update: [u8], edit record: [u8], edit undo: 
   require undo.shape.fingerprint == @shape.fingerprint, undo.packed.has_room_for(@shape)
   spec changes = unpacked(@shape, update)
   spec applied = outcome(@shape, update, old record)
+  spec is_for_a_record = is_well_formed(@shape, update) and (old record).size == @shape.record_size
   claim succeeds == (applied is not none and not meaning.loses_a_tag(@shape, changes, old record))
   claim if succeeds {
     applied == some(record) and outcome(@shape, undo.bytes(), record) == some(old record)
@@ -202,6 +203,11 @@ pub fn Layout.apply_with_undo(self, update: [u8], edit record: [u8], edit undo: 
   }
 
   claim if succeeds { identical(undo.shape, @shape) }
+  claim if fails {
+    (fails :wrong_member) == (is_for_a_record and applied is none)
+  }
+
+  claim if fails { (fails :unknown_tag) == (applied is not none) }
   claim if fails { record == old record and identical(undo, old undo) }
   claim never allocates
   claim never panics
@@ -316,7 +322,10 @@ pub fn Update.set(edit self, field: NumberField, value: i128) fails DoesNotFit |
   spec change = Change { code: mask.set, value: bytes_of(u64.wrap(value), field.number.size) }
   claim (fails DoesNotFit) == (not field.number.holds(value))
   claim fails DoesNotFit or @adds_change(old self, field.slot, change, succeeds)
-  claim if fails { identical(self, old self) }
+  claim if fails {
+    identical(self, old self) and (fails DoesNotFit or fails :wrong_member)
+  }
+
   claim never allocates
   claim never panics
   claim terminates
@@ -334,7 +343,10 @@ pub fn Update.add(edit self, field: NumberField, amount: i128) fails DoesNotFit 
   spec change = Change { code: mask.add, value: bytes_of(u64.wrap(amount), field.number.size) }
   claim (fails DoesNotFit) == (max(amount, -amount) >= 1 << (8 * field.number.size))
   claim fails DoesNotFit or @adds_change(old self, field.slot, change, succeeds)
-  claim if fails { identical(self, old self) }
+  claim if fails {
+    identical(self, old self) and (fails DoesNotFit or fails :wrong_member)
+  }
+
   claim never allocates
   claim never panics
   claim terminates
@@ -348,7 +360,7 @@ pub fn Update.add(edit self, field: NumberField, amount: i128) fails DoesNotFit 
 pub fn Update.clear(edit self, field: NumberField) fails Rejected {
   require field.is_in(@shape)
   claim @adds_change(old self, field.slot, Change { code: mask.clear, value: [] }, succeeds)
-  claim if fails { identical(self, old self) }
+  claim if fails { identical(self, old self) and fails :wrong_member }
   claim never allocates
   claim never panics
   claim terminates
@@ -361,7 +373,10 @@ pub fn Update.set_bytes(edit self, field: BytesField, value: [u8]) fails DoesNot
   claim (fails DoesNotFit) == (value.size != @shape.slots[field.slot].size)
   claim fails DoesNotFit
     or @adds_change(old self, field.slot, Change { code: mask.set, value }, succeeds)
-  claim if fails { identical(self, old self) }
+  claim if fails {
+    identical(self, old self) and (fails DoesNotFit or fails :wrong_member)
+  }
+
   claim never allocates
   claim never panics
   claim terminates
@@ -373,7 +388,7 @@ pub fn Update.set_bytes(edit self, field: BytesField, value: [u8]) fails DoesNot
 pub fn Update.clear_bytes(edit self, field: BytesField) fails Rejected {
   require field.is_in(@shape)
   claim @adds_change(old self, field.slot, Change { code: mask.clear, value: [] }, succeeds)
-  claim if fails { identical(self, old self) }
+  claim if fails { identical(self, old self) and fails :wrong_member }
   claim never allocates
   claim never panics
   claim terminates
@@ -393,7 +408,7 @@ pub fn Update.switch_to(edit self, member: Member) fails Rejected {
     }
   }
 
-  claim if fails { identical(self, old self) }
+  claim if fails { identical(self, old self) and fails :wrong_member }
   claim never allocates
   claim never panics
   claim terminates
@@ -408,7 +423,7 @@ pub fn Update.require_in(edit self, member: Member) fails Rejected {
     outcome_in(@shape, (old self).bytes(), member.slot, record) == @outcome_if(succeeds, record)
   }
 
-  claim if fails { identical(self, old self) }
+  claim if fails { identical(self, old self) and fails :wrong_member }
   claim never allocates
   claim never panics
   claim terminates
