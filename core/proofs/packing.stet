@@ -6,7 +6,7 @@ import ../meaning {
   value_start,
 }
 import ../shape { Shape, slot_is_placed }
-import ./effects { changes_are_reached, no_changes_between, reached_are_apart, reaches }
+import ./effects { no_changes_between, reached_are_apart, reaches }
 import ./meeting { with_bits }
 import ./merging { has_sizes, is_update }
 
@@ -83,10 +83,6 @@ pub proof fn update_fits(shape: Shape, changes: [Change]) {
   require is_update(shape, changes)
   claim position(shape, changes, shape.slots.size) <= shape.max_update_size
 
-  prove every i in 0..shape.slots.size { shape.slots[i].end() <= shape.record_size } by {
-    slot_is_placed(shape, i)
-  }
-
   values_fit_before(shape, changes, shape.slots.size, shape.record_size)
 }
 
@@ -95,7 +91,6 @@ pub proof fn field_fits(shape: Shape, changes: [Change], index: Size) {
   require is_update(shape, changes), reaches(shape, changes, index)
   claim position(shape, changes, index) + shape.slots[index].size <= shape.max_update_size
 
-  slot_is_placed(shape, index)
   earlier_values_end_before(shape, changes, index)
   values_fit_before(shape, changes, index, shape.slots[index].offset)
 }
@@ -114,8 +109,6 @@ proof fn earlier_values_end_before(shape: Shape, changes: [Change], index: Size)
   prove every i in 0..index {
     if not changes[i].value.is_empty() { shape.slots[i].end() <= shape.slots[index].offset }
   } by {
-    slot_is_placed(shape, i)
-    changes_are_reached(shape, changes, i)
     reached_are_apart(shape, changes, i, index)
   }
 }
@@ -133,8 +126,6 @@ proof fn values_fit_before(shape: Shape, changes: [Change], count: Size, byte: S
   if changes[last].value.is_empty() {
     values_fit_before(shape, changes, last, byte)
   } else {
-    slot_is_placed(shape, last)
-    changes_are_reached(shape, changes, last)
     earlier_values_end_before(shape, changes, last)
     values_fit_before(shape, changes, last, shape.slots[last].offset)
   }

@@ -364,7 +364,6 @@ proof fn next_to_save(
   slot_is_placed(shape, index)
   slot_has_tables(shape, union.first)
   ranges_nest(shape, union.first, index)
-  next_value_goes_last(shape, out, size, written(shape, undo, union.first, index), index)
   if index >= union.members_end and slot.parent is some(parent) {
     slot_is_placed(shape, parent)
     if is_in(shape, record, parent) {
@@ -392,7 +391,6 @@ proof fn field_has_room(
   claim size + shape.slots[index].size <= shape.max_update_size, code_of(out, index) == 0
 
   next_value_goes_last(shape, out, size, partly, index)
-  prove every i in 0..index { partly[i].value == undo[i].value } by { slot_is_placed(shape, i) }
   packing.same_values(partly, undo, 0, index)
   packing.field_fits(shape, undo, index)
 }
