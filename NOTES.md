@@ -3,7 +3,11 @@
 ## Open questions
 - **What does an addition do when it overflows?** SPEC.md doesn't say. It wraps at the field's width, since that's the only choice under which any two additions are exactly one addition. If it saturated or were refused, +1 and then -1 couldn't be folded into one value.
 - **What's the combined effect of updates that a record would partly reject?** A combined update is all or nothing: if the record would reject any part, it rejects the whole. Parts that no record could accept in that order, such as a switch to one member and then a change to another, are refused when they're combined.
-- **Is there a wire format to match?** SPEC.md gives none, so README.md defines one.
+- **Is there a wire format to match?** SPEC.md gives none, so README.md defines one. It doesn't identify the layout, so if one end declares `home` before `away` and the other after, a home goal is silently counted as an away goal. Sending the layout's hash would catch that, at 8 bytes an update or once a connection.
+- **Should an undo be refused once it's stale?** It's only refused if the record is in another member. If 90 is added to a u16 clock, and play then ends and starts again, that addition's undo is accepted and leaves 65,446. Refusing it would take a version number in the record.
+- **Do updates with hundreds of thousands of changes have to fold quickly?** SPEC.md says that updates are small, so `fold_in` moves values in place, and its worst case is quadratic (README.md has times). A one-pass merge would be linear, but would need a second buffer in each `Update`, and new proofs.
+- **Should a name be allowed to have a dot?** It is, so that fields can be grouped, as in `home.goals`. But a top-level field that's named `phase.playing.extra` then looks as if it's inside that member, and a switch doesn't clear it. The alternative is to refuse such names.
+- **Can a layout come from an untrusted source?** It's assumed not to. Unions that nest 5,000 deep work, but a million deep overflow the stack, and nothing limits the size of a record.
 
 ## Rules that must always hold
 1. A combined update leaves exactly the bytes that its parts would leave in order, and is accepted by exactly the records that would accept all of them.

@@ -54,6 +54,10 @@ demo/main.stet is a small score service. Build and run it with `stet build demo/
 
 **A combined update is all or nothing.** A record that would reject any of its parts rejects it, even if a switch has discarded that part's changes. If no record could accept the parts in order, `fold_in` fails with `:wrong_member`.
 
+An `Update` takes the memory of one mask and one record, however much is folded into it.
+
+An undo is for the record as its update left it. After later updates it's only checked against the members that it requires, so undo the newest first.
+
 An update doesn't say which layout it's for and has no checksum, so both ends need the same layout, and a transport that doesn't damage it.
 
 ## The format
@@ -81,17 +85,17 @@ These times are from bench/main.stet, on one core of an AMD EPYC, for random str
 | 1,000 | About 3 | 130 ns | 270 ns | 270 ns |
 | 100,000 | Tens of thousands | 0.6 ms | 0.7 ms | 12 ms |
 
-Each call scans the mask, and folding in a value that's new moves the values after it. So building that last kind of update a change at a time takes about 0.3 s.
+Each call scans the mask, and folding in a value that's new moves the values after it. So building that last kind of update a change at a time takes about 0.3 s, and the table's `fold_in` times are averages. At worst, a fold's time grows with the square of the number of changes. Folding in changes to the first half of a record of u64s, when changes to the second half are waiting, takes 0.05 ms for 1,000 fields, 0.5 s for 100,000 and 80 s for a million.
 
 ## What's proved
 These hold for every layout, every record and any bytes given as an update. The claims are on the calls in fieldpatch.stet, and proved.stet has laws about several calls. core/meaning.stet states the format above for them.
 
-- **Applying.** `apply` accepts an update exactly when it's well formed, and the record has the right size and is in each member that it requires. It then makes the update's changes in slot order. It only writes to fields and unions that the update changes, and that are in use afterward.
+- **Applying.** `apply` accepts an update exactly when it's well formed, and the record has the right size and is in each member that it requires. It then makes the update's changes in slot order. No byte changes outside the fields and unions that the update changes, and those are in use afterward.
 - **The wrong member.** A well-formed update that requires a member which the record isn't in fails with `:wrong_member`, even if a switch has discarded the change that needed it.
-- **Combining.** Any number of updates that are folded together leave the bytes that they would one by one, and are accepted by exactly the records that would accept them all. `fold_in` never refuses an update that some record would accept in that order.
+- **Combining.** Any number of updates that are folded together leave the bytes that they would one by one, and are accepted by exactly the records that would accept them all. `fold_in` never refuses an update that some record would accept in that order. The result is never larger than a mask and a record.
 - **Building.** `set`, `add`, `clear`, `switch_to` and the others each give an update the effect of itself and then that change. A number that's set is read back, and an addition gives the exact sum if that fits the field.
 - **Switching.** What a switched union ends up holding doesn't depend on what it held. In a waiting update, no earlier change to that union is left.
-- **Undoing.** `apply_with_undo` does what `apply` does, unless a switch would overwrite a tag that names no member, and then it refuses. The record that it leaves accepts the undo, which puts back every byte. The undo requires just the members that the update named and left the record in.
+- **Undoing.** `apply_with_undo` does what `apply` does, unless a switch would overwrite a tag that names no member, and then it fails with `:unknown_tag`. The record that it leaves accepts the undo, which puts back every byte. The undo requires just the members that the update named and left the record in.
 - **Refusing.** A rejected update changes no byte of the record, of the undo, or of the update that it was to be folded into. A refused `set`, `add` or other change leaves its update as it was.
 - **No crashes.** Applying, producing an undo, folding and adding changes never panic, always end and never allocate. That's given a field, a member or an undo from the same layout.
 
@@ -104,5 +108,6 @@ These hold for every layout, every record and any bytes given as an update. The 
 ## What's only tested
 - That `Layout.new` puts each part where the format says, that it refuses just the layouts that it should, and that a path leads to its own field or member.
 - That core/meaning.stet says what this page does, including which masks are well formed. The tests compare the package with a separate plain version (tests/model.tests), on every mask and every pair of updates of a tiny layout, and on random layouts with nested unions.
-- That `fold_in` does refuse parts which no record could accept in order. If it didn't, every record would reject the result.
-- Which reason a refusal gives, apart from `DoesNotFit`, and the `:wrong_member` of `apply` and `fold_in`.
+- That `fold_in`, `set` and the others do refuse parts which no record could accept in order. If they didn't, every record would reject the result.
+- How much memory an `Update` takes.
+- Which of `:bad_mask`, `:wrong_update_size` and `:wrong_record_size` a malformed update or record gets.
