@@ -56,7 +56,7 @@ demo/main.stet is a small score service. Build and run it with `stet build demo/
 
 An `Update` takes the memory of one mask and one record, however much is folded into it.
 
-An undo is for the record as its update left it. After later updates it's only checked against the members that it requires, so undo the newest first.
+**An undo is for the record as its update left it.** After later updates it's only checked against the members that it requires, so undo the newest first. It isn't refused if play has left a member and come back. If 90 is added to a u16 clock, and play then ends and starts again, that addition's undo is accepted and leaves 65,446.
 
 An update doesn't say which layout it's for and has no checksum, so both ends need the same layout, and a transport that doesn't damage it.
 
