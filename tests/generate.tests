@@ -15,7 +15,7 @@ pub fn World.random(edit rng: Rng) -> World {
   World.of(random_parts(edit rng, if rng.chance(0.5) { 3 } else { 14 }, 3))
 }
 
-fn random_parts(edit rng: Rng, most: Int, depth: Int) -> List<Part> {
+pub fn random_parts(edit rng: Rng, most: Int, depth: Int) -> List<Part> {
   List.filled_by(rng.below(most + 1), i => {
     if depth > 0 and rng.chance(0.35) {
       :union(

@@ -1,6 +1,8 @@
 // A layout's id, by which two ends can tell whether they have the same layout.
 
-import fieldpatch { Layout, Update }
+import fieldpatch { Layout, Number, Part, Update }
+import random { Rng }
+import ./generate
 
 test "a subscriber that would count an away goal as a corner can tell from the ids" {
   service = Layout.new([:number("home", :u8), :number("away", :u8)])
@@ -14,4 +16,111 @@ test "a subscriber that would count an away goal as a corner can tell from the i
   subscriber.apply(goal.bytes(), edit record)
   expect subscriber.get(record, subscriber.number_field("corners")) == 1
   expect subscriber.id() != service.id()
+}
+
+// Some of these look alike, some run together, and some look like pieces of a description.
+const odd_names: List<Text> = [
+  "",
+  "a",
+  "b",
+  "ab",
+  "A",
+  "a ",
+  "a\u{0}",
+  "\u{e9}",
+  "e\u{301}",
+  "1",
+  "1:a",
+  "(",
+  ")",
+  "a(u8)b",
+  "a(u8)1:b",
+  "\"",
+  "\\",
+  "a,b",
+]
+
+fn odd_name(edit rng: Rng) -> Text { odd_names[rng.below(odd_names.size)] }
+
+fn odd_parts(edit rng: Rng, depth: Int) -> List<Part> {
+  List.filled_by(rng.below(3), _ => odd_part(edit rng, odd_name(edit rng), depth))
+}
+
+fn odd_part(edit rng: Rng, name: Str, depth: Int) -> Part {
+  match rng.below(if depth > 0 { 3 } else { 2 }) {
+    0 => :number(name, Number.all[rng.below(8)])
+    1 => :bytes(name, u32([0, 1, 8, 257, 65_537][rng.below(5)]))
+    else => :union(
+      name,
+      List.filled_by(1 + rng.below(2), _ => (odd_name(edit rng), odd_parts(edit rng, depth - 1))),
+    )
+  }
+}
+
+test "small layouts have the same id just if they have the same description" (seed: u64) {
+  var rng = random.new(seed), parts_by_id = Map<[u8; 8], List<Part>>()
+  var id_by_parts = Map<List<Part>, [u8; 8]>()
+  for _ in 0..500 {
+    parts = odd_parts(edit rng, rng.below(3))
+    layout = Layout.new(parts) catch _ { continue }
+    expect parts_by_id.get_or_insert(layout.id(), parts) == parts
+    expect id_by_parts.get_or_insert(parts, layout.id()) == layout.id()
+  }
+}
+
+// Changes one thing, at any depth. By chance, that may leave the parts as they were.
+fn change_one_thing(edit rng: Rng, edit parts: List<Part>) {
+  if parts.is_empty() or rng.chance(0.05) {
+    parts.push(odd_part(edit rng, odd_name(edit rng), 0))
+    return
+  }
+
+  at = rng.below(parts.size)
+  if rng.chance(0.1) {
+    parts.swap(at, rng.below(parts.size))
+    return
+  }
+
+  match parts.remove(at) {
+    :number(name, number) => parts.insert(
+      at,
+      if rng.chance(0.5) {
+        :number(odd_name(edit rng), number)
+      } else {
+        odd_part(edit rng, name, 1)
+      },
+    )
+    :bytes(name, size) => parts.insert(
+      at,
+      if rng.chance(0.5) { :bytes(odd_name(edit rng), size) } else { odd_part(edit rng, name, 1) },
+    )
+    :union(old_name, old_members) => {
+      var name = old_name, members = old_members
+      tag = rng.below(members.size)
+      match rng.below(8) {
+        0 => name = odd_name(edit rng)
+        1 => members[tag].0 = odd_name(edit rng)
+        2 => members.swap(tag, 0)
+        3 => members.push((odd_name(edit rng), []))
+
+        // The member's last part moves out, to just after its union.
+        4 => if members[tag].1.pop() is some(last) { parts.insert(at, last) }
+        else => change_one_thing(edit rng, edit members[tag].1)
+      }
+
+      parts.insert(at, :union(name, members))
+    }
+  }
+}
+
+test "any one change to a layout gives it another id" (seed: u64) {
+  var rng = random.new(seed)
+  parts = generate.random_parts(edit rng, 5, 3)
+  id = Layout.new(parts).id()
+  for _ in 0..20 {
+    var changed = copy parts
+    change_one_thing(edit rng, edit changed)
+    layout = Layout.new(changed) catch :repeated_name(_) { continue }
+    expect (layout.id() == id) == (changed == parts)
+  }
 }
