@@ -1,7 +1,6 @@
 # Notes
 
 ## Open questions
-- **How do two ends know that they have the same layout?** They can't, so if one end declares `home` before `away` and the other after, a home goal is silently counted as an away goal. Sending the layout's hash would catch that, at 8 bytes an update or once a connection.
 - **Should a name be allowed to have a dot?** It is, so that fields can be grouped, as in `home.goals`. But a top-level field that's named `phase.playing.extra` then looks as if it's inside that member, and a switch doesn't clear it. The alternative is to refuse such names.
 
 ## Rules that must always hold
@@ -12,6 +11,7 @@
 5. An undo update puts back every byte of the record.
 6. Applying an update never allocates.
 7. No bytes from the network can crash a subscriber, or write into a member that isn't in use.
+8. Two ends whose layouts differ in any way can tell from their ids, barring the hash's chance, and two with the same layout always agree, in every run, build and machine.
 
 ## Other rules
 - A number that's outside its field's range isn't set, and an amount that would wrap whatever the field held isn't added. Both fail with `DoesNotFit`, as do bytes of the wrong size.

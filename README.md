@@ -42,6 +42,7 @@ demo/main.stet is a small score service. Build and run it with `stet build demo/
 | Call | What it does |
 |-|-|
 | `Layout.new(parts)` | Describes a record, as numbers (u8 to u64, i8 to i64), fixed runs of bytes, and unions, which may nest. Keep text and floats in bytes. |
+| `layout.id()` | Returns 8 bytes that identify the layout, for two ends to compare. |
 | `layout.number_field(path)`, `bytes_field`, `member` | Looks up a path. Do it once, and keep the result. |
 | `layout.get(record, field)`, `get_bytes`, `is_in` | Reads a record. A field of a member that isn't in use is none. |
 | `layout.apply(bytes, edit record)` | Applies an update in place, or rejects all of it. The bytes needn't be trusted. |
@@ -58,7 +59,7 @@ An `Update` takes the memory of one mask and one record, however much is folded 
 
 **An undo is for the record as its update left it.** After later updates it's only checked against the members that it requires, so undo the newest first. It isn't refused if play has left a member and come back. If 90 is added to a u16 clock, and play then ends and starts again, that addition's undo is accepted and leaves 65,446.
 
-An update doesn't say which layout it's for and has no checksum, so both ends need the same layout, and a transport that doesn't damage it.
+**Compare ids on connecting.** An update doesn't say which layout it's for, and `apply` doesn't check the id, so an update for another layout can silently change the wrong field. Send `layout.id()` once a connection, and have the other end compare it with its own before it applies anything. The id catches mistakes and not forgery, since anyone can send any id, or make up two layouts that share one. An update has no checksum either, so it needs a transport that doesn't damage it.
 
 ## The format
 A **record** has its parts in order, with no padding, and numbers are little-endian. A union is a one-byte tag, which counts its members from 0, and then room for its largest member. So it can have up to 256 members.
@@ -75,6 +76,25 @@ An **update** starts with a mask of two bits for each slot, lowest bits first, p
 | 3 | Set it to the value | Both |
 
 A union has at most one requirement and one switch. To require a member inside another, a mask has to require the outer one too. To change anything inside a member, it has to switch to that member, or else require it and switch no union around it. Any other mask is rejected with `:bad_mask`.
+
+A layout's **id** is a hash of its description, and isn't in any record or update. The description is a text with each part in the order that it's declared, and nothing between them. A part or a member is written as `SIZE:NAME(CONTENTS)`. NAME is its own name, and not its path, in UTF-8 with nothing escaped or normalized. SIZE is how many bytes NAME has. Sizes are in decimal, with no leading zeros, and spare bytes aren't described.
+
+| For | CONTENTS is |
+|-|-|
+| A number | `u8`, `u16`, `u32`, `u64`, `i8`, `i16`, `i32` or `i64` |
+| Bytes | `bytes` and then their size, as in `bytes3` or `bytes0` |
+| A union | Each of its members, in order |
+| A member | Each of its parts, in order, or nothing if it has none |
+
+The hash is 64-bit FNV-1a. Start with 0xcbf29ce484222325. For each byte of the description, XOR it in, and then multiply by 0x100000001b3, modulo 2^64. The id is the result as 8 bytes, lowest first.
+
+For example, the layout at the top of this page has this description, with no newline after it:
+
+```text
+5:goals(u8)5:phase(7:playing(7:seconds(u16))4:over(6:winner(bytes3)))
+```
+
+Its hash is 0x0e222816627ca09d, so its id is the bytes `9da07c621628220e`.
 
 ## Speed
 These times are from bench/main.stet, on one core of an AMD EPYC, for random streams of updates.
@@ -103,10 +123,11 @@ These hold for every layout, every record and any bytes given as an update. The 
 
 ## What's checked at run time
 - The proofs rely on a layout's tables being sound: its parts nest, don't overlap and cover every byte. Building them isn't proved, so `Layout.new` checks them each time, and would panic if they weren't. It also panics on a layout of over 2^56 bytes, or one that's nested too deeply for the stack.
-- It's a panic to use a field, a member or an undo with a different layout, or to read from a record of the wrong size. Layouts are told apart by a 64-bit hash of their description. The tests try each such call.
+- It's a panic to use a field, a member or an undo with a different layout, or to read from a record of the wrong size. Layouts are told apart by their ids. The tests try each such call.
 
 ## What's only tested
 - That `Layout.new` puts each part where the format says, that it refuses just the layouts that it should, and that a path leads to its own field or member.
+- That a layout's id is the one that this page defines, and that different layouts have different ids, barring the chance of a 64-bit hash.
 - That core/meaning.stet says what this page does, including which masks are well formed. The tests compare the package with a separate plain version (tests/model.tests), on every mask and every pair of updates of a tiny layout, and on random layouts with nested unions.
 - That `fold_in`, `set` and the others do refuse parts which no record could accept in order. If they didn't, every record would reject the result.
 - How much memory an `Update` takes.

@@ -74,6 +74,10 @@ pub fn Layout.new(parts: [Part]) -> Layout fails BadLayout {
   Layout { shape: Frozen.of(Shape.new(parts)) }
 }
 
+// Updates don't say which layout they're for, so send this once a connection, and have the other
+// end compare it with its own. It depends only on the layout's description.
+pub fn Layout.id(self) -> [u8; 8] { @shape.fingerprint.le_bytes() }
+
 pub fn Layout.record_size(self) -> Size { @shape.record_size }
 
 // Returns a record of zeros, in which each union is in its first member.

@@ -4,7 +4,7 @@
 // before the contents of any. So a union's slots are one range, and a walk in slot order meets a
 // switch before anything that the switch affects.
 
-part sound, proofs/tree
+part id, sound, proofs/tree
 
 import fnv
 import ./mask
@@ -131,7 +131,7 @@ pub type Shape {
   pub readonly slot_by_path: Map<Text, Size>,
   pub readonly record_size: Size,
   pub readonly max_update_size: Size,
-  pub readonly fingerprint: u64,
+  pub readonly fingerprint: u64,  // The layout's id, as a number.
 }
   claim is_sound(@slots, @words, @record_size)
   claim every _, slot in @slot_by_path { slot < @slots.size }
@@ -169,7 +169,7 @@ pub fn Shape.new(parts: [Part]) -> Shape fails BadLayout {
   for slot in slots { with_every_value = total(with_every_value, slot.size) }
 
   max_update_size = total(mask.size_for(slots.size), record_size)
-  fingerprint = fnv.hash_64("{parts}")
+  fingerprint = id_of(parts)
   Shape { slots, words, slot_by_path, record_size, max_update_size, fingerprint }
 }
 

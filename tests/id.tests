@@ -1,8 +1,11 @@
 // A layout's id, by which two ends can tell whether they have the same layout.
 
+import codec
 import fieldpatch { Layout, Number, Part, Update }
 import random { Rng }
 import ./generate
+import ./model
+import ./samples { phase, u8_named }
 
 test "a subscriber that would count an away goal as a corner can tell from the ids" {
   service = Layout.new([:number("home", :u8), :number("away", :u8)])
@@ -16,6 +19,46 @@ test "a subscriber that would count an away goal as a corner can tell from the i
   subscriber.apply(goal.bytes(), edit record)
   expect subscriber.get(record, subscriber.number_field("corners")) == 1
   expect subscriber.id() != service.id()
+}
+
+fn id_of(parts: [Part]) -> [u8; 8] { Layout.new(parts).id() }
+
+test "the order, number, sign and kind of the fields all change the id" {
+  (home, away) = (u8_named("home"), u8_named("away"))
+  ids = [
+    id_of([home, away]),
+    id_of([away, home]),
+    id_of([home, u8_named("corners"), away]),
+    id_of([:number("home", :i8), away]),
+    id_of([:bytes("home", 1), away]),
+  ]
+
+  expect Set.of(ids).size == 5
+  expect id_of([home, away]) == ids[0]
+}
+
+test "layouts that could run together have different ids" {
+  expect id_of([u8_named("ab"), u8_named("c")]) != id_of([u8_named("a"), u8_named("bc")])
+  expect id_of([u8_named("a"), u8_named("b")]) != id_of([u8_named("a(u8)1:b")])
+  expect id_of([]) != id_of([:bytes("", 0)])
+
+  playing: (Text, List<Part>) = ("playing", [:number("seconds", :u16)])
+  expect id_of([phase]) != id_of([:union("phase", [("over", []), playing])])
+  expect id_of([phase, u8_named("extra")])
+    != id_of([:union("phase", [playing, ("over", [u8_named("extra")])])])
+}
+
+const readme: [u8] = embed "../README.md"
+
+test "README.md's worked example has the description and the id that are printed there" {
+  parts: List<Part> = [
+    :number("goals", :u8),
+    :union("phase", [("playing", [:number("seconds", :u16)]), ("over", [:bytes("winner", 3)])]),
+  ]
+
+  expect codec.hex(id_of(parts)) == "9da07c621628220e"
+  expect readme.contains("`9da07c621628220e`")
+  expect readme.contains("\n{model.description_of(parts)}\n")
 }
 
 // Some of these look alike, some run together, and some look like pieces of a description.
@@ -62,9 +105,17 @@ test "small layouts have the same id just if they have the same description" (se
   var id_by_parts = Map<List<Part>, [u8; 8]>()
   for _ in 0..500 {
     parts = odd_parts(edit rng, rng.below(3))
-    layout = Layout.new(parts) catch _ { continue }
+    layout = Layout.new(parts) catch :repeated_name(_) { continue }
     expect parts_by_id.get_or_insert(layout.id(), parts) == parts
     expect id_by_parts.get_or_insert(parts, layout.id()) == layout.id()
+  }
+}
+
+test "a subscriber that follows README.md works out the same id" (seed: u64, name: Text) {
+  var rng = random.new(seed)
+  for parts in [generate.random_parts(edit rng, 14, 3), [odd_part(edit rng, name, 3)]] {
+    layout = Layout.new(parts) catch :repeated_name(_) { continue }
+    expect layout.id() == model.id_of(parts)
   }
 }
 
@@ -116,7 +167,7 @@ fn change_one_thing(edit rng: Rng, edit parts: List<Part>) {
 test "any one change to a layout gives it another id" (seed: u64) {
   var rng = random.new(seed)
   parts = generate.random_parts(edit rng, 5, 3)
-  id = Layout.new(parts).id()
+  id = id_of(parts)
   for _ in 0..20 {
     var changed = copy parts
     change_one_thing(edit rng, edit changed)

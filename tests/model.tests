@@ -156,3 +156,27 @@ pub fn outcome(spots: [Spot], updates: [List<u8>], before: [u8]) -> Outcome {
 
   :changed(record)
 }
+
+pub fn description_of(parts: [Part]) -> Text {
+  parts
+    .map(part => match part {
+      :number(name, number) => {
+        sign = if number is :u8 | :u16 | :u32 | :u64 { "u" } else { "i" }
+        described(name, "{sign}{8 * size_of(part)}")
+      }
+      :bytes(name, size) => described(name, "bytes{size}")
+      :union(name, members) => described(
+        name,
+        members.map(member => described(member.0, description_of(member.1))).join(""),
+      )
+    })
+    .join("")
+}
+
+fn described(name: Str, contents: Str) -> Text { "{name.bytes.size}:{name}({contents})" }
+
+pub fn id_of(parts: [Part]) -> [u8; 8] {
+  var hash: u64 = 0xcbf2_9ce4_8422_2325
+  for byte in description_of(parts).bytes { hash = (hash ^ u64(byte)) *% 0x100_0000_01b3 }
+  hash.le_bytes()
+}

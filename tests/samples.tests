@@ -33,6 +33,12 @@ pub const warm_up: List<u8> = [0, 0, 0, 'L', 'I', 'S', 0, 0, 0, 0, 0, 0]
 // The home side has 3, and trails by 2. The clock says 300, and play restarts in 5.
 pub const dead_ball: List<u8> = [3, 0xfe, 0xff, 'L', 'I', 'S', 1, 0x2c, 1, 1, 5, 0]
 
+// A smaller union, for tests of the layouts themselves.
+pub const phase: Part = :union("phase", [("playing", [:number("seconds", :u16)]), ("over", [])])
+
+// A field for tests in which only its name matters.
+pub fn u8_named(name: Str) -> Part { :number(name, :u8) }
+
 // The slots of match_parts.
 pub table Place | slot: Int {
   home          | 0
