@@ -22,6 +22,23 @@ fn Service.publish(edit self, update: [u8]) {
   @waiting.fold_in(update)
 }
 
+// The subscriber's own layout, which may be from another release, and its copy of the record.
+data Subscriber { layout: Layout, record: List<u8> }
+
+data OtherLayout {}
+
+OtherLayout is Shown {
+  fn text(self) -> Text { "the service has another layout" }
+}
+
+// The service sends its layout's id first. With another layout, updates could change wrong fields.
+fn Subscriber.connect(layout: Layout, service_id: [u8]) -> Subscriber fails OtherLayout {
+  if service_id != layout.id() { fail OtherLayout {} }
+  Subscriber { layout, record: layout.new_record() }
+}
+
+fn Subscriber.receive(edit self, update: [u8]) { @layout.apply(update, edit @record) }
+
 fn main() {
   layout = match_layout()
   (home, away) = (layout.number_field("home"), layout.number_field("away"))
@@ -31,6 +48,8 @@ fn main() {
     waiting: Update.new(layout),
     undo: Update.new(layout),
   }
+
+  var subscriber = Subscriber.connect(match_layout(), service.layout.id())
 
   var kick_off = Update.new(layout)
   kick_off.switch_to(layout.member("phase.playing"))
@@ -59,9 +78,9 @@ fn main() {
   )
 
   // The subscriber catches up.
-  var seen = layout.new_record()
-  layout.apply(service.waiting.bytes(), edit seen)
+  subscriber.receive(service.waiting.bytes())
   service.waiting.reset()
+  seen = subscriber.record
   if layout.get(seen, home) is some(ours) and layout.get(seen, away) is some(theirs) {
     Console.print(
       "The subscriber sees {ours}-{theirs}. Same record as the service: {seen == service.record}."

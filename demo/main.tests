@@ -11,3 +11,11 @@ test "the subscriber catches up from one update" {
     "A late goal is rejected: the update is meant for another member of a union.",
   ]
 }
+
+test "a subscriber with another layout doesn't connect" {
+  service = Layout.new([:number("home", :u8), :number("away", :u8)])
+  newer = Layout.new([:number("home", :u8), :number("corners", :u8), :number("away", :u8)])
+  expect Subscriber.connect(newer, service.id()) fails OtherLayout {}
+  expect Subscriber.connect(service, service.id()[..7]) fails OtherLayout {}
+  expect Subscriber.connect(service, service.id()) succeeds
+}
