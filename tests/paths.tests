@@ -1,9 +1,70 @@
 // A path mustn't make a part look as if it's in a union or a member that it isn't in.
 
-import fieldpatch { BadLayout, Layout }
+import fieldpatch { BadLayout, Layout, Part, Update }
+import random { Rng }
+import ./model { Spot }
 import ./samples { phase, u8_named }
 
 test "a field beside a union can't have a path inside one of its members" {
   expect Layout.new([phase, u8_named("phase.playing.extra")]) fails BadLayout
   expect Layout.new([u8_named("phase.playing.extra"), phase]) fails BadLayout
+}
+
+// A name is one to three short words with dots between them, so one path often begins another.
+fn dotted_name(edit rng: Rng) -> Text {
+  words: List<Text> = ["a", "a", "a", "b", "b", "ab", "\u{e9}", ""]
+  List.filled_by([1, 1, 1, 2, 3][rng.below(5)], _ => words[rng.below(words.size)]).join(".")
+}
+
+fn dotted_parts(edit rng: Rng, depth: Int) -> List<Part> {
+  List.filled_by(rng.below(4), _ => {
+    name = dotted_name(edit rng)
+    if depth == 0 or rng.chance(0.5) {
+      return if rng.chance(0.7) { :number(name, :u8) } else { :bytes(name, 1) }
+    }
+
+    members = List.filled_by(1 + rng.below(2), _ => {
+      (dotted_name(edit rng), dotted_parts(edit rng, depth - 1))
+    })
+
+    :union(name, members)
+  })
+}
+
+// Whether a caller can read this field or member in the record, or change it.
+fn is_in_use(layout: Layout, record: [u8], spot: Spot) -> Bool {
+  var update = Update.new(layout), target = copy record
+  is_readable = match spot.role {
+    :number => {
+      update.set(layout.number_field(spot.path), 9)
+      layout.get(record, layout.number_field(spot.path)) is not none
+    }
+    :bytes => {
+      update.set_bytes(layout.bytes_field(spot.path), [9])
+      layout.get_bytes(record, layout.bytes_field(spot.path)) is not none
+    }
+    :member(_, _) => {
+      update.require_in(layout.member(spot.path))
+      layout.is_in(record, layout.member(spot.path))
+    }
+  }
+
+  layout.apply(update.bytes(), edit target) catch :wrong_member { return is_readable }
+  true
+}
+
+test "whatever has a path under a member's is only in use in that member" (seed: u64) {
+  var rng = random.new(seed)
+  for _ in 0..100 {
+    parts = dotted_parts(edit rng, 1 + rng.below(3))
+    layout = Layout.new(parts) catch _ { continue }
+    spots = model.spots_of(parts)
+    record = List.filled_by(layout.record_size(), _ => u8(rng.below(2)))
+    for member in spots {
+      if member.role is not :member(_, _) or is_in_use(layout, record, member) { continue }
+      for spot in spots {
+        if spot.path.starts_with("{member.path}.") { expect not is_in_use(layout, record, spot) }
+      }
+    }
+  }
 }
