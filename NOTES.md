@@ -1,7 +1,7 @@
 # Notes
 
 ## Open questions
-- **Should a name be allowed to have a dot?** It is, so that fields can be grouped, as in `home.goals`. But a top-level field that's named `phase.playing.extra` then looks as if it's inside that member, and a switch doesn't clear it. The alternative is to refuse such names.
+None.
 
 ## Rules that must always hold
 1. A combined update leaves exactly the bytes that its parts would leave in order, and is accepted by exactly the records that would accept all of them.
@@ -12,11 +12,13 @@
 6. Applying an update never allocates.
 7. No bytes from the network can crash a subscriber, or write into a member that isn't in use.
 8. Two ends whose layouts differ in any way can tell from their ids, barring the hash's chance, and two with the same layout always agree, in every run, build and machine.
+9. In any layout that's accepted, whatever has a path under a member's path is in use only while the record is in that member.
 
 ## Other rules
 - A number that's outside its field's range isn't set, and an amount that would wrap whatever the field held isn't added. Both fail with `DoesNotFit`, as do bytes of the wrong size.
 - A switch needs no particular member beforehand, so `apply` accepts one even if the union's tag names no member. `apply_with_undo` refuses that with `:unknown_tag`, since no update could put the tag back.
 - An undo requires each member that its update required or switched to and left the record in, so it's rejected once play has moved to another. That includes a required first member that a switch further out has put the record back in.
-- A layout is refused if a path names two fields or members, or two unions, if a union has no members, or if a member leaves 4 GiB or more of its union unused.
+- A layout is refused if a path names two fields or members, or two unions, if a union has no members, or if a member leaves 4 GiB or more of its union unused. Those reasons come before `:misplaced`.
+- If a union has the same path as a member, the layout is always refused. A part that's inside either one doesn't count as misplaced for being outside the other.
 - Updates are small, so folding needn't take linear time.
 - A layout comes from the program, and is trusted. Unions that nest 5,000 deep work, but a million deep overflow the stack, and nothing limits a record to a size that fits in memory.

@@ -53,6 +53,8 @@ demo/main.stet is a small score service. Build and run it with `stet build demo/
 | `update.fold_in(bytes)` | Gives the update the effect of itself and then the later one. |
 | `update.bytes()`, `update.reset()` | Returns the packed update, or empties it. |
 
+**A path says where its part is.** Names may have dots, as in `home.goals`, and a field may have the same path as a union. But if the path of a field, a union or a member begins with the path of a union or a member, and then a dot, it has to be declared inside that union or member, at any depth. Otherwise `Layout.new` fails with `:misplaced` and its path, as for a field `phase.note` beside the union above. Of several, it gives the one that's declared first, where a union comes before its members, and they all come before the contents of any.
+
 **A combined update is all or nothing.** A record that would reject any of its parts rejects it, even if a switch has discarded that part's changes. If no record could accept the parts in order, `fold_in` fails with `:wrong_member`.
 
 An `Update` takes the memory of one mask and one record, however much is folded into it.
@@ -127,6 +129,7 @@ These hold for every layout, every record and any bytes given as an update. The 
 
 ## What's only tested
 - That `Layout.new` puts each part where the format says, that it refuses just the layouts that it should, and that a path leads to its own field or member.
+- That whatever has a path under a member's path is in use only while the record is in that member.
 - That a layout's id is the one that this page defines, and that different layouts have different ids, barring the chance of a 64-bit hash.
 - That core/meaning.stet says what this page does, including which masks are well formed. The tests compare the package with a separate plain version (tests/model.tests), on every mask and every pair of updates of a tiny layout, and on random layouts with nested unions.
 - That `fold_in`, `set` and the others do refuse parts which no record could accept in order. If they didn't, every record would reject the result.

@@ -27,6 +27,7 @@ pub type BadLayout =
   | no_members(Text)
   | too_many_members(Text)
   | too_large(Text)
+  | misplaced(Text)
 
 BadLayout is Shown {
   fn text(self) -> Text {
@@ -35,6 +36,7 @@ BadLayout is Shown {
       :no_members(path) => "the union {path} has no members"
       :too_many_members(path) => "the union {path} has more than {max_members} members"
       :too_large(path) => "a member of the union {path} leaves 4 GiB or more of it unused"
+      :misplaced(path) => "{path} is named as if it were in a union or a member that it isn't in"
     }
   }
 }
@@ -153,6 +155,10 @@ data Draft {
 pub fn Shape.new(parts: [Part]) -> Shape fails BadLayout {
   var draft = Draft {}, words = List<Word>()
   record_size = draft.add_parts(parts, prefix: "", parent: none, start: 0)
+
+  // This needs every path, and comes last so that any other reason to refuse is the one given.
+  draft.check_paths(parts, prefix: "")
+
   for first in 0..draft.slots.size by mask.slots_per_word {
     edit slots = draft.slots[first..min(first + mask.slots_per_word, draft.slots.size)]
     link_siblings(edit slots)
@@ -260,6 +266,37 @@ fn Draft.add_union(
   union.end = @slots.size
   for tag in 0..members.size { @slots[first + tag].kind = :member(u8(tag), union) }
   total(1, size)
+}
+
+// Fails at the first part whose path puts it in a union or a member that it isn't declared in.
+fn Draft.check_paths(self, parts: [Part], prefix: Str) fails BadLayout {
+  for part in parts {
+    match part {
+      :number(name, _) | :bytes(name, _) => @check_name(prefix, name)
+      :union(name, members) => {
+        @check_name(prefix, name)
+        for (member, _) in members { @check_name("{prefix}{name}.", member) }
+        for (member, contents) in members { @check_paths(contents, "{prefix}{name}.{member}.") }
+      }
+    }
+  }
+}
+
+// Only the dots in a part's own name matter. Those in its prefix either follow something that it's
+// in, or were checked with the name that they belong to.
+fn Draft.check_name(self, prefix: Str, name: Str) fails BadLayout {
+  var rest = name
+  while rest.cut_last('.') is (before, some(_)) {
+    decreases rest.size
+
+    if @is_union_or_member(prefix + before) { fail :misplaced(prefix + name) }
+    rest = before
+  }
+}
+
+fn Draft.is_union_or_member(self, path: Str) -> Bool {
+  if @union_paths.has(path) { return true }
+  @slot_by_path.get(path) is some(index) and @slots.get(index) is some(slot) and slot.is_member()
 }
 
 fn link_siblings(edit slots: [Slot]) {

@@ -72,7 +72,7 @@ fn parts_with_few_names(edit rng: Rng, depth: Int) -> List<Part> {
 test "in any layout that's accepted, a switch leaves the union's other members" (seed: u64) {
   var rng = random.new(seed)
   parts = parts_with_few_names(edit rng, 1 + rng.below(2))
-  layout = Layout.new(parts) catch :repeated_name(_) { return }
+  layout = Layout.new(parts) catch :repeated_name(_) | :misplaced(_) { return }
   spots = model.spots_of(parts)
   var record = layout.new_record()
   for spot in spots {
@@ -88,16 +88,23 @@ test "in any layout that's accepted, a switch leaves the union's other members" 
   }
 }
 
-test "a layout is refused just if a path names two unions, or two fields or members" (seed: u64) {
+test "a layout is refused just if a path is repeated, or else is misplaced" (seed: u64) {
   var rng = random.new(seed)
   parts = parts_with_few_names(edit rng, 1 + rng.below(2))
   spots = model.spots_of(parts)
   paths = spots.map(spot => spot.path).filter(path => not path.is_empty())
   unions = spots.filter_map(spot => if spot.role is :member(0, union) { some(union) } else { none })
-  _ = Layout.new(parts) catch :repeated_name(path) {
-    expect paths.count(other => other == path) > 1 or unions.count(other => other == path) > 1
-    return
+  var misplaced: Text? = none
+  _ = Layout.new(parts) catch reason {
+    if reason is :misplaced(path) {
+      misplaced = path
+    } else {
+      expect reason is :repeated_name(path)
+        and (paths.count(other => other == path) > 1 or unions.count(other => other == path) > 1)
+      return
+    }
   }
 
   expect Set.of(paths).size == paths.size and Set.of(unions).size == unions.size
+  expect misplaced == model.first_misplaced(parts)
 }

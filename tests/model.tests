@@ -180,3 +180,40 @@ pub fn id_of(parts: [Part]) -> [u8; 8] {
   for byte in description_of(parts).bytes { hash = (hash ^ u64(byte)) *% 0x100_0000_01b3 }
   hash.le_bytes()
 }
+
+// A field, a union or a member, with the paths of all the unions and members that it's declared in.
+data Declared { path: Text, is_field: Bool, inside: List<Text> }
+
+fn declared(parts: [Part], inside: [Text]) -> List<Declared> {
+  prefix = if inside.last() is some(path) { "{path}." } else { "" }
+  var all = List<Declared>()
+  for part in parts {
+    match part {
+      :number(name, _) | :bytes(name, _) =>
+        all.push(Declared { path: prefix + name, is_field: true, inside })
+      :union(name, members) => {
+        union = prefix + name
+        all.push(Declared { path: union, is_field: false, inside })
+        for (member, _) in members {
+          all.push(Declared { path: "{union}.{member}", is_field: false, inside: inside + [union] })
+        }
+
+        for (member, contents) in members {
+          all.append(declared(contents, inside + [union, "{union}.{member}"]))
+        }
+      }
+    }
+  }
+
+  all
+}
+
+// Compares each path with every union's and member's.
+pub fn first_misplaced(parts: [Part]) -> Text? {
+  all = declared(parts, [])
+  all.first_where(part => all.any(other => {
+    not other.is_field
+      and part.path.starts_with("{other.path}.")
+      and not part.inside.has(other.path)
+  }))?.path
+}
