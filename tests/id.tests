@@ -81,6 +81,8 @@ const odd_names: List<Text> = [
   "\"",
   "\\",
   "a,b",
+  "a.b",
+  ".",
 ]
 
 fn odd_name(edit rng: Rng) -> Text { odd_names[rng.below(odd_names.size)] }
@@ -105,7 +107,7 @@ test "small layouts have the same id just if they have the same description" (se
   var id_by_parts = Map<List<Part>, [u8; 8]>()
   for _ in 0..500 {
     parts = odd_parts(edit rng, rng.below(3))
-    layout = Layout.new(parts) catch :repeated_name(_) { continue }
+    layout = Layout.new(parts) catch :repeated_name(_) | :misplaced(_) { continue }
     expect parts_by_id.get_or_insert(layout.id(), parts) == parts
     expect id_by_parts.get_or_insert(parts, layout.id()) == layout.id()
   }
@@ -114,7 +116,7 @@ test "small layouts have the same id just if they have the same description" (se
 test "a subscriber that follows README.md works out the same id" (seed: u64, name: Text) {
   var rng = random.new(seed)
   for parts in [generate.random_parts(edit rng, 14, 3), [odd_part(edit rng, name, 3)]] {
-    layout = Layout.new(parts) catch :repeated_name(_) { continue }
+    layout = Layout.new(parts) catch :repeated_name(_) | :misplaced(_) { continue }
     expect layout.id() == model.id_of(parts)
   }
 }
@@ -171,7 +173,7 @@ test "any one change to a layout gives it another id" (seed: u64) {
   for _ in 0..20 {
     var changed = copy parts
     change_one_thing(edit rng, edit changed)
-    layout = Layout.new(changed) catch :repeated_name(_) { continue }
+    layout = Layout.new(changed) catch :repeated_name(_) | :misplaced(_) { continue }
     expect (layout.id() == id) == (changed == parts)
   }
 }
