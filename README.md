@@ -121,7 +121,7 @@ These hold for every layout, every record and any bytes given as an update. The 
 - **Refusing.** A rejected update changes no byte of the record, of the undo, or of the update that it was to be folded into. A refused `set`, `add` or other change leaves its update as it was.
 - **No crashes.** Applying, producing an undo, folding and adding changes never panic, always end and never allocate. That's given a field, a member or an undo from the same layout.
 
-`stet add` counts without using these claims, so it still reports 3 panics, 4 guards and 9 loops that may not end. The panics, and the guards on how deeply unions nest, are in `Layout.new`, and no loop that an update can reach is left unproved. To rely on that in your own proof, put `claim never panics` on your function that calls the package, as slow/importer.sh does. `must not panic` doesn't use a package's claims, and refuses those calls.
+`stet add` counts without using these claims, so it still reports 3 panics, 6 guards and 9 loops that may not end. The panics, and the guards on how deeply unions nest, are in `Layout.new`, and no loop that an update can reach is left unproved. To rely on that in your own proof, put `claim never panics` on your function that calls the package, as slow/importer.sh does. `must not panic` doesn't use a package's claims, and refuses those calls.
 
 ## What's checked at run time
 - The proofs rely on a layout's tables being sound: its parts nest, don't overlap and cover every byte. Building them isn't proved, so `Layout.new` checks them each time, and would panic if they weren't. It also panics on a layout of over 2^56 bytes, or one that's nested too deeply for the stack.
