@@ -13,6 +13,9 @@ None.
 7. No bytes from the network can crash a subscriber, or write into a member that isn't in use.
 8. Two ends whose layouts differ in any way can tell from their ids, barring the hash's chance, and two with the same layout always agree, in every run, build and machine.
 9. In any layout that's accepted, whatever has a path under a member's path is in use only while the record is in that member.
+10. A subscriber that starts from a snapshot, and applies the narrowed form of each update that the service then accepts, one by one or folded, holds exactly the picture of the service's record.
+11. No hidden field's value, or hidden union's member, is ever in a narrowed update or a snapshot.
+12. Narrowing and making a snapshot never allocate, and no bytes can crash them. If either is refused, the supplied update is left as it was.
 
 ## Other rules
 - A number that's outside its field's range isn't set, and an amount that would wrap whatever the field held isn't added. Both fail with `DoesNotFit`, as do bytes of the wrong size.
@@ -20,5 +23,7 @@ None.
 - An undo requires each member that its update required or switched to and left the record in, so it's rejected once play has moved to another. That includes a required first member that a switch further out has put the record back in.
 - A layout is refused if a path names two fields or members, or two unions, if a union has no members, or if a member leaves 4 GiB or more of its union unused. Those reasons come before `:misplaced`.
 - If a union has the same path as a member, the layout is always refused. A part that's inside either one doesn't count as misplaced for being outside the other.
+- A view is refused with `:too_large` if its own layout would be, which is when hiding parts leaves 4 GiB or more of a union unused in some member. A path that names nothing comes before that.
+- A snapshot switches each shown union that's in use, and sets each shown field that's in use, or clears it if it's zero. It requires nothing.
 - Updates are small, so folding needn't take linear time.
 - A layout comes from the program, and is trusted. Unions that nest 5,000 deep work, but a million deep overflow the stack, and nothing limits a record to a size that fits in memory.
