@@ -6,6 +6,7 @@ must only panic explicitly
 
 import ./core/apply
 import ./core/check
+import ./core/choice { shown_parts }
 import ./core/combine { Packed }
 import ./core/mask
 import ./core/meaning {
@@ -434,3 +435,20 @@ pub fn Update.require_in(edit self, member: Member) fails Rejected {
 
   @packed.require_in(@shape, member.slot)
 }
+
+// The part of a record that one kind of subscriber is sent. A copy shares the original's tables.
+pub type View { layout: Layout }
+
+// A field's path shows that field, a union's shows which member it's in, and a member's shows all
+// that's inside it. Whatever is shown also shows each union around it. The only BadLayout is
+// :too_large, if hiding parts leaves a member that much shorter than its union.
+pub fn View.new(whole: Layout, paths: [Text]) -> View fails NotFound | BadLayout {
+  if paths.first_where(path => not whole.shape.has_path(path)) is some(path) {
+    fail NotFound { path }
+  }
+
+  View { layout: Layout.new(shown_parts(whole.shape, paths)) }
+}
+
+// Returns the layout of what's shown, which is all that a subscriber has to declare.
+pub fn View.layout(self) -> Layout { @layout }

@@ -131,6 +131,7 @@ pub type Shape {
   pub readonly slots: List<Slot>,
   pub readonly words: List<Word>,
   pub readonly slot_by_path: Map<Text, Size>,
+  pub readonly union_by_path: Map<Text, Size>,  // The slot of each union's first member.
   pub readonly record_size: Size,
   pub readonly max_update_size: Size,
   pub readonly fingerprint: u64,  // The layout's id, as a number.
@@ -149,7 +150,7 @@ pub type Shape {
 data Draft {
   slots: List<Slot> = [],
   slot_by_path: Map<Text, Size> = Map(),
-  union_paths: Set<Text> = Set(),
+  union_by_path: Map<Text, Size> = Map(),
 }
 
 pub fn Shape.new(parts: [Part]) -> Shape fails BadLayout {
@@ -165,7 +166,7 @@ pub fn Shape.new(parts: [Part]) -> Shape fails BadLayout {
     words.push(Word(slots))
   }
 
-  Draft { slots, slot_by_path, .. } = take draft
+  Draft { slots, slot_by_path, union_by_path } = take draft
   if not check_tables(slots, words, record_size) { panic("a layout's tables were built wrongly") }
   if slot_by_path.any((_, slot) => slot >= slots.size) {
     panic("a layout's paths were built wrongly")
@@ -176,7 +177,7 @@ pub fn Shape.new(parts: [Part]) -> Shape fails BadLayout {
 
   max_update_size = total(mask.size_for(slots.size), record_size)
   fingerprint = id_of(parts)
-  Shape { slots, words, slot_by_path, record_size, max_update_size, fingerprint }
+  Shape { slots, words, slot_by_path, union_by_path, record_size, max_update_size, fingerprint }
 }
 
 // It would take millions of fields of 4 GiB each to reach this limit.
@@ -243,8 +244,8 @@ fn Draft.add_union(
   if members.size > max_members { fail :too_many_members(path) }
 
   // Two unions with one path would look like a single union that can be in two members at once.
-  if @union_paths.has(path) { fail :repeated_name(path) }
-  @union_paths.add(path)
+  if @union_by_path.has(path) { fail :repeated_name(path) }
+  @union_by_path[path] = @slots.size
 
   first = @slots.size
   size = shared_size(members)
@@ -295,7 +296,7 @@ fn Draft.check_name(self, prefix: Str, name: Str) fails BadLayout {
 }
 
 fn Draft.is_union_or_member(self, path: Str) -> Bool {
-  if @union_paths.has(path) { return true }
+  if @union_by_path.has(path) { return true }
   @slot_by_path.get(path) is some(index) and @slots.get(index) is some(slot) and slot.is_member()
 }
 
@@ -307,6 +308,11 @@ fn link_siblings(edit slots: [Slot]) {
     slots[i].sibling_fields =
       set_where(slots, other => other.parent == slots[i].parent and other.kind is not :member(_, _))
   }
+}
+
+// Whether this is the path of a field, a member or a union.
+pub fn Shape.has_path(self, path: Str) -> Bool {
+  @slot_by_path.has(path) or @union_by_path.has(path)
 }
 
 // Returns how many bytes of values an update has for the slots from..to.

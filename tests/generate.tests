@@ -30,6 +30,47 @@ pub fn random_parts(edit rng: Rng, most: Int, depth: Int) -> List<Part> {
   })
 }
 
+// A name is one to three short words with dots between them, so one path often begins another.
+fn dotted_name(edit rng: Rng) -> Text {
+  words: List<Text> = ["a", "a", "a", "b", "b", "ab", "\u{e9}", ""]
+  List.filled_by([1, 1, 1, 2, 3][rng.below(5)], _ => words[rng.below(words.size)]).join(".")
+}
+
+pub fn dotted_parts(edit rng: Rng, depth: Int) -> List<Part> {
+  List.filled_by(rng.below(4), _ => {
+    name = dotted_name(edit rng)
+    if depth == 0 or rng.chance(0.5) {
+      return if rng.chance(0.7) { :number(name, :u8) } else { :bytes(name, 1) }
+    }
+
+    members = List.filled_by(1 + rng.below(2), _ => {
+      (dotted_name(edit rng), dotted_parts(edit rng, depth - 1))
+    })
+
+    :union(name, members)
+  })
+}
+
+// Half of these have names with dots, in which a field often has the same path as a union.
+pub fn usable_parts(edit rng: Rng) -> List<Part> {
+  if rng.chance(0.5) {
+    return random_parts(edit rng, if rng.chance(0.5) { 3 } else { 14 }, 3)
+  }
+
+  loop {
+    parts = dotted_parts(edit rng, 1 + rng.below(3))
+    _ = Layout.new(parts) catch :repeated_name(_) | :misplaced(_) { continue }
+    return parts
+  }
+}
+
+// Returns some of a layout's paths, in any order and with repeats.
+pub fn random_paths(edit rng: Rng, parts: [Part]) -> List<Text> {
+  all = model.paths_of(parts)
+  most = if rng.chance(0.5) { min(all.size, 4) } else { all.size }
+  List.filled_by(rng.below(most + 1), _ => all[rng.below(all.size)])
+}
+
 // Each tag that's in use is valid, and the rest is junk, even where no field is.
 pub fn World.random_record(self, edit rng: Rng) -> List<u8> {
   var record = random_value(edit rng, @layout.record_size())

@@ -217,3 +217,43 @@ pub fn first_misplaced(parts: [Part]) -> Text? {
       and not part.inside.has(other.path)
   }))?.path
 }
+
+// Whether a view of these paths shows the field or the union.
+fn is_shown(part: Declared, all: [Declared], paths: [Text]) -> Bool {
+  if is_chosen(part, paths) { return true }
+  not part.is_field and all.any(other => other.inside.has(part.path) and is_chosen(other, paths))
+}
+
+// Whether the part's own path is listed, or that of a member around it. Those around a part are a
+// union and a member by turns.
+fn is_chosen(part: Declared, paths: [Text]) -> Bool {
+  paths.has(part.path) or any i in 0..part.inside.size { i % 2 == 1 and paths.has(part.inside[i]) }
+}
+
+// The path of each field, union and member.
+pub fn paths_of(parts: [Part]) -> List<Text> { declared(parts, []).map(part => part.path) }
+
+// The description of a view's layout.
+pub fn view_of(parts: [Part], paths: [Text]) -> List<Part> {
+  all = declared(parts, [])
+  shown = all.filter(part => is_shown(part, all, paths))
+  only(shown, parts, "")
+}
+
+fn only(shown: [Declared], parts: [Part], prefix: Str) -> List<Part> {
+  parts.filter_map(part => match part {
+    :number(name, _) | :bytes(name, _) => if shown.any(
+      other => other.is_field and other.path == prefix + name
+    ) {
+      part
+    } else {
+      none
+    }
+    :union(name, members) => {
+      if not shown.any(other => not other.is_field and other.path == prefix + name) { return none }
+      Part.union(name, members.map(((member, contents)) => {
+        (member, only(shown, contents, "{prefix}{name}.{member}."))
+      }))
+    }
+  })
+}

@@ -2,6 +2,7 @@
 
 import fieldpatch { BadLayout, Layout, Part, Update }
 import random { Rng }
+import ./generate { dotted_parts }
 import ./model { Spot }
 import ./samples { phase, u8_named }
 
@@ -71,27 +72,6 @@ test "any other reason to refuse a layout comes before a misplaced path" {
 test "the reason says which part is misplaced" {
   expect "{BadLayout.misplaced("phase.note")}"
     == "phase.note is named as if it were in a union or a member that it isn't in"
-}
-
-// A name is one to three short words with dots between them, so one path often begins another.
-fn dotted_name(edit rng: Rng) -> Text {
-  words: List<Text> = ["a", "a", "a", "b", "b", "ab", "\u{e9}", ""]
-  List.filled_by([1, 1, 1, 2, 3][rng.below(5)], _ => words[rng.below(words.size)]).join(".")
-}
-
-fn dotted_parts(edit rng: Rng, depth: Int) -> List<Part> {
-  List.filled_by(rng.below(4), _ => {
-    name = dotted_name(edit rng)
-    if depth == 0 or rng.chance(0.5) {
-      return if rng.chance(0.7) { :number(name, :u8) } else { :bytes(name, 1) }
-    }
-
-    members = List.filled_by(1 + rng.below(2), _ => {
-      (dotted_name(edit rng), dotted_parts(edit rng, depth - 1))
-    })
-
-    :union(name, members)
-  })
 }
 
 // Whether a caller can read this field or member in the record, or change it.
