@@ -14,6 +14,7 @@ import ./core/meaning {
   outcome_with, requires, unpacked,
 }
 import ./core/numbers { bytes_of, number_of }
+import ./core/projection { Projection }
 import ./core/proofs/effects { is_written, only_used_slots_are_written }
 import ./core/proofs/packing { every_record_is_kept, update_fits, well_formed_is_update }
 import ./core/proofs/switching { is_same_change }
@@ -190,7 +191,7 @@ pub fn Layout.apply(self, update: [u8], edit record: [u8]) fails Rejected {
 // addition is undone by the opposite addition, so that keeps any others that were made since.
 pub fn Layout.apply_with_undo(self, update: [u8], edit record: [u8], edit undo: Update)
     fails Rejected {
-  require undo.shape.fingerprint == @shape.fingerprint, undo.packed.has_room_for(@shape)
+  require undo.is_for(@shape)
   spec changes = unpacked(@shape, update)
   spec applied = outcome(@shape, update, old record)
   spec is_for_a_record = is_well_formed(@shape, update) and (old record).size == @shape.record_size
@@ -243,6 +244,11 @@ pub fn Update.new(layout: Layout) -> Update {
   proof every_record_is_kept(layout.shape)
 
   Update { shape: layout.shape, packed: Packed.new(layout.shape) }
+}
+
+// Whether a call may replace this update with one of that shape.
+internal inline fn Update.is_for(self, shape: Shape) -> Bool {
+  @shape.fingerprint == shape.fingerprint and @packed.has_room_for(shape)
 }
 
 pub fn Update.bytes(self) -> [u8] {
@@ -437,7 +443,7 @@ pub fn Update.require_in(edit self, member: Member) fails Rejected {
 }
 
 // The part of a record that one kind of subscriber is sent. A copy shares the original's tables.
-pub type View { layout: Layout }
+pub type View { internal readonly projection: Frozen<Projection> }
 
 // A field's path shows that field, a union's shows which member it's in, and a member's shows all
 // that's inside it. Whatever is shown also shows each union around it. The only BadLayout is
@@ -447,8 +453,19 @@ pub fn View.new(whole: Layout, paths: [Text]) -> View fails NotFound | BadLayout
     fail NotFound { path }
   }
 
-  View { layout: Layout.new(shown_parts(whole.shape, paths)) }
+  shown = Layout.new(shown_parts(whole.shape, paths))
+  View { projection: Frozen.of(Projection.new(whole.shape, shown.shape)) }
 }
 
 // Returns the layout of what's shown, which is all that a subscriber has to declare.
-pub fn View.layout(self) -> Layout { @layout }
+pub fn View.layout(self) -> Layout { Layout { shape: @projection.shown } }
+
+// Replaces `narrowed` with what the view shows of an update of the whole layout, which may be any
+// bytes at all. Returns whether any change is left. If not, there's no need to send it.
+pub fn View.narrow(self, update: [u8], edit narrowed: Update) -> Bool fails Rejected {
+  require narrowed.is_for(@projection.shown)
+
+  _ = check.well_formed(@projection.whole, update, _ => 0)
+  narrowed.shape = @projection.shown
+  narrowed.packed.replace_with_narrowed(@projection, update)
+}

@@ -15,6 +15,7 @@ import ./meaning {
   switches, unpacked, value_start,
 }
 import ./numbers
+import ./projection { Projection }
 import ./proofs/effects { is_switched, reaches }
 import ./proofs/folding {
   can_fold, changing_is_exact, folded, folding_is_exact, folding_is_valid, requiring_is_exact,
@@ -33,6 +34,7 @@ import ./proofs/undoing { is_undoable, undo_is_accepted, undo_of }
 import ./proofs/values { value_is_at, word_has_values }
 import ./shape { Shape, Slot, Union, depth_bound, has_shortcuts, slot_has_tables, slot_is_placed }
 import ./undo
+import ./view { write_narrowed }
 import ./walk { Walk, stops_at }
 
 // A well-formed update, at the start of a buffer that could hold any other.
@@ -89,6 +91,13 @@ pub fn Packed.replace_with_undo(edit self, shape: Shape, update: [u8], record: [
 
   @size = undo.write(shape, update, record, edit @buffer)
   proof undo_is_accepted(shape, changes, record)
+}
+
+// Returns whether any change is left.
+pub fn Packed.replace_with_narrowed(edit self, view: Projection, update: [u8]) -> Bool {
+  (size, has_change) = write_narrowed(view, update, edit @buffer)
+  @size = size
+  has_change
 }
 
 pub inline fn Packed.has_room_for(self, shape: Shape) -> Bool {

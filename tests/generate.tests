@@ -1,6 +1,6 @@
 // Random layouts, and records and updates to go with them.
 
-import fieldpatch { Layout, Number, Part }
+import fieldpatch { Layout, Number, Part, View }
 import random { Rng }
 import ./model { Outcome, Spot }
 
@@ -150,9 +150,11 @@ pub fn World.outcome(self, update: [u8], before: [u8]) -> Outcome {
 }
 
 // A world with a union inside a union, and so few slots that a test can try every mask.
-pub fn World.tiny() -> World {
+pub fn World.tiny() -> World { World.of(tiny_parts()) }
+
+fn tiny_parts() -> List<Part> {
   inner: Part = :union("v", [("x", [:number("f", :u8)]), ("y", [:bytes("g", 1)])])
-  World.of([:union("u", [("a", [inner]), ("b", [:number("h", :u16)])])])
+  [:union("u", [("a", [inner]), ("b", [:number("h", :u16)])])]
 }
 
 // The tiny world's records, with one in each member.
@@ -176,4 +178,27 @@ pub fn World.every_update(self) -> List<List<u8>> {
 pub fn World.is_well_formed(self, update: [u8]) -> Bool {
   _ = model.unpack(@spots, update) catch _ { return false }
   true
+}
+
+// A view, with the service's world and its subscriber's. The subscriber's layout is declared from
+// the plain version's description.
+pub data Scene { view: View, whole: World, shown: World }
+
+pub fn Scene.of(parts: [Part], paths: [Text]) -> Scene {
+  whole = World.of(parts)
+  Scene { view: View.new(whole.layout, paths), whole, shown: World.of(model.view_of(parts, paths)) }
+}
+
+pub fn Scene.random(edit rng: Rng) -> Scene {
+  parts = usable_parts(edit rng)
+  Scene.of(parts, random_paths(edit rng, parts))
+}
+
+// Every view of the tiny world.
+pub fn tiny_scenes() -> List<Scene> {
+  lists: List<List<Text>> = [[], ["u"], ["u.a.v"], ["u.a.v.x.f"], ["u.a.v.y.g"], ["u.a"]]
+  lists.flat_map(paths => [
+    Scene.of(tiny_parts(), paths),
+    Scene.of(tiny_parts(), paths + ["u.b.h"]),
+  ])
 }

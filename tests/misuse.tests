@@ -1,6 +1,6 @@
 // A caller's mistakes, which have to panic and not give a wrong answer.
 
-import fieldpatch { Layout, Part, Update }
+import fieldpatch { Layout, Part, Update, View }
 import sim
 import tasks
 
@@ -26,11 +26,13 @@ type Call =
   | clear_bytes
   | switch_to
   | require_in
+  | narrow
 
 // Makes the call on one layout, with a field, a member or an undo from another.
 fn make(call: Call, layout: Layout, other: Layout, record: [u8]) {
   (score, venue) = (other.number_field("score"), other.bytes_field("venue"))
   playing = other.member("phase.playing")
+  view = View.new(layout, ["score", "venue", "phase"])
   var update = Update.new(layout), undo = Update.new(other), target = copy record
   match call {
     :get => _ = layout.get(record, score)
@@ -44,6 +46,7 @@ fn make(call: Call, layout: Layout, other: Layout, record: [u8]) {
     :clear_bytes => update.clear_bytes(venue)
     :switch_to => update.switch_to(playing)
     :require_in => update.require_in(playing)
+    :narrow => _ = view.narrow(update.bytes(), edit undo)
   }
 }
 
@@ -77,4 +80,14 @@ test "reading from a record of the wrong size panics" {
     reason: :panic,
     ..,
   }
+}
+
+test "a view doesn't take an update of the whole layout to replace" {
+  layout = layout_named("over")
+  view = View.new(layout, ["score"])
+  sim.allow_panics(1)
+  expect tasks.isolated(() => {
+    var supplied = Update.new(layout)
+    _ = view.narrow(Update.new(layout).bytes(), edit supplied)
+  }) fails tasks.StopReport { reason: :panic, .. }
 }

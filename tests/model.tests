@@ -10,6 +10,9 @@ pub type Role = number | bytes | member(u8, Text)
 // of a short member have an empty path.
 pub data Spot { path: Text, role: Role, parent: Text?, offset: Int, size: Int }
 
+// A field with an empty name has an empty path too, but only outside every union.
+fn Spot.is_spare(self) -> Bool { @path == "" and @parent is not none }
+
 pub type Step = add(List<u8>) | clear | set(List<u8>) | require_in | switch_to
 pub data Change { spot: Spot, step: Step }
 
@@ -256,4 +259,15 @@ fn only(shown: [Declared], parts: [Part], prefix: Str) -> List<Part> {
       }))
     }
   })
+}
+
+// The changes and requirements of an update that a view with these spots keeps.
+pub fn narrowed(shown: [Spot], changes: [Change]) -> List<Change> {
+  changes.filter_map(change => Change { spot: try twin_of(change.spot, shown), step: change.step })
+}
+
+// The same field or member, in another layout.
+fn twin_of(spot: Spot, others: [Spot]) -> Spot? {
+  if spot.is_spare() { return none }
+  others.first_where(other => not other.is_spare() and other.path == spot.path)
 }

@@ -26,6 +26,22 @@ pub fn score() -> View { View.new(match_layout(), ["away", "home", "away"]) }
 pub fn ticker() -> View { View.new(match_layout(), ["home", "away", "phase"]) }
 pub fn scorer() -> View { View.new(match_layout(), ["home", "phase.playing.scorer"]) }
 
+// The home side leads 2-1, and the goal by "OLI" is under review on camera 4.
+pub const in_review: Text = "020501fa00018c0a01044f4c49"
+
+pub const tick: Text = "000401000100"
+pub const goal: Text = "0104100f01044f4c49"
+pub const whistle: Text = "002400304c4953"  // A tick, a switch to `over` and a winner, combined.
+
+pub fn bytes(hex: Str) -> List<u8> { codec.from_hex(hex) else panic("{hex} isn't hex") }
+
+// What a subscriber's record is after an update, with all three in hex.
+pub fn applied(view: View, update: Str, before: Str) -> Text {
+  var record = bytes(before)
+  view.layout().apply(bytes(update), edit record)
+  codec.hex(record)
+}
+
 // The field `phase` has the same path as the union.
 pub fn twin_layout() -> Layout {
   Layout.new([
