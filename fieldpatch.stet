@@ -21,12 +21,14 @@ import ./core/proofs/switching { is_same_change }
 import ./core/proofs/undoing { undo_is_accepted, undo_is_exact }
 import ./core/shape { Shape, slot_has_tables }
 import ./core/undo { loses_a_tag }
+import ./core/view { check_record }
 
 pub type Number = numbers.Number
 pub type Width = numbers.Width
 pub type Part = shape.Part
 pub type BadLayout = shape.BadLayout
 pub type Rejected = check.Rejected
+pub type BadRecord = view.BadRecord
 
 // Describes one kind of record. A copy shares the original's tables.
 pub type Layout { internal readonly shape: Frozen<Shape> }
@@ -468,4 +470,14 @@ pub fn View.narrow(self, update: [u8], edit narrowed: Update) -> Bool fails Reje
   _ = check.well_formed(@projection.whole, update, _ => 0)
   narrowed.shape = @projection.shown
   narrowed.packed.replace_with_narrowed(@projection, update)
+}
+
+// Replaces `snapshot` with an update that turns any record of the view's layout into the picture of
+// this record of the whole layout. Later narrowed updates can be folded into it.
+pub fn View.snapshot(self, record: [u8], edit snapshot: Update) fails BadRecord {
+  require snapshot.is_for(@projection.shown)
+
+  check_record(@projection, record)
+  snapshot.shape = @projection.shown
+  snapshot.packed.replace_with_snapshot(@projection, record)
 }

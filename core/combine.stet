@@ -34,7 +34,7 @@ import ./proofs/undoing { is_undoable, undo_is_accepted, undo_of }
 import ./proofs/values { value_is_at, word_has_values }
 import ./shape { Shape, Slot, Union, depth_bound, has_shortcuts, slot_has_tables, slot_is_placed }
 import ./undo
-import ./view { write_narrowed }
+import ./view { write_narrowed, write_snapshot }
 import ./walk { Walk, stops_at }
 
 // A well-formed update, at the start of a buffer that could hold any other.
@@ -98,6 +98,10 @@ pub fn Packed.replace_with_narrowed(edit self, view: Projection, update: [u8]) -
   (size, has_change) = write_narrowed(view, update, edit @buffer)
   @size = size
   has_change
+}
+
+pub fn Packed.replace_with_snapshot(edit self, view: Projection, record: [u8]) {
+  @size = write_snapshot(view, record, edit @buffer)
 }
 
 pub inline fn Packed.has_room_for(self, shape: Shape) -> Bool {

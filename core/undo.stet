@@ -50,7 +50,7 @@ pub fn loses_a_tag(shape: Shape, update: [u8], record: [u8]) -> Bool {
   false
 }
 
-inline fn has_unknown_tag(shape: Shape, record: [u8], index: Size) -> Bool {
+pub inline fn has_unknown_tag(shape: Shape, record: [u8], index: Size) -> Bool {
   proved require index < shape.slots.size, record.size == shape.record_size
   claim result == meaning.has_unknown_tag(shape, record, index)
   claim never panics

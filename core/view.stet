@@ -2,7 +2,20 @@
 
 import ./mask { Code }
 import ./projection { Projection }
+import ./undo { has_unknown_tag }
 import ./walk { Walk }
+
+// Why a record has no snapshot.
+pub type BadRecord = wrong_record_size | unknown_tag
+
+BadRecord is Shown {
+  fn text(self) -> Text {
+    match self {
+      :wrong_record_size => "the record doesn't have the layout's size"
+      :unknown_tag => "a shown union's tag names no member"
+    }
+  }
+}
 
 // Writes the narrowed update at the start of `out`. Returns its size, and whether it has a change.
 // The update has to have passed check.well_formed.
@@ -23,6 +36,40 @@ pub simd fn write_narrowed(view: Projection, update: [u8], edit out: [u8]) -> (S
   }
 
   (size, has_change)
+}
+
+// Fails unless the record has a picture.
+pub fn check_record(view: Projection, record: [u8]) fails BadRecord {
+  if record.size != view.whole.record_size { fail :wrong_record_size }
+  for source in view.sources {
+    if source is some(index) and has_unknown_tag(view.whole, record, index) { fail :unknown_tag }
+  }
+}
+
+// Writes the snapshot at the start of `out`, and returns its size. The record has to have passed
+// check_record. The switches take care of the spare bytes, since they zero their unions.
+pub fn write_snapshot(view: Projection, record: [u8], edit out: [u8]) -> Size {
+  var size = mask.size_for(view.shown.slots.size)
+  out[..size].fill(0)
+  for target, source in view.sources {
+    index = source else continue
+
+    // A slot is in use if the snapshot has switched to its parent.
+    parent = view.shown.slots[target].parent
+    if parent is some(member) and not mask.switches(mask.code_at(out, member)) { continue }
+
+    slot = view.whole.slots[index]
+    value = record[slot.offset..slot.offset + slot.size]
+    code = if slot.kind is :member(tag, _) {
+      if record[slot.offset] == tag { mask.switch } else { mask.nothing }
+    } else {
+      if value.all(byte => byte == 0) { mask.clear } else { mask.set }
+    }
+
+    size = append(edit out, size, target, code, value[..slot.value_size(code)])
+  }
+
+  size
 }
 
 // Adds to an update that has nothing for this slot or any later one, and returns its new size.

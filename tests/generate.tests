@@ -194,6 +194,10 @@ pub fn Scene.random(edit rng: Rng) -> Scene {
   Scene.of(parts, random_paths(edit rng, parts))
 }
 
+pub fn Scene.picture(self, record: [u8]) -> List<u8>? {
+  model.picture(@whole.spots, @shown.spots, record)
+}
+
 // Every view of the tiny world.
 pub fn tiny_scenes() -> List<Scene> {
   lists: List<List<Text>> = [[], ["u"], ["u.a.v"], ["u.a.v.x.f"], ["u.a.v.y.g"], ["u.a"]]

@@ -27,6 +27,7 @@ type Call =
   | switch_to
   | require_in
   | narrow
+  | snapshot
 
 // Makes the call on one layout, with a field, a member or an undo from another.
 fn make(call: Call, layout: Layout, other: Layout, record: [u8]) {
@@ -47,6 +48,7 @@ fn make(call: Call, layout: Layout, other: Layout, record: [u8]) {
     :switch_to => update.switch_to(playing)
     :require_in => update.require_in(playing)
     :narrow => _ = view.narrow(update.bytes(), edit undo)
+    :snapshot => view.snapshot(record, edit undo)
   }
 }
 
@@ -84,10 +86,14 @@ test "reading from a record of the wrong size panics" {
 
 test "a view doesn't take an update of the whole layout to replace" {
   layout = layout_named("over")
-  view = View.new(layout, ["score"])
+  (view, is_snapshot) = (View.new(layout, ["score"]), each(false, true))
   sim.allow_panics(1)
   expect tasks.isolated(() => {
     var supplied = Update.new(layout)
-    _ = view.narrow(Update.new(layout).bytes(), edit supplied)
+    if is_snapshot {
+      view.snapshot(layout.new_record(), edit supplied)
+    } else {
+      _ = view.narrow(Update.new(layout).bytes(), edit supplied)
+    }
   }) fails tasks.StopReport { reason: :panic, .. }
 }

@@ -266,6 +266,27 @@ pub fn narrowed(shown: [Spot], changes: [Change]) -> List<Change> {
   changes.filter_map(change => Change { spot: try twin_of(change.spot, shown), step: change.step })
 }
 
+// A record's picture, or none if a shown union that's in use has a tag that names no member.
+pub fn picture(whole: [Spot], shown: [Spot], record: [u8]) -> List<u8>? {
+  var out = List.filled(shown.map(spot => spot.offset + spot.size).max() else 0, u8(0))
+  var members = Set<Text>(), unions = Set<Text>(), known = Set<Text>()
+  for spot in shown {
+    if spot.parent is some(parent) and not members.has(parent) { continue }
+    source = twin_of(spot, whole) else continue
+    if spot.role is :member(tag, union) {
+      unions.add(union)
+      if record[source.offset] != tag { continue }
+      out[spot.offset] = tag
+      members.add(spot.path)
+      known.add(union)
+    } else {
+      for k in 0..spot.size { out[spot.offset + k] = record[source.offset + k] }
+    }
+  }
+
+  if known == unions { out } else { none }
+}
+
 // The same field or member, in another layout.
 fn twin_of(spot: Spot, others: [Spot]) -> Spot? {
   if spot.is_spare() { return none }
