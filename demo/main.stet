@@ -1,6 +1,7 @@
-// A score service with one subscriber, who is too slow to be sent each update.
+// A score service with two subscribers. One is too slow to be sent each update, and the other is a
+// ticker that joins late and only wants the score and the phase.
 
-import fieldpatch { Layout, Update }
+import fieldpatch { Layout, Update, View }
 
 fn match_layout() -> Layout {
   Layout.new([
@@ -14,12 +15,43 @@ fn match_layout() -> Layout {
   ])
 }
 
-// The service's own record, and all that the subscriber hasn't been sent, as one update.
-data Service { layout: Layout, record: List<u8>, waiting: Update, undo: Update }
+// All that the ticker declares.
+fn ticker_layout() -> Layout {
+  Layout.new([
+    :number("home", :u8),
+    :number("away", :u8),
+    :union("phase", [("warm_up", []), ("playing", []), ("shootout", [])]),
+  ])
+}
+
+// What the service keeps for a subscriber that's only sent a view.
+data Feed { view: View, waiting: Update, narrowed: Update }
+
+// The service's own record, and all that the slow subscriber hasn't been sent, as one update.
+data Service { layout: Layout, record: List<u8>, waiting: Update, undo: Update, feed: Feed? = none }
 
 fn Service.publish(edit self, update: [u8]) {
   @layout.apply_with_undo(update, edit @record, edit @undo)
   @waiting.fold_in(update)
+  if edit @feed is some(feed) and feed.view.narrow(update, edit feed.narrowed) {
+    feed.waiting.fold_in(feed.narrowed.bytes())
+  }
+}
+
+// A feed starts with a snapshot, so its subscriber needs nothing that was published before.
+fn Service.open_feed(edit self, view: View) {
+  var waiting = Update.new(view.layout())
+  view.snapshot(@record, edit waiting)
+  @feed = Feed { view, waiting, narrowed: Update.new(view.layout()) }
+}
+
+// Sends the feed's subscriber what's waiting for it, and returns how many bytes that was.
+fn Service.send_feed(edit self, edit subscriber: Subscriber) -> Size {
+  edit feed = @feed else return 0
+  size = feed.waiting.bytes().size
+  subscriber.receive(feed.waiting.bytes())
+  feed.waiting.reset()
+  size
 }
 
 // The subscriber's own layout, which may be from another release, and its copy of the record.
@@ -38,6 +70,12 @@ fn Subscriber.connect(layout: Layout, service_id: [u8]) -> Subscriber fails Othe
 }
 
 fn Subscriber.receive(edit self, update: [u8]) { @layout.apply(update, edit @record) }
+
+fn Subscriber.score(self) -> Text {
+  home = @layout.get(@record, @layout.number_field("home")) else panic("home is in no union")
+  away = @layout.get(@record, @layout.number_field("away")) else panic("away is in no union")
+  "{home}-{away}"
+}
 
 fn main() {
   layout = match_layout()
@@ -65,6 +103,15 @@ fn main() {
   service.publish(goal.bytes())
   Console.print("After a goal, 5,402 updates are waiting in {service.waiting.bytes().size} bytes.")
 
+  // The ticker joins late.
+  view = View.new(layout, ["home", "away", "phase"])
+  var ticker = Subscriber.connect(ticker_layout(), view.layout().id())
+  service.open_feed(view)
+  snapshot_size = service.send_feed(edit ticker)
+  Console.print(
+    "A ticker joins, and sees {ticker.score()} from a snapshot of {snapshot_size} bytes."
+  )
+
   // The goal is disallowed. An undo is an ordinary update, so it's published like any other.
   service.publish(copy service.undo.bytes())
 
@@ -80,12 +127,11 @@ fn main() {
   // The subscriber catches up.
   subscriber.receive(service.waiting.bytes())
   service.waiting.reset()
-  seen = subscriber.record
-  if layout.get(seen, home) is some(ours) and layout.get(seen, away) is some(theirs) {
-    Console.print(
-      "The subscriber sees {ours}-{theirs}. Same record as the service: {seen == service.record}."
-    )
-  }
+  is_same = subscriber.record == service.record
+  Console.print("The subscriber sees {subscriber.score()}. Same record as the service: {is_same}.")
+
+  sent = service.send_feed(edit ticker)
+  Console.print("The ticker sees {ticker.score()} after {sent} more bytes.")
 
   service.publish(goal.bytes()) catch e { Console.print("A late goal is rejected: {e}.") }
 }
