@@ -1,6 +1,6 @@
 // Times each operation on long random streams, whose branches the processor can't learn.
 
-import fieldpatch { Layout, Number, NumberField, Part, Update }
+import fieldpatch { Layout, Number, NumberField, Part, Update, View }
 import random { Rng }
 
 // A series of packed updates, end to end.
@@ -84,6 +84,18 @@ fn measure(field_count: Size, length: Size, changes: Size) {
   time("fold_in", length, () => stream.each(update => waiting.fold_in(update)))
   layout.apply(waiting.bytes(), edit caught_up)
   if caught_up != applied or with_undo != applied { panic("the three records differ") }
+  measure_view(layout, field_count, stream, applied)
+}
+
+// The view shows every other field, and one of the union's members.
+fn measure_view(layout: Layout, field_count: Size, stream: Stream, record: [u8]) {
+  view = View.new(layout, List.filled_by(field_count / 2, i => "n{2 * i}") + ["phase.m0"])
+  length = stream.ends.size
+  var out = Update.new(view.layout())
+  time("narrow", length, () => stream.each(update => _ = view.narrow(update, edit out)))
+  time("snapshot", length, () => {
+    for _ in 0..length { view.snapshot(record, edit out) }
+  })
 }
 
 fn main() {
