@@ -235,7 +235,7 @@ inline fn save_value(slot: Slot, record: [u8], edit out: [u8], at: Size) -> Code
     slot.end() <= record.size,
     at + slot.size + overrun <= out.size
   spec bytes = meaning.bytes_at(slot, record)
-  claim is_stored(old out, out, at, bytes), result == restoring(bytes, mask.nothing).code
+  claim packing.is_stored(old out, out, at, bytes), result == restoring(bytes, mask.nothing).code
   claim never panics
 
   if slot.width > 0 {
@@ -252,7 +252,7 @@ inline fn save_value(slot: Slot, record: [u8], edit out: [u8], at: Size) -> Code
 // Only the proof needs the width, since whatever is written past it isn't part of the undo yet.
 inline fn save_number(number: u64, _width: numbers.Width, edit out: [u8], at: Size) {
   proved require at + overrun <= out.size
-  claim is_stored(old out, out, at, bytes_of(number, _width))
+  claim packing.is_stored(old out, out, at, bytes_of(number, _width))
   claim never panics
 
   out.store_le64(at, number)

@@ -266,3 +266,64 @@ pub proof fn values_are_replaced(
   values_split(merged, 0, from, to)
   values_split(merged, 0, to, changes.size)
 }
+
+pub proof fn next_value_goes_last(
+  shape: Shape,
+  out: [u8],
+  size: Size,
+  changes: [Change],
+  index: Size,
+) {
+  require packs(shape, out, size, changes),
+    index < shape.slots.size,
+    every i in index..changes.size { changes[i] == no_change() }
+  claim size == position(shape, changes, index), size == position(shape, changes, index + 1)
+  claim code_of(out, index) == 0
+
+  no_values(changes, index, changes.size)
+  values_split(changes, 0, index, changes.size)
+}
+
+// Whether these bytes have been written at `at`, and those before them kept.
+pub spec fn is_stored(before: [u8], out: [u8], at: Size, bytes: [u8]) -> Bool {
+  out.size == before.size
+    and at + bytes.size <= out.size
+    and (every i in 0..at { out[i] == before[i] })
+    and every k in 0..bytes.size { out[at + k] == bytes[k] }
+}
+
+// Whether a change's value has been put after the others, and then its code in the mask.
+pub spec fn is_appended(
+  before: [u8],
+  stored: [u8],
+  out: [u8],
+  size: Size,
+  index: Size,
+  change: Change,
+) -> Bool {
+  is_stored(before, stored, size, change.value)
+    and is_recoded(stored, out, index, code_of(stored, index) | change.code)
+}
+
+pub proof fn change_is_appended(
+  shape: Shape,
+  changes: [Change],
+  before: [u8],
+  stored: [u8],
+  out: [u8],
+  size: Size,
+  index: Size,
+  change: Change,
+) {
+  require packs(shape, before, size, changes),
+    index < shape.slots.size,
+    every i in index..changes.size { changes[i] == no_change() }
+  require is_appended(before, stored, out, size, index, change),
+    change.value.size == size_at(shape, index, change.code)
+
+  spec longer = changes.with_item_at(index, change)
+  claim packs(shape, out, size + change.value.size, longer)
+
+  next_value_goes_last(shape, before, size, changes, index)
+  values_are_replaced(shape, before, size, changes, out, longer, index, index + 1)
+}

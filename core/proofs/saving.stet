@@ -390,64 +390,9 @@ proof fn field_has_room(
 
   claim size + shape.slots[index].size <= shape.max_update_size, code_of(out, index) == 0
 
-  next_value_goes_last(shape, out, size, partly, index)
+  packing.next_value_goes_last(shape, out, size, partly, index)
   packing.same_values(partly, undo, 0, index)
   packing.field_fits(shape, undo, index)
-}
-
-proof fn next_value_goes_last(shape: Shape, out: [u8], size: Size, changes: [Change], index: Size) {
-  require packs(shape, out, size, changes),
-    index < shape.slots.size,
-    every i in index..changes.size { changes[i] == no_change() }
-  claim size == position(shape, changes, index), size == position(shape, changes, index + 1)
-  claim code_of(out, index) == 0
-
-  packing.no_values(changes, index, changes.size)
-  packing.values_split(changes, 0, index, changes.size)
-}
-
-// Whether these bytes have been written at `at`, and those before them kept.
-spec fn is_stored(before: [u8], out: [u8], at: Size, bytes: [u8]) -> Bool {
-  out.size == before.size
-    and at + bytes.size <= out.size
-    and (every i in 0..at { out[i] == before[i] })
-    and every k in 0..bytes.size { out[at + k] == bytes[k] }
-}
-
-// Whether a change's value has been put after the others, and then its code in the mask.
-spec fn is_appended(
-  before: [u8],
-  stored: [u8],
-  out: [u8],
-  size: Size,
-  index: Size,
-  change: Change,
-) -> Bool {
-  is_stored(before, stored, size, change.value)
-    and is_recoded(stored, out, index, code_of(stored, index) | change.code)
-}
-
-proof fn change_is_appended(
-  shape: Shape,
-  changes: [Change],
-  before: [u8],
-  stored: [u8],
-  out: [u8],
-  size: Size,
-  index: Size,
-  change: Change,
-) {
-  require packs(shape, before, size, changes),
-    index < shape.slots.size,
-    every i in index..changes.size { changes[i] == no_change() }
-  require is_appended(before, stored, out, size, index, change),
-    change.value.size == size_at(shape, index, change.code)
-
-  spec longer = changes.with_item_at(index, change)
-  claim packs(shape, out, size + change.value.size, longer)
-
-  next_value_goes_last(shape, before, size, changes, index)
-  packing.values_are_replaced(shape, before, size, changes, out, longer, index, index + 1)
 }
 
 proof fn slot_is_saved(
@@ -466,12 +411,12 @@ proof fn slot_is_saved(
 
   spec change = without_requirement(shape.slots[index], undo[index])
 
-  require is_appended(before, stored, out, size, index, change),
+  require packing.is_appended(before, stored, out, size, index, change),
     change.value.size == size_at(shape, index, change.code)
 
   claim packs(shape, out, size + change.value.size, written(shape, undo, first, index + 1))
 
-  change_is_appended(
+  packing.change_is_appended(
     shape,
     written(shape, undo, first, index),
     before,
@@ -496,7 +441,7 @@ proof fn field_is_undone(
   require undo.size == shape.slots.size,
     saved_until <= index < undo.size,
     packs(shape, before, size, written(shape, undo, index, saved_until))
-  require is_appended(before, stored, out, size, index, undo[index]),
+  require packing.is_appended(before, stored, out, size, index, undo[index]),
     undo[index].value.size == size_at(shape, index, undo[index].code)
   claim packs(
     shape,
@@ -505,7 +450,7 @@ proof fn field_is_undone(
     written(shape, undo, index + 1, saved_until),
   )
 
-  change_is_appended(
+  packing.change_is_appended(
     shape,
     written(shape, undo, index, saved_until),
     before,
