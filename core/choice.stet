@@ -29,6 +29,7 @@ data Reader {
 }
 
 // Reads the contents of a member, or of the whole record, and returns those that are shown.
+// allow(may-not-terminate): It only goes as deep as the layout's unions nest.
 fn Reader.parts_in(
   edit self,
   shape: Shape,
