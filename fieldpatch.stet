@@ -10,8 +10,8 @@ import ./core/choice { shown_parts }
 import ./core/combine { Packed }
 import ./core/mask
 import ./core/meaning {
-  Change, bytes_at, is_changed, is_replaced, is_well_formed, outcome, outcome_in, outcome_of_both,
-  outcome_with, requires, unpacked,
+  Change, bytes_at, has_change, is_changed, is_replaced, is_well_formed, kept, outcome, outcome_in,
+  outcome_of_both, outcome_with, requires, unpacked,
 }
 import ./core/numbers { bytes_of, number_of }
 import ./core/projection { Projection }
@@ -466,6 +466,21 @@ pub fn View.layout(self) -> Layout { Layout { shape: @projection.shown } }
 // bytes at all. Returns whether any change is left. If not, there's no need to send it.
 pub fn View.narrow(self, update: [u8], edit narrowed: Update) -> Bool fails Rejected {
   require narrowed.is_for(@projection.shown)
+  spec changes = unpacked(@projection.whole, update)
+  claim succeeds == is_well_formed(@projection.whole, update)
+  claim if succeeds {
+    identical(narrowed.shape, @projection.shown)
+      and narrowed.changes() == kept(@projection, changes)
+      and result == has_change(@projection.shown, narrowed.changes())
+  }
+
+  claim if fails {
+    identical(narrowed, old narrowed) and (fails :bad_mask or fails :wrong_update_size)
+  }
+
+  claim never allocates
+  claim never panics
+  claim terminates
 
   _ = check.well_formed(@projection.whole, update, _ => 0)
   narrowed.shape = @projection.shown

@@ -95,6 +95,13 @@ pub fn Packed.replace_with_undo(edit self, shape: Shape, update: [u8], record: [
 
 // Returns whether any change is left.
 pub fn Packed.replace_with_narrowed(edit self, view: Projection, update: [u8]) -> Bool {
+  spec narrowed = meaning.kept(view, unpacked(view.whole, update))
+  proved require is_well_formed(view.whole, update), @has_room_for(view.shown)
+  claim @holds(view.shown, narrowed), @is_for(view.shown)
+  claim result == meaning.has_change(view.shown, narrowed)
+  claim never panics
+  claim terminates
+
   (size, has_change) = write_narrowed(view, update, edit @buffer)
   @size = size
   has_change

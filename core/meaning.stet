@@ -2,6 +2,7 @@
 
 import ./mask { Code }
 import ./numbers { overwritten, sum_of, zeros }
+import ./projection { Projection }
 import ./shape { Shape, Slot, depth_bound }
 
 // The record that an update leaves, or none if it's rejected.
@@ -223,4 +224,29 @@ pub spec fn new_bytes(slot: Slot, change: Change, bytes: [u8]) -> [u8] {
 // A field's bytes, or those of a member's union.
 pub spec fn bytes_at(slot: Slot, record: [u8]) -> [u8] {
   if slot.end() <= record.size { record[slot.offset..slot.end()] } else { [] }
+}
+
+// What a view keeps of these changes: each shown slot's, as it is, and none for its spare bytes.
+pub spec fn kept(view: Projection, changes: [Change]) -> [Change] {
+  opaque
+
+  claim result.size == view.sources.size
+  claim every j in 0..view.sources.size { result[j] == kept_at(view, changes, j) }
+
+  range_list(0, view.sources.size).map(j => kept_at(view, changes, j))
+}
+
+pub spec fn kept_at(view: Projection, changes: [Change], target: Int) -> Change {
+  if 0 <= target < view.sources.size
+      and view.sources[target] is some(index)
+      and index < changes.size {
+    changes[index]
+  } else {
+    no_change()
+  }
+}
+
+// Whether there's a set, a clear, an addition or a switch.
+pub spec fn has_change(shape: Shape, changes: [Change]) -> Bool {
+  any i in 0..shape.slots.size { is_changed(shape, changes, i) }
 }

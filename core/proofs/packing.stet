@@ -327,3 +327,38 @@ pub proof fn change_is_appended(
   next_value_goes_last(shape, before, size, changes, index)
   values_are_replaced(shape, before, size, changes, out, longer, index, index + 1)
 }
+
+// What's been written of these changes, when the first `count` have.
+pub spec fn first_changes(changes: [Change], count: Int) -> [Change] {
+  opaque
+
+  claim result.size == changes.size
+  claim every i in 0..changes.size {
+    result[i] == if i < count { changes[i] } else { no_change() }
+  }
+
+  range_list(0, changes.size).map(i => {
+    if 0 <= i < min(count, changes.size) { changes[i] } else { no_change() }
+  })
+}
+
+pub proof fn none_is_written(shape: Shape, changes: [Change], out: [u8]) {
+  require changes.size == shape.slots.size,
+    mask_size(shape) <= out.size,
+    every i in 0..mask_size(shape) { out[i] == 0 }
+  claim packs(shape, out, mask_size(shape), first_changes(changes, 0))
+
+  zeros_pack_nothing(shape, out)
+  prove first_changes(changes, 0) == no_changes(shape)
+}
+
+pub proof fn next_value_fits(shape: Shape, changes: [Change], out: [u8], size: Size, index: Size) {
+  require is_update(shape, changes), index < changes.size
+  require packs(shape, out, size, first_changes(changes, index))
+  claim size + changes[index].value.size <= shape.max_update_size
+
+  next_value_goes_last(shape, out, size, first_changes(changes, index), index)
+  same_values(first_changes(changes, index), changes, 0, index)
+  values_split(changes, 0, index + 1, changes.size)
+  update_fits(shape, changes)
+}
