@@ -10,13 +10,14 @@ import ./core/choice { shown_parts }
 import ./core/combine { Packed }
 import ./core/mask
 import ./core/meaning {
-  Change, bytes_at, has_change, is_changed, is_replaced, is_well_formed, kept, outcome, outcome_in,
-  outcome_of_both, outcome_with, requires, unpacked,
+  Change, bytes_at, has_change, has_picture, is_changed, is_replaced, is_well_formed, kept, outcome,
+  outcome_in, outcome_of_both, outcome_with, requires, unpacked,
 }
 import ./core/numbers { bytes_of, number_of }
 import ./core/projection { Projection }
 import ./core/proofs/effects { is_written, only_used_slots_are_written }
 import ./core/proofs/packing { every_record_is_kept, update_fits, well_formed_is_update }
+import ./core/proofs/snapshots { snapshot_of }
 import ./core/proofs/switching { is_same_change }
 import ./core/proofs/undoing { undo_is_accepted, undo_is_exact }
 import ./core/shape { Shape, slot_has_tables }
@@ -491,6 +492,20 @@ pub fn View.narrow(self, update: [u8], edit narrowed: Update) -> Bool fails Reje
 // this record of the whole layout. Later narrowed updates can be folded into it.
 pub fn View.snapshot(self, record: [u8], edit snapshot: Update) fails BadRecord {
   require snapshot.is_for(@projection.shown)
+  claim succeeds == has_picture(@projection, record)
+  claim if succeeds {
+    identical(snapshot.shape, @projection.shown)
+      and snapshot.changes() == snapshot_of(@projection, record)
+  }
+
+  claim if fails {
+    identical(snapshot, old snapshot)
+      and (fails :wrong_record_size) == (record.size != @projection.whole.record_size)
+  }
+
+  claim never allocates
+  claim never panics
+  claim terminates
 
   check_record(@projection, record)
   snapshot.shape = @projection.shown

@@ -29,6 +29,7 @@ import ./proofs/merging {
   a_change_keeps_it_valid, has_sizes, is_change, is_update, merged_field, with_change,
 }
 import ./proofs/packing { has_mask, is_moved, mask_size, no_changes, packs, position, values_of }
+import ./proofs/snapshots { snapshot_of }
 import ./proofs/switching { is_same_change, only_the_later_changes_stay }
 import ./proofs/undoing { is_undoable, undo_is_accepted, undo_of }
 import ./proofs/values { value_is_at, word_has_values }
@@ -108,6 +109,11 @@ pub fn Packed.replace_with_narrowed(edit self, view: Projection, update: [u8]) -
 }
 
 pub fn Packed.replace_with_snapshot(edit self, view: Projection, record: [u8]) {
+  proved require record.size == view.whole.record_size, @has_room_for(view.shown)
+  claim @holds(view.shown, snapshot_of(view, record)), @is_for(view.shown)
+  claim never panics
+  claim terminates
+
   @size = write_snapshot(view, record, edit @buffer)
 }
 

@@ -250,3 +250,10 @@ pub spec fn kept_at(view: Projection, changes: [Change], target: Int) -> Change 
 pub spec fn has_change(shape: Shape, changes: [Change]) -> Bool {
   any i in 0..shape.slots.size { is_changed(shape, changes, i) }
 }
+
+// Whether the record has the right size, and each shown union that's in use is in some member.
+pub spec fn has_picture(view: Projection, record: [u8]) -> Bool {
+  record.size == view.whole.record_size and every source in view.sources {
+    if source is some(index) { not has_unknown_tag(view.whole, record, index) }
+  }
+}

@@ -1,11 +1,12 @@
 // Writes updates of a view's layout, from what the service has in the whole layout.
 
 import ./mask { Code }
-import ./meaning { Change, is_changed, is_well_formed, kept, unpacked, value_start }
+import ./meaning { Change, has_picture, is_changed, is_well_formed, kept, unpacked, value_start }
 import ./projection { Projection, slots_are_alike, target_is_linked }
 import ./proofs/merging { is_update }
 import ./proofs/narrowing { is_kept_until, kept_is_update, passing_hidden, reaching_a_target }
 import ./proofs/packing { first_changes, packs }
+import ./proofs/snapshots { next_in_snapshot, snapshot_is_update, snapshot_of }
 import ./proofs/values { no_values_between, value_is_at }
 import ./shape { Shape }
 import ./undo { has_unknown_tag }
@@ -74,8 +75,21 @@ pub simd fn write_narrowed(view: Projection, update: [u8], edit out: [u8]) -> (S
 
 // Fails unless the record has a picture.
 pub fn check_record(view: Projection, record: [u8]) fails BadRecord {
+  claim succeeds == has_picture(view, record)
+  claim if fails {
+    (fails :wrong_record_size) == (record.size != view.whole.record_size)
+  }
+
+  claim never panics
+  claim terminates
+
   if record.size != view.whole.record_size { fail :wrong_record_size }
-  for source in view.sources {
+  for target, source in view.sources {
+    invariant every j in 0..target {
+      if view.sources[j] is some(i) { not meaning.has_unknown_tag(view.whole, record, i) }
+    }
+
+    proof if source is some(index) { slots_are_alike(view, index, target) }
     if source is some(index) and has_unknown_tag(view.whole, record, index) { fail :unknown_tag }
   }
 }
@@ -83,9 +97,20 @@ pub fn check_record(view: Projection, record: [u8]) fails BadRecord {
 // Writes the snapshot at the start of `out`, and returns its size. The record has to have passed
 // check_record. The switches take care of the spare bytes, since they zero their unions.
 pub fn write_snapshot(view: Projection, record: [u8], edit out: [u8]) -> Size {
+  spec snapshot = snapshot_of(view, record)
+  proved require record.size == view.whole.record_size, out.size >= view.shown.max_update_size
+  claim packs(view.shown, out, result, snapshot), is_update(view.shown, snapshot)
+  claim never panics
+  claim terminates
+
   var size = mask.size_for(view.shown.slots.size)
   out[..size].fill(0)
+  proof snapshot_is_update(view, record)
+  proof packing.none_is_written(view.shown, snapshot, out)
   for target, source in view.sources {
+    invariant packs(view.shown, out, size, first_changes(snapshot, target))
+
+    proof next_in_snapshot(view, record, out, size, target)
     index = source else continue
 
     // A slot is in use if the snapshot has switched to its parent.
@@ -102,7 +127,7 @@ pub fn write_snapshot(view: Projection, record: [u8], edit out: [u8]) -> Size {
 
     size = append(
       view.shown,
-      proof_only([]),
+      proof_only(snapshot),
       edit out,
       size,
       target,

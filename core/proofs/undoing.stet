@@ -147,7 +147,7 @@ pub proof fn staying_is_ending_in(shape: Shape, changes: [Change], record: [u8],
   }
 }
 
-proof fn one_tag(shape: Shape, record: [u8], a: Size, b: Size) {
+pub proof fn one_tag(shape: Shape, record: [u8], a: Size, b: Size) {
   require a < shape.slots.size, b < shape.slots.size, a != b, shape.first(a) == shape.first(b)
   claim not (has_tag(shape, record, a) and has_tag(shape, record, b))
 }
