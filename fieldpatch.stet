@@ -10,13 +10,14 @@ import ./core/choice { shown_parts }
 import ./core/combine { Packed }
 import ./core/mask
 import ./core/meaning {
-  Change, bytes_at, has_change, has_picture, is_changed, is_replaced, is_well_formed, kept, outcome,
-  outcome_in, outcome_of_both, outcome_with, requires, unpacked,
+  Change, bytes_at, has_change, has_picture, is_changed, is_replaced, is_well_formed, keeps_up,
+  kept, outcome, outcome_in, outcome_of_both, outcome_with, requires, unpacked,
 }
 import ./core/numbers { bytes_of, number_of }
 import ./core/projection { Projection }
 import ./core/proofs/effects { is_written, only_used_slots_are_written }
 import ./core/proofs/packing { every_record_is_kept, update_fits, well_formed_is_update }
+import ./core/proofs/pictures { narrowing_keeps_up }
 import ./core/proofs/snapshots { snapshot_of }
 import ./core/proofs/switching { is_same_change }
 import ./core/proofs/undoing { undo_is_accepted, undo_is_exact }
@@ -473,6 +474,13 @@ pub fn View.narrow(self, update: [u8], edit narrowed: Update) -> Bool fails Reje
     identical(narrowed.shape, @projection.shown)
       and narrowed.changes() == kept(@projection, changes)
       and result == has_change(@projection.shown, narrowed.changes())
+  }
+
+  // Whenever a record accepts the update, its picture accepts the result, and stays its picture.
+  claim every record: List<u8> { keeps_up(@projection, update, narrowed.bytes(), record) } by {
+    if succeeds {
+      narrowing_keeps_up(@projection, update, narrowed.bytes(), record)
+    }
   }
 
   claim if fails {

@@ -257,3 +257,37 @@ pub spec fn has_picture(view: Projection, record: [u8]) -> Bool {
     if source is some(index) { not has_unknown_tag(view.whole, record, index) }
   }
 }
+
+// Whether this is the record's picture. A layout's slots cover every byte, so there's only one.
+pub spec fn is_picture(view: Projection, record: [u8], picture: [u8]) -> Bool {
+  has_picture(view, record)
+    and picture.size == view.shown.record_size
+    and every j, slot in view.shown.slots {
+      if is_in(view.shown, picture, slot.parent) { is_copied(view, record, picture, j) }
+    }
+}
+
+// Whether a slot of the picture has the record's tag or value, or zeros if it's spare bytes.
+pub spec fn is_copied(view: Projection, record: [u8], picture: [u8], target: Size) -> Bool {
+  opaque
+
+  slot = view.shown.slots.get(target) else return false
+  index = view.sources[target] else return bytes_at(slot, picture) == zeros(slot.size)
+  source = view.whole.slots.get(index) else return false
+  if slot.is_member() {
+    picture.get(slot.offset) == record.get(source.offset)
+  } else {
+    bytes_at(slot, picture) == bytes_at(source, record)
+  }
+}
+
+// Whether `narrowed` takes the record's picture to that of what the update leaves, if it's
+// accepted.
+pub spec fn keeps_up(view: Projection, update: [u8], narrowed: [u8], record: [u8]) -> Bool {
+  left = outcome(view.whole, update, record) else return true
+  every picture: List<u8> {
+    if is_picture(view, record, picture) {
+      outcome(view.shown, narrowed, picture) is some(seen) and is_picture(view, left, seen)
+    }
+  }
+}

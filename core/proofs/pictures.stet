@@ -1,0 +1,284 @@
+// A snapshot leaves a record's picture, and each narrowed update keeps it up to date.
+
+import ../meaning {
+  Change, accepts, bytes_at, effect, has_picture, has_tag, has_unknown_tag, is_copied, is_in,
+  is_picture, is_valid, is_well_formed, keeps_up, kept, outcome, unpacked, new_bytes, requires,
+  switches,
+}
+import ../numbers { zeros }
+import ../projection {
+  Projection, sibling_has_source, sibling_has_target, slots_are_alike, spare_is_in_a_member,
+}
+import ../shape { area_end, area_start, depth_bound, slot_has_tables, slot_is_placed }
+import ./effects {
+  a_switch_replaces, field_afterward, is_switched, is_zeroed, reaches, record_ends_in,
+}
+import ./merging { is_update }
+import ./narrowing { kept_is_update, switches_are_kept }
+import ./packing { well_formed_is_update }
+import ./snapshots { snapshot_is_update, snapshot_of, snapshot_reaches, snapshot_switches }
+import ./undoing { record_was_in }
+import ./using {
+  is_left_in, tag_stays_known, used_field_afterward, used_tag_afterward, was_in_already,
+}
+
+// A picture uses a shown slot just if its record does, and is in the same members.
+pub proof fn the_same_are_in_use(
+  view: Projection,
+  record: [u8],
+  picture: [u8],
+  index: Size,
+  target: Size,
+) {
+  require is_picture(view, record, picture), view.links(index, target)
+  decreases target
+  claim index < view.whole.slots.size
+    and is_in(view.shown, picture, view.shown.slots[target].parent)
+      == is_in(view.whole, record, view.whole.slots[index].parent)
+  claim is_in(view.shown, picture, target) == is_in(view.whole, record, index)
+
+  slots_are_alike(view, index, target)
+  if view.shown.slots[target].parent is some(parent)
+      and view.whole.slots[index].parent is some(source) {
+    the_same_are_in_use(view, record, picture, source, parent)
+  }
+
+  if is_in(view.shown, picture, view.shown.slots[target].parent) {
+    prove is_copied(view, record, picture, target)
+    prove has_tag(view.shown, picture, target) == has_tag(view.whole, record, index)
+  }
+}
+
+// Whether the record accepts these changes, and this is its picture beforehand.
+spec fn is_followed(view: Projection, changes: [Change], record: [u8], picture: [u8]) -> Bool {
+  is_update(view.whole, changes)
+    and accepts(view.whole, changes, record)
+    and is_picture(view, record, picture)
+}
+
+proof fn kept_is_accepted(view: Projection, changes: [Change], record: [u8], picture: [u8]) {
+  require is_followed(view, changes, record, picture)
+
+  spec narrowed = kept(view, changes)
+  claim is_valid(view.shown, narrowed), accepts(view.shown, narrowed, picture)
+
+  kept_is_update(view, changes)
+  prove every j in 0..view.shown.slots.size {
+    if requires(view.shown, narrowed, j) { has_tag(view.shown, picture, j) }
+  } by {
+    if view.sources[j] is some(i) {
+      slots_are_alike(view, i, j)
+      record_was_in(view.whole, changes, record, i)
+      the_same_are_in_use(view, record, picture, i, j)
+    }
+  }
+}
+
+// Whether both the record and its picture are using a shown slot after the changes.
+spec fn stays_shown(
+  view: Projection,
+  changes: [Change],
+  record: [u8],
+  picture: [u8],
+  index: Size,
+  target: Size,
+) -> Bool {
+  view.links(index, target)
+    and index < view.whole.slots.size
+    and is_left_in(view.whole, changes, record, view.whole.slots[index].parent)
+    and is_left_in(view.shown, kept(view, changes), picture, view.shown.slots[target].parent)
+}
+
+// Unless a switch zeroes it, a slot that's in use afterward was right beforehand.
+proof fn was_copied(
+  view: Projection,
+  changes: [Change],
+  record: [u8],
+  picture: [u8],
+  target: Size,
+) {
+  spec narrowed = kept(view, changes)
+
+  require is_picture(view, record, picture), target < view.shown.slots.size
+  require is_left_in(view.shown, narrowed, picture, view.shown.slots[target].parent)
+
+  claim is_zeroed(view.shown, narrowed, target) or is_copied(view, record, picture, target)
+
+  if not is_zeroed(view.shown, narrowed, target)
+      and view.shown.slots[target].parent is some(parent) {
+    was_in_already(view.shown, narrowed, picture, parent)
+  }
+}
+
+proof fn field_follows(
+  view: Projection,
+  changes: [Change],
+  record: [u8],
+  picture: [u8],
+  index: Size,
+  target: Size,
+) {
+  spec narrowed = kept(view, changes)
+
+  require is_picture(view, record, picture),
+    stays_shown(view, changes, record, picture, index, target)
+  require not view.shown.slots[target].is_member()
+
+  claim is_copied(
+    view,
+    effect(view.whole, changes, record),
+    effect(view.shown, narrowed, picture),
+    target,
+  )
+
+  slots_are_alike(view, index, target)
+  switches_are_kept(view, changes, index, target)
+  was_copied(view, changes, record, picture, target)
+  used_field_afterward(view.whole, changes, record, index)
+  used_field_afterward(view.shown, narrowed, picture, target)
+}
+
+proof fn tag_follows(
+  view: Projection,
+  changes: [Change],
+  record: [u8],
+  picture: [u8],
+  index: Size,
+  target: Size,
+) {
+  spec narrowed = kept(view, changes)
+
+  require is_picture(view, record, picture),
+    stays_shown(view, changes, record, picture, index, target)
+  require view.shown.slots[target].is_member()
+
+  spec (left, seen) = (effect(view.whole, changes, record), effect(view.shown, narrowed, picture))
+  spec is_same =
+    seen.get(view.shown.slots[target].offset) == left.get(view.whole.slots[index].offset)
+  claim is_copied(view, left, seen, target), is_same
+
+  slots_are_alike(view, index, target)
+  switches_are_kept(view, changes, index, target)
+  if not is_switched(view.shown, narrowed, target) {
+    was_copied(view, changes, record, picture, target)
+    used_tag_afterward(view.whole, changes, record, index)
+    used_tag_afterward(view.shown, narrowed, picture, target)
+    return
+  }
+
+  prove every j in 0..view.shown.slots.size {
+    if switches(view.shown, narrowed, j) and view.shown.first(j) == view.shown.first(target) {
+      is_same
+    }
+  } by {
+    sibling_has_source(view, index, target, j)
+    slots_are_alike(view, index + j - target, j)
+    used_tag_afterward(view.whole, changes, record, index + j - target)
+    used_tag_afterward(view.shown, narrowed, picture, j)
+  }
+}
+
+proof fn spare_stays_zero(
+  view: Projection,
+  changes: [Change],
+  record: [u8],
+  picture: [u8],
+  target: Size,
+) {
+  spec narrowed = kept(view, changes)
+
+  require is_picture(view, record, picture),
+    target < view.shown.slots.size,
+    view.sources[target] is none
+  require is_left_in(view.shown, narrowed, picture, view.shown.slots[target].parent)
+
+  claim is_copied(
+    view,
+    effect(view.whole, changes, record),
+    effect(view.shown, narrowed, picture),
+    target,
+  )
+
+  spare_is_in_a_member(view, target)
+  was_copied(view, changes, record, picture, target)
+  used_field_afterward(view.shown, narrowed, picture, target)
+}
+
+// Going in from the outermost union, each shown slot that's in use afterward is right.
+proof fn slot_follows(
+  view: Projection,
+  changes: [Change],
+  record: [u8],
+  picture: [u8],
+  index: Size,
+  target: Size,
+) {
+  spec narrowed = kept(view, changes)
+
+  require is_followed(view, changes, record, picture), view.links(index, target)
+  require is_left_in(view.shown, narrowed, picture, view.shown.slots[target].parent)
+  decreases target
+
+  spec (left, seen) = (effect(view.whole, changes, record), effect(view.shown, narrowed, picture))
+  claim is_copied(view, left, seen, target)
+  claim is_in(view.shown, seen, target) == is_in(view.whole, left, index)
+
+  slots_are_alike(view, index, target)
+  if view.shown.slots[target].parent is some(parent)
+      and view.whole.slots[index].parent is some(source) {
+    slot_follows(view, changes, record, picture, source, parent)
+  }
+
+  if view.shown.slots[target].is_member() {
+    tag_follows(view, changes, record, picture, index, target)
+  } else {
+    field_follows(view, changes, record, picture, index, target)
+  }
+}
+
+proof fn narrowing_is_exact(view: Projection, changes: [Change], record: [u8], picture: [u8]) {
+  require is_update(view.whole, changes),
+    accepts(view.whole, changes, record),
+    is_picture(view, record, picture)
+
+  spec narrowed = kept(view, changes)
+  spec (left, seen) = (effect(view.whole, changes, record), effect(view.shown, narrowed, picture))
+  claim accepts(view.shown, narrowed, picture), is_picture(view, left, seen)
+
+  kept_is_accepted(view, changes, record, picture)
+  prove every i in 0..view.whole.slots.size {
+    if has_unknown_tag(view.whole, left, i) { has_unknown_tag(view.whole, record, i) }
+  } by {
+    tag_stays_known(view.whole, changes, record, i)
+  }
+
+  prove every j in 0..view.shown.slots.size {
+    if is_in(view.shown, seen, view.shown.slots[j].parent) { is_copied(view, left, seen, j) }
+  } by {
+    if view.sources[j] is some(i) {
+      slot_follows(view, changes, record, picture, i, j)
+    } else {
+      spare_stays_zero(view, changes, record, picture, j)
+    }
+  }
+}
+
+pub proof fn narrowing_keeps_up(view: Projection, update: [u8], narrowed: [u8], record: [u8]) {
+  spec changes = unpacked(view.whole, update)
+
+  require is_well_formed(view.shown, narrowed),
+    unpacked(view.shown, narrowed) == kept(view, changes)
+
+  claim keeps_up(view, update, narrowed, record)
+
+  if outcome(view.whole, update, record) is some(left) {
+    well_formed_is_update(view.whole, update)
+    prove every picture: List<u8> {
+      if is_picture(view, record, picture) {
+        outcome(view.shown, narrowed, picture) is some(seen) and is_picture(view, left, seen)
+      }
+    } by {
+      narrowing_is_exact(view, changes, record, picture)
+    }
+  }
+}
