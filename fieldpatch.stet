@@ -10,14 +10,14 @@ import ./core/choice { shown_parts }
 import ./core/combine { Packed }
 import ./core/mask
 import ./core/meaning {
-  Change, bytes_at, has_change, has_picture, is_changed, is_replaced, is_well_formed, keeps_up,
-  kept, outcome, outcome_in, outcome_of_both, outcome_with, requires, unpacked,
+  Change, bytes_at, has_change, has_picture, is_changed, is_picture, is_replaced, is_well_formed,
+  keeps_up, kept, outcome, outcome_in, outcome_of_both, outcome_with, requires, unpacked,
 }
 import ./core/numbers { bytes_of, number_of }
 import ./core/projection { Projection }
 import ./core/proofs/effects { is_written, only_used_slots_are_written }
 import ./core/proofs/packing { every_record_is_kept, update_fits, well_formed_is_update }
-import ./core/proofs/pictures { narrowing_keeps_up }
+import ./core/proofs/pictures { narrowing_keeps_up, snapshot_is_exact }
 import ./core/proofs/snapshots { snapshot_of }
 import ./core/proofs/switching { is_same_change }
 import ./core/proofs/undoing { undo_is_accepted, undo_is_exact }
@@ -504,6 +504,16 @@ pub fn View.snapshot(self, record: [u8], edit snapshot: Update) fails BadRecord 
   claim if succeeds {
     identical(snapshot.shape, @projection.shown)
       and snapshot.changes() == snapshot_of(@projection, record)
+  }
+
+  // Any record of the view's layout accepts it, and is left as the picture.
+  claim every start: List<u8> {
+    if succeeds and start.size == @projection.shown.record_size {
+      outcome(@projection.shown, snapshot.bytes(), start) is some(seen)
+        and is_picture(@projection, record, seen)
+    }
+  } by {
+    snapshot_is_exact(@projection, record, start)
   }
 
   claim if fails {

@@ -1,13 +1,14 @@
 // SPEC.md's promises, as laws about the package's own calls. Each function that returns a Bool
 // makes some calls, and its claim says that it returns true for every layout, update and record.
 
-import ./core/meaning { Change, bytes_at, outcome, outcome_of_both, switches, unpacked }
+import ./core/meaning { Change, bytes_at, is_picture, outcome, outcome_of_both, switches, unpacked }
 import ./core/mask
 import ./core/numbers { bytes_of, number_of }
 import ./core/proofs/effects { field_is_read_back, switch_is_read_back }
+import ./core/proofs/pictures { pictures_are_equal }
 import ./core/proofs/switching { former_contents_are_gone }
 import ./core/shape { Shape }
-import ./fieldpatch { Layout, Member, NumberField, Update }
+import ./fieldpatch { Layout, Member, NumberField, Update, View }
 
 // A combined update leaves the bytes that its parts do, and is rejected just if one of them is.
 pub fn combining_is_exact(layout: Layout, updates: [List<u8>], record: List<u8>) -> Bool {
@@ -205,4 +206,12 @@ pub fn an_undo_restores(layout: Layout, update: [u8], edit record: List<u8>) -> 
 pub proof fn numbers_are_little_endian(bytes: List<u8>) {
   require bytes.size <= 8
   claim number_of(bytes) == little_endian(bytes)
+}
+
+// What the claims call a picture leaves no byte open.
+pub proof fn a_record_has_one_picture(view: View, record: List<u8>, a: List<u8>, b: List<u8>) {
+  require is_picture(view.projection, record, a), is_picture(view.projection, record, b)
+  claim a == b
+
+  pictures_are_equal(view.projection, record, a, b)
 }

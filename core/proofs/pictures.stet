@@ -282,3 +282,142 @@ pub proof fn narrowing_keeps_up(view: Projection, update: [u8], narrowed: [u8], 
     }
   }
 }
+
+// Going in from the outermost union, a snapshot gets each slot right that it leaves in use.
+proof fn slot_is_shot(view: Projection, record: [u8], start: [u8], target: Size) {
+  spec snapshot = snapshot_of(view, record)
+
+  require has_picture(view, record), target < view.shown.slots.size
+  require is_left_in(view.shown, snapshot, start, view.shown.slots[target].parent)
+  decreases target
+
+  spec seen = effect(view.shown, snapshot, start)
+  claim is_copied(view, record, seen, target)
+  claim if is_in(view.shown, seen, target) { switches(view.shown, snapshot, target) }
+
+  slot_is_placed(view.shown, target)
+  if view.shown.slots[target].parent is some(parent) {
+    slot_is_shot(view, record, start, parent)
+    slot_is_placed(view.shown, parent)
+    a_switch_replaces(view.shown, snapshot, parent, parent)
+  }
+
+  if view.sources[target] is some(index) {
+    slots_are_alike(view, index, target)
+    snapshot_reaches(view, record, index, target)
+    snapshot_switches(view, record, index, target)
+    prove is_in(view.whole, record, view.whole.slots[index].parent)
+    if view.shown.slots[target].is_member() {
+      tag_is_shot(view, record, start, index, target)
+    } else {
+      slot_is_placed(view.whole, index)
+      used_field_afterward(view.shown, snapshot, start, target)
+      prove bytes_at(view.shown.slots[target], seen) == bytes_at(view.whole.slots[index], record)
+    }
+  } else {
+    spare_is_in_a_member(view, target)
+    used_field_afterward(view.shown, snapshot, start, target)
+  }
+}
+
+// A shown union that's in use has a member for the record's tag.
+proof fn member_is_shown(view: Projection, record: [u8], index: Size, target: Size) {
+  require has_picture(view, record), view.links(index, target), view.whole.has_member(index)
+  require is_in(view.whole, record, view.whole.slots[index].parent)
+
+  spec tag = record.get(view.whole.slots[index].offset) else 0
+  spec (source, member) = (view.whole.first(index) + tag, view.shown.first(target) + tag)
+  claim source < view.whole.slots.size
+    and member < view.shown.slots.size
+    and view.links(source, member)
+    and view.whole.first(source) == view.whole.first(index)
+    and view.shown.first(member) == view.shown.first(target)
+    and is_in(view.whole, record, source)
+
+  prove not has_unknown_tag(view.whole, record, index)
+  slots_are_alike(view, index, target)
+  slot_has_tables(view.whole, index)
+  slot_has_tables(view.shown, target)
+  slot_has_tables(view.whole, source)
+  sibling_has_target(view, index, target, source)
+}
+
+proof fn tag_is_shot(view: Projection, record: [u8], start: [u8], index: Size, target: Size) {
+  spec snapshot = snapshot_of(view, record)
+
+  require has_picture(view, record), view.links(index, target), view.whole.has_member(index)
+  require is_in(view.whole, record, view.whole.slots[index].parent)
+  require is_left_in(view.shown, snapshot, start, view.shown.slots[target].parent)
+
+  claim effect(view.shown, snapshot, start).get(view.shown.slots[target].offset)
+    == record.get(view.whole.slots[index].offset)
+
+  spec tag = record.get(view.whole.slots[index].offset) else 0
+  spec (source, member) = (view.whole.first(index) + tag, view.shown.first(target) + tag)
+  member_is_shown(view, record, index, target)
+  slots_are_alike(view, source, member)
+  snapshot_switches(view, record, source, member)
+  used_tag_afterward(view.shown, snapshot, start, member)
+}
+
+pub proof fn snapshot_is_exact(view: Projection, record: [u8], start: [u8]) {
+  require has_picture(view, record), start.size == view.shown.record_size
+
+  spec snapshot = snapshot_of(view, record)
+  spec seen = effect(view.shown, snapshot, start)
+  claim accepts(view.shown, snapshot, start), is_picture(view, record, seen)
+
+  snapshot_is_update(view, record)
+  prove every j in 0..view.shown.slots.size {
+    if is_in(view.shown, seen, view.shown.slots[j].parent) { is_copied(view, record, seen, j) }
+  } by {
+    slot_is_shot(view, record, start, j)
+  }
+}
+
+pub proof fn pictures_are_equal(view: Projection, record: [u8], a: [u8], b: [u8]) {
+  require is_picture(view, record, a), is_picture(view, record, b)
+  claim a == b
+
+  prove every byte in 0..a.size { a[byte] == b[byte] } by {
+    byte_is_equal(view, record, a, b, none, byte)
+  }
+}
+
+// Follows the members that the pictures are in, down to the field or the tag that has this byte.
+proof fn byte_is_equal(
+  view: Projection,
+  record: [u8],
+  a: [u8],
+  b: [u8],
+  member: Size?,
+  byte: Size,
+) {
+  spec shape = view.shown
+
+  require is_picture(view, record, a), is_picture(view, record, b), shape.has_member(member)
+  require is_in(shape, a, member), is_in(shape, b, member), byte < shape.record_size
+  require area_start(shape.slots, member) <= byte < area_end(shape.slots, shape.record_size, member)
+  decreases shape.slots.size - depth_bound(member)
+
+  claim a[byte] == b[byte]
+
+  spec target = shape.part_at(member, byte)
+  spec slot = shape.slots[target]
+  slot_is_placed(shape, target)
+  prove is_copied(view, record, a, target) and is_copied(view, record, b, target)
+  if view.sources[target] is none { spare_is_in_a_member(view, target) }
+  if not slot.is_member() {
+    prove bytes_at(slot, a) == bytes_at(slot, b)
+    prove bytes_at(slot, a)[byte - slot.offset] == bytes_at(slot, b)[byte - slot.offset]
+  } else if byte > slot.offset and view.sources[target] is some(index) {
+    slots_are_alike(view, index, target)
+    the_same_are_in_use(view, record, a, index, target)
+    member_is_shown(view, record, index, target)
+    spec tag = record.get(view.whole.slots[index].offset) else 0
+    spec (source, inner) = (view.whole.first(index) + tag, shape.first(target) + tag)
+    the_same_are_in_use(view, record, a, source, inner)
+    the_same_are_in_use(view, record, b, source, inner)
+    byte_is_equal(view, record, a, b, inner, byte)
+  }
+}
