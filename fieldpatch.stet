@@ -453,6 +453,8 @@ pub type View { internal readonly projection: Frozen<Projection> }
 // that's inside it. Whatever is shown also shows each union around it. The only BadLayout is
 // :too_large, if hiding parts leaves a member that much shorter than its union.
 pub fn View.new(whole: Layout, paths: [Text]) -> View fails NotFound | BadLayout {
+  claim if succeeds { identical(result.projection.whole, whole.shape) }
+
   if paths.first_where(path => not whole.shape.has_path(path)) is some(path) {
     fail NotFound { path }
   }

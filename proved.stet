@@ -1,11 +1,15 @@
 // SPEC.md's promises, as laws about the package's own calls. Each function that returns a Bool
 // makes some calls, and its claim says that it returns true for every layout, update and record.
 
-import ./core/meaning { Change, bytes_at, is_picture, outcome, outcome_of_both, switches, unpacked }
+import ./core/meaning {
+  Change, bytes_at, has_picture, is_picture, keeps_up, kept, outcome, outcome_of_both, switches,
+  unpacked,
+}
 import ./core/mask
 import ./core/numbers { bytes_of, number_of }
-import ./core/proofs/effects { field_is_read_back, switch_is_read_back }
-import ./core/proofs/pictures { pictures_are_equal }
+import ./core/proofs/effects { field_is_read_back, no_changes_between, switch_is_read_back }
+import ./core/proofs/packing { packing_is_unique }
+import ./core/proofs/pictures { pictures_are_equal, snapshots_are_equal }
 import ./core/proofs/switching { former_contents_are_gone }
 import ./core/shape { Shape }
 import ./fieldpatch { Layout, Member, NumberField, Update, View }
@@ -214,4 +218,77 @@ pub proof fn a_record_has_one_picture(view: View, record: List<u8>, a: List<u8>,
   claim a == b
 
   pictures_are_equal(view.projection, record, a, b)
+}
+
+// Two subscribers start from a snapshot, and end up with the picture of the service's record. One
+// applies each narrowed update. For the other, those with a change are folded into the snapshot.
+pub fn subscribers_hold_the_picture(
+  whole: Layout,
+  view: View,
+  updates: [List<u8>],
+  edit record: List<u8>,
+  start: List<u8>,
+) -> ProofOnly<Bool> {
+  require start.size == view.layout().record_size()
+  proved require identical(view.projection.whole, whole.shape), has_picture(view.projection, record)
+  claim result
+
+  shown = view.layout()
+  var waiting = Update.new(shown), narrowed = Update.new(shown)
+  var prompt = copy start, slow = copy start
+  view.snapshot(record, edit waiting) catch _ { return proof_only(false) }
+  shown.apply(waiting.bytes(), edit prompt) catch _ { return proof_only(false) }
+  for update in updates {
+    invariant identical(waiting.shape, shown.shape), identical(narrowed.shape, shown.shape)
+    invariant is_picture(view.projection, record, prompt)
+    invariant outcome(shown.shape, waiting.bytes(), start) == some(prompt)
+
+    spec (before, seen) = (record, prompt)
+    whole.apply(update, edit record) catch _ { continue }
+    has_change = view.narrow(update, edit narrowed) catch _ { return proof_only(false) }
+    prove keeps_up(view.projection, update, narrowed.bytes(), before)
+    shown.apply(narrowed.bytes(), edit prompt) catch _ { return proof_only(false) }
+    prove outcome_of_both(shown.shape, waiting.bytes(), narrowed.bytes(), start) == some(prompt)
+    if has_change {
+      waiting.fold_in(narrowed.bytes()) catch _ { return proof_only(false) }
+    } else {
+      proof no_changes_between(
+        shown.shape,
+        unpacked(shown.shape, narrowed.bytes()),
+        seen,
+        0,
+        shown.shape.slots.size,
+      )
+    }
+  }
+
+  shown.apply(waiting.bytes(), edit slow) catch _ { return proof_only(false) }
+  proof_only(is_picture(view.projection, record, prompt) and slow == prompt)
+}
+
+// Updates that only differ in hidden parts are narrowed to the same bytes.
+pub fn narrowing_hides(view: View, a: [u8], b: [u8]) -> Bool {
+  spec whole = view.projection.whole
+  proved require kept(view.projection, unpacked(whole, a))
+    == kept(view.projection, unpacked(whole, b))
+  claim result
+
+  var ours = Update.new(view.layout()), theirs = Update.new(view.layout())
+  has_change = view.narrow(a, edit ours) catch _ { return true }
+  has_other_change = view.narrow(b, edit theirs) catch _ { return true }
+  proof packing_is_unique(view.projection.shown, ours.bytes(), theirs.bytes())
+  ours.bytes() == theirs.bytes() and has_change == has_other_change
+}
+
+// Records with the same picture give the same snapshot.
+pub fn a_snapshot_hides(view: View, a: [u8], b: [u8], picture: ProofOnly<List<u8>>) -> Bool {
+  proved require is_picture(view.projection, a, picture), is_picture(view.projection, b, picture)
+  claim result
+
+  var ours = Update.new(view.layout()), theirs = Update.new(view.layout())
+  view.snapshot(a, edit ours) catch _ { return false }
+  view.snapshot(b, edit theirs) catch _ { return false }
+  proof snapshots_are_equal(view.projection, a, b, picture)
+  proof packing_is_unique(view.projection.shown, ours.bytes(), theirs.bytes())
+  ours.bytes() == theirs.bytes()
 }

@@ -266,3 +266,12 @@ proof fn last_byte_has_codes(update: [u8], slot_count: Size) {
   spec byte = update[slot_count / 4]
   prove every k in 0..4 { code_of(update, first + k) == code_in(byte, k) }
 }
+
+pub proof fn codes_make_a_byte(a: [u8], b: [u8], at: Size) {
+  require at < min(a.size, b.size), every k in 4 * at..4 * at + 4 { code_of(a, k) == code_of(b, k) }
+  claim a[at] == b[at]
+
+  prove every k in 0..4 { code_in(a[at], k) == code_in(b[at], k) } by {
+    prove code_of(a, 4 * at + k) == code_of(b, 4 * at + k)
+  }
+}

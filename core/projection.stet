@@ -18,6 +18,8 @@ pub type Projection {
 
 // The second shape has to be the first with some parts left out.
 pub fn Projection.new(take whole: Frozen<Shape>, take shown: Frozen<Shape>) -> Projection {
+  claim identical(result.whole, whole)
+
   var targets = List<Size?>.filled(whole.slots.size, none)
   var sources = List<Size?>.filled(shown.slots.size, none)
 

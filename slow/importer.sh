@@ -1,6 +1,7 @@
 #!/bin/sh
 # A program that adds the package has to prove the claims that it relies on again, by stricter rules
-# than ours. This checks that a subscriber can prove that no bytes crash it. Run it from the top.
+# than ours. This checks that a subscriber or a service can prove that no bytes crash it.
+# Run it from the top.
 set -e
 package=$(pwd)
 project=$(mktemp -d)
@@ -9,7 +10,7 @@ stet new "$project" tool empty > /dev/null
 cd "$project"
 stet add "$package" local/fieldpatch > /dev/null
 cat > src/subscriber.stet <<'END'
-import local/fieldpatch { Layout, Update }
+import local/fieldpatch { Layout, Update, View }
 
 pub fn receive(layout: Layout, bytes: [u8], edit record: [u8], edit waiting: Update) {
   claim never panics
@@ -26,6 +27,16 @@ pub fn receive_with_undo(layout: Layout, bytes: [u8], edit record: [u8]) -> Upda
   var undo = Update.new(layout)
   layout.apply_with_undo(bytes, edit record, edit undo)
   undo
+}
+
+pub fn serve(view: View, record: [u8], bytes: [u8]) -> Update {
+  claim never panics
+  claim terminates
+
+  var waiting = Update.new(view.layout()), narrowed = Update.new(view.layout())
+  view.snapshot(record, edit waiting)
+  if view.narrow(bytes, edit narrowed) { waiting.fold_in(narrowed.bytes()) }
+  waiting
 }
 END
 stet prove src/subscriber.stet

@@ -9,6 +9,7 @@ import ../shape { Shape, slot_is_placed }
 import ./effects { no_changes_between, reached_are_apart, reaches }
 import ./meeting { with_bits }
 import ./merging { has_sizes, is_update }
+import ./values { value_is_at }
 
 pub spec fn mask_size(shape: Shape) -> Int { mask.size_for(shape.slots.size) }
 
@@ -361,4 +362,42 @@ pub proof fn next_value_fits(shape: Shape, changes: [Change], out: [u8], size: S
   same_values(first_changes(changes, index), changes, 0, index)
   values_split(changes, 0, index + 1, changes.size)
   update_fits(shape, changes)
+}
+
+// An update's bytes say nothing but its changes.
+pub proof fn packing_is_unique(shape: Shape, a: [u8], b: [u8]) {
+  require is_well_formed(shape, a),
+    is_well_formed(shape, b),
+    unpacked(shape, a) == unpacked(shape, b)
+  claim a == b
+
+  values_are_equal(shape, a, b, shape.slots.size)
+  prove every k in 0..4 * mask_size(shape) { code_of(a, k) == code_of(b, k) } by {
+    if k < shape.slots.size { prove unpacked(shape, a)[k] == unpacked(shape, b)[k] }
+  }
+
+  prove every i in 0..mask_size(shape) { a[i] == b[i] } by { mask.codes_make_a_byte(a, b, i) }
+}
+
+proof fn values_are_equal(shape: Shape, a: [u8], b: [u8], count: Size) {
+  require is_well_formed(shape, a),
+    is_well_formed(shape, b),
+    unpacked(shape, a) == unpacked(shape, b)
+  require count <= shape.slots.size
+  decreases count
+
+  spec end = value_start(shape, a, count)
+  claim end == value_start(shape, b, count)
+    and end <= min(a.size, b.size)
+    and every i in mask_size(shape)..end { a[i] == b[i] }
+
+  if count == 0 { return }
+  values_are_equal(shape, a, b, count - 1)
+  value_is_at(shape, a, count - 1)
+  value_is_at(shape, b, count - 1)
+  spec start = value_start(shape, a, count - 1)
+  prove a[start..end] == b[start..end]
+  prove every i in start..end { a[i] == b[i] } by {
+    prove a[start..end][i - start] == b[start..end][i - start]
+  }
 }

@@ -421,3 +421,19 @@ proof fn byte_is_equal(
     byte_is_equal(view, record, a, b, inner, byte)
   }
 }
+
+pub proof fn snapshots_are_equal(view: Projection, a: [u8], b: [u8], picture: [u8]) {
+  require is_picture(view, a, picture), is_picture(view, b, picture)
+  claim snapshot_of(view, a) == snapshot_of(view, b)
+
+  prove every j in 0..view.sources.size { snapshot_of(view, a)[j] == snapshot_of(view, b)[j] } by {
+    if view.sources[j] is some(i) {
+      slots_are_alike(view, i, j)
+      the_same_are_in_use(view, a, picture, i, j)
+      the_same_are_in_use(view, b, picture, i, j)
+      if is_in(view.shown, picture, view.shown.slots[j].parent) {
+        prove is_copied(view, a, picture, j) and is_copied(view, b, picture, j)
+      }
+    }
+  }
+}
