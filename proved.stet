@@ -2,8 +2,7 @@
 // makes some calls, and its claim says that it returns true for every layout, update and record.
 
 import ./core/meaning {
-  Change, bytes_at, has_picture, is_picture, keeps_up, kept, outcome, outcome_of_both, switches,
-  unpacked,
+  Change, bytes_at, has_picture, is_picture, kept, outcome, outcome_of_both, switches, unpacked,
 }
 import ./core/mask
 import ./core/numbers { bytes_of, number_of }
@@ -243,10 +242,9 @@ pub fn subscribers_hold_the_picture(
     invariant is_picture(view.projection, record, prompt)
     invariant outcome(shown.shape, waiting.bytes(), start) == some(prompt)
 
-    spec (before, seen) = (record, prompt)
+    spec seen = prompt
     whole.apply(update, edit record) catch _ { continue }
     has_change = view.narrow(update, edit narrowed) catch _ { return proof_only(false) }
-    prove keeps_up(view.projection, update, narrowed.bytes(), before)
     shown.apply(narrowed.bytes(), edit prompt) catch _ { return proof_only(false) }
     prove outcome_of_both(shown.shape, waiting.bytes(), narrowed.bytes(), start) == some(prompt)
     if has_change {

@@ -91,9 +91,6 @@ fn check_links(whole: [Slot], shown: [Slot], targets: [Size?], sources: [Size?])
   var last = -1
   for at, source in sources {
     invariant is_in_order(sources, at)
-    invariant every i in 0..at {
-      if sources[i] is some(earlier) { earlier <= last }
-    }
 
     index = source else continue
     if index <= last { return false }

@@ -2,7 +2,7 @@
 
 import ./mask { Code }
 import ./meaning { Change, has_picture, is_changed, is_well_formed, kept, unpacked, value_start }
-import ./projection { Projection, slots_are_alike, target_is_linked }
+import ./projection { Projection }
 import ./proofs/merging { is_update }
 import ./proofs/narrowing { is_kept_until, kept_is_update, passing_hidden, reaching_a_target }
 import ./proofs/packing { first_changes, packs }
@@ -38,13 +38,14 @@ pub simd fn write_narrowed(view: Projection, update: [u8], edit out: [u8]) -> (S
   var size = mask.size_for(view.shown.slots.size), has_change = false
   var at = mask.size_for(view.whole.slots.size), walk = Walk.new()
   out[..size].fill(0)
-  proof packing.well_formed_is_update(view.whole, update)
   proof kept_is_update(view, changes)
   proof packing.none_is_written(view.shown, narrowed, out)
   spec var written: Size = 0
   loop {
     invariant walk.is_in(:all, view.whole, update), at == value_start(view.whole, update, walk.done)
     invariant is_kept_until(view, changes, walk.done, written)
+
+    // `out` is always an update, which has the changes to the view's first `written` slots.
     invariant packs(view.shown, out, size, first_changes(narrowed, written))
     invariant has_change == any j in 0..written { is_changed(view.shown, narrowed, j) }
     decreases view.whole.slots.size - walk.done
@@ -68,7 +69,6 @@ pub simd fn write_narrowed(view: Projection, update: [u8], edit out: [u8]) -> (S
     at = end
   }
 
-  prove every i in walk.done..changes.size { changes[i].code == 0 }
   proof narrowing.all_is_kept(view, changes, walk.done, written)
   (size, has_change)
 }
@@ -84,12 +84,7 @@ pub fn check_record(view: Projection, record: [u8]) fails BadRecord {
   claim terminates
 
   if record.size != view.whole.record_size { fail :wrong_record_size }
-  for target, source in view.sources {
-    invariant every j in 0..target {
-      if view.sources[j] is some(i) { not meaning.has_unknown_tag(view.whole, record, i) }
-    }
-
-    proof if source is some(index) { slots_are_alike(view, index, target) }
+  for source in view.sources {
     if source is some(index) and has_unknown_tag(view.whole, record, index) { fail :unknown_tag }
   }
 }
@@ -172,6 +167,5 @@ inline fn append(
     index,
     changes[index],
   )
-  prove earlier.with_item_at(index, changes[index]) == first_changes(changes, index + 1)
   size + value.size
 }

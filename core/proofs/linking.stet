@@ -10,15 +10,11 @@ pub spec fn Projection.links(self, index: Size, target: Size) -> Bool {
 pub proof fn target_is_linked(view: Projection, index: Size) {
   require index < view.whole.slots.size
   claim if view.targets[index] is some(target) { view.links(index, target) }
-
-  prove leads_back(view.targets, view.sources, index)
 }
 
 pub proof fn spare_is_in_a_member(view: Projection, target: Size) {
   require target < view.shown.slots.size, view.sources[target] is none
   claim view.shown.slots[target].kind is :bytes, view.shown.slots[target].parent is not none
-
-  prove is_like_source(view.whole.slots, view.shown.slots, view.sources, target)
 }
 
 pub proof fn slots_are_alike(view: Projection, index: Size, target: Size) {
@@ -43,20 +39,7 @@ pub proof fn slots_are_alike(view: Projection, index: Size, target: Size) {
 
   claim view.links(view.whole.first(index), view.shown.first(target))
 
-  prove leads_back(view.sources, view.targets, target)
-  prove is_like_source(view.whole.slots, view.shown.slots, view.sources, target)
   slot_is_placed(view.shown, target)
-}
-
-pub proof fn links_are_in_order(view: Projection, index: Size, target: Size) {
-  require view.links(index, target)
-  claim every j in 0..view.sources.size {
-    if view.sources[j] is some(i) {
-      (i < index) == (j < target) and (i == index) == (j == target)
-    }
-  }
-
-  prove is_in_order(view.sources, view.sources.size)
 }
 
 // A shown union keeps all of its members, in order. This finds a member's source.
@@ -69,17 +52,11 @@ pub proof fn sibling_has_source(view: Projection, index: Size, target: Size, sib
     and view.links(source, sibling)
     and view.whole.first(source) == view.whole.first(index)
 
-  slots_are_alike(view, index, target)
   if sibling == target { return }
   slot_has_tables(view.shown, target)
   slot_has_tables(view.shown, sibling)
   slot_has_tables(view.whole, index)
-  if view.sources[sibling] is some(other) {
-    slots_are_alike(view, other, sibling)
-    slot_has_tables(view.whole, other)
-  } else {
-    spare_is_in_a_member(view, sibling)
-  }
+  if view.sources[sibling] is some(other) { slot_has_tables(view.whole, other) }
 }
 
 // And this finds where a member of the whole layout is shown.
@@ -92,7 +69,6 @@ pub proof fn sibling_has_target(view: Projection, index: Size, target: Size, sib
     and view.links(sibling, other)
     and view.shown.first(other) == view.shown.first(target)
 
-  slots_are_alike(view, index, target)
   if sibling == index { return }
   slot_has_tables(view.shown, target)
   slot_has_tables(view.whole, index)

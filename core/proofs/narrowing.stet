@@ -5,10 +5,8 @@ import ../meaning {
   switches,
 }
 import ../projection {
-  Projection, links_are_in_order, sibling_has_source, sibling_has_target, slots_are_alike,
-  target_is_linked,
+  Projection, sibling_has_source, sibling_has_target, slots_are_alike, target_is_linked,
 }
-import ../shape { slot_is_placed }
 import ./effects { is_switched, is_zeroed, one_member, replaced_by_parent }
 import ./merging { is_update }
 import ./packing { first_changes }
@@ -30,8 +28,6 @@ pub proof fn switches_are_kept(view: Projection, changes: [Change], index: Size,
     }
   } by {
     sibling_has_source(view, index, target, j)
-    slots_are_alike(view, index + j - target, j)
-    prove switches(view.whole, changes, index + j - target)
   }
 
   prove every i in 0..view.whole.slots.size {
@@ -40,12 +36,9 @@ pub proof fn switches_are_kept(view: Projection, changes: [Change], index: Size,
     }
   } by {
     sibling_has_target(view, index, target, i)
-    slots_are_alike(view, i, target + i - index)
-    prove switches(view.shown, narrowed, target + i - index)
   }
 
   replaced_by_parent(view.shown, narrowed, target)
-  replaced_by_parent(view.whole, changes, index)
   if view.shown.slots[target].parent is some(parent)
       and view.whole.slots[index].parent is some(source) {
     switches_are_kept(view, changes, source, parent)
@@ -125,8 +118,6 @@ pub proof fn reaching_a_target(
   claim is_kept_until(view, changes, index + 1, target + 1)
 
   target_is_linked(view, index)
-  slots_are_alike(view, index, target)
-  links_are_in_order(view, index, target)
 }
 
 pub proof fn passing_hidden(
@@ -140,10 +131,6 @@ pub proof fn passing_hidden(
   require done <= index < changes.size, every i in done..index { changes[i].code == 0 }
   require view.targets[index] is none
   claim is_kept_until(view, changes, index + 1, written)
-
-  prove every j in 0..view.sources.size { not view.links(index, j) } by {
-    if view.links(index, j) { slots_are_alike(view, index, j) }
-  }
 }
 
 pub proof fn all_is_kept(view: Projection, changes: [Change], done: Size, written: Size) {

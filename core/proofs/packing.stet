@@ -350,7 +350,6 @@ pub proof fn none_is_written(shape: Shape, changes: [Change], out: [u8]) {
   claim packs(shape, out, mask_size(shape), first_changes(changes, 0))
 
   zeros_pack_nothing(shape, out)
-  prove first_changes(changes, 0) == no_changes(shape)
 }
 
 pub proof fn next_value_fits(shape: Shape, changes: [Change], out: [u8], size: Size, index: Size) {
@@ -372,9 +371,6 @@ pub proof fn packing_is_unique(shape: Shape, a: [u8], b: [u8]) {
   claim a == b
 
   values_are_equal(shape, a, b, shape.slots.size)
-  prove every k in 0..4 * mask_size(shape) { code_of(a, k) == code_of(b, k) } by {
-    if k < shape.slots.size { prove unpacked(shape, a)[k] == unpacked(shape, b)[k] }
-  }
 
   prove every i in 0..mask_size(shape) { a[i] == b[i] } by { mask.codes_make_a_byte(a, b, i) }
 }
@@ -394,10 +390,4 @@ proof fn values_are_equal(shape: Shape, a: [u8], b: [u8], count: Size) {
   if count == 0 { return }
   values_are_equal(shape, a, b, count - 1)
   value_is_at(shape, a, count - 1)
-  value_is_at(shape, b, count - 1)
-  spec start = value_start(shape, a, count - 1)
-  prove a[start..end] == b[start..end]
-  prove every i in start..end { a[i] == b[i] } by {
-    prove a[start..end][i - start] == b[start..end][i - start]
-  }
 }

@@ -1,22 +1,18 @@
 // A snapshot leaves a record's picture, and each narrowed update keeps it up to date.
 
 import ../meaning {
-  Change, accepts, bytes_at, effect, has_picture, has_tag, has_unknown_tag, is_copied, is_in,
-  is_picture, is_valid, is_well_formed, keeps_up, kept, outcome, unpacked, new_bytes, requires,
-  switches,
+  Change, accepts, effect, has_picture, has_tag, has_unknown_tag, is_copied, is_in, is_picture,
+  is_valid, is_well_formed, keeps_up, kept, outcome, unpacked, requires, switches,
 }
-import ../numbers { zeros }
 import ../projection {
   Projection, sibling_has_source, sibling_has_target, slots_are_alike, spare_is_in_a_member,
 }
-import ../shape { area_end, area_start, depth_bound, slot_has_tables, slot_is_placed }
-import ./effects {
-  a_switch_replaces, field_afterward, is_switched, is_zeroed, reaches, record_ends_in,
-}
+import ../shape { area_end, area_start, depth_bound, slot_has_tables }
+import ./effects { is_switched, is_zeroed }
 import ./merging { is_update }
 import ./narrowing { kept_is_update, switches_are_kept }
 import ./packing { well_formed_is_update }
-import ./snapshots { snapshot_is_update, snapshot_of, snapshot_reaches, snapshot_switches }
+import ./snapshots { snapshot_is_update, snapshot_of }
 import ./undoing { record_was_in }
 import ./using {
   is_left_in, tag_stays_known, used_field_afterward, used_tag_afterward, was_in_already,
@@ -37,15 +33,9 @@ pub proof fn the_same_are_in_use(
       == is_in(view.whole, record, view.whole.slots[index].parent)
   claim is_in(view.shown, picture, target) == is_in(view.whole, record, index)
 
-  slots_are_alike(view, index, target)
   if view.shown.slots[target].parent is some(parent)
       and view.whole.slots[index].parent is some(source) {
     the_same_are_in_use(view, record, picture, source, parent)
-  }
-
-  if is_in(view.shown, picture, view.shown.slots[target].parent) {
-    prove is_copied(view, record, picture, target)
-    prove has_tag(view.shown, picture, target) == has_tag(view.whole, record, index)
   }
 }
 
@@ -67,7 +57,6 @@ proof fn kept_is_accepted(view: Projection, changes: [Change], record: [u8], pic
     if requires(view.shown, narrowed, j) { has_tag(view.shown, picture, j) }
   } by {
     if view.sources[j] is some(i) {
-      slots_are_alike(view, i, j)
       record_was_in(view.whole, changes, record, i)
       the_same_are_in_use(view, record, picture, i, j)
     }
@@ -172,7 +161,6 @@ proof fn tag_follows(
     }
   } by {
     sibling_has_source(view, index, target, j)
-    slots_are_alike(view, index + j - target, j)
     used_tag_afterward(view.whole, changes, record, index + j - target)
     used_tag_afterward(view.shown, narrowed, picture, j)
   }
@@ -199,7 +187,6 @@ proof fn spare_stays_zero(
     target,
   )
 
-  spare_is_in_a_member(view, target)
   was_copied(view, changes, record, picture, target)
   used_field_afterward(view.shown, narrowed, picture, target)
 }
@@ -295,24 +282,14 @@ proof fn slot_is_shot(view: Projection, record: [u8], start: [u8], target: Size)
   claim is_copied(view, record, seen, target)
   claim if is_in(view.shown, seen, target) { switches(view.shown, snapshot, target) }
 
-  slot_is_placed(view.shown, target)
-  if view.shown.slots[target].parent is some(parent) {
-    slot_is_shot(view, record, start, parent)
-    slot_is_placed(view.shown, parent)
-    a_switch_replaces(view.shown, snapshot, parent, parent)
-  }
+  if view.shown.slots[target].parent is some(parent) { slot_is_shot(view, record, start, parent) }
 
   if view.sources[target] is some(index) {
     slots_are_alike(view, index, target)
-    snapshot_reaches(view, record, index, target)
-    snapshot_switches(view, record, index, target)
-    prove is_in(view.whole, record, view.whole.slots[index].parent)
     if view.shown.slots[target].is_member() {
       tag_is_shot(view, record, start, index, target)
     } else {
-      slot_is_placed(view.whole, index)
       used_field_afterward(view.shown, snapshot, start, target)
-      prove bytes_at(view.shown.slots[target], seen) == bytes_at(view.whole.slots[index], record)
     }
   } else {
     spare_is_in_a_member(view, target)
@@ -334,8 +311,6 @@ proof fn member_is_shown(view: Projection, record: [u8], index: Size, target: Si
     and view.shown.first(member) == view.shown.first(target)
     and is_in(view.whole, record, source)
 
-  prove not has_unknown_tag(view.whole, record, index)
-  slots_are_alike(view, index, target)
   slot_has_tables(view.whole, index)
   slot_has_tables(view.shown, target)
   slot_has_tables(view.whole, source)
@@ -355,8 +330,6 @@ proof fn tag_is_shot(view: Projection, record: [u8], start: [u8], index: Size, t
   spec tag = record.get(view.whole.slots[index].offset) else 0
   spec (source, member) = (view.whole.first(index) + tag, view.shown.first(target) + tag)
   member_is_shown(view, record, index, target)
-  slots_are_alike(view, source, member)
-  snapshot_switches(view, record, source, member)
   used_tag_afterward(view.shown, snapshot, start, member)
 }
 
@@ -404,20 +377,11 @@ proof fn byte_is_equal(
 
   spec target = shape.part_at(member, byte)
   spec slot = shape.slots[target]
-  slot_is_placed(shape, target)
-  prove is_copied(view, record, a, target) and is_copied(view, record, b, target)
-  if view.sources[target] is none { spare_is_in_a_member(view, target) }
-  if not slot.is_member() {
-    prove bytes_at(slot, a) == bytes_at(slot, b)
-    prove bytes_at(slot, a)[byte - slot.offset] == bytes_at(slot, b)[byte - slot.offset]
-  } else if byte > slot.offset and view.sources[target] is some(index) {
-    slots_are_alike(view, index, target)
+  if slot.is_member() and byte > slot.offset and view.sources[target] is some(index) {
     the_same_are_in_use(view, record, a, index, target)
     member_is_shown(view, record, index, target)
     spec tag = record.get(view.whole.slots[index].offset) else 0
     spec (source, inner) = (view.whole.first(index) + tag, shape.first(target) + tag)
-    the_same_are_in_use(view, record, a, source, inner)
-    the_same_are_in_use(view, record, b, source, inner)
     byte_is_equal(view, record, a, b, inner, byte)
   }
 }
@@ -428,12 +392,8 @@ pub proof fn snapshots_are_equal(view: Projection, a: [u8], b: [u8], picture: [u
 
   prove every j in 0..view.sources.size { snapshot_of(view, a)[j] == snapshot_of(view, b)[j] } by {
     if view.sources[j] is some(i) {
-      slots_are_alike(view, i, j)
       the_same_are_in_use(view, a, picture, i, j)
       the_same_are_in_use(view, b, picture, i, j)
-      if is_in(view.shown, picture, view.shown.slots[j].parent) {
-        prove is_copied(view, a, picture, j) and is_copied(view, b, picture, j)
-      }
     }
   }
 }

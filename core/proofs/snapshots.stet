@@ -39,8 +39,6 @@ pub proof fn snapshot_switches(view: Projection, record: [u8], index: Size, targ
   spec snapshot = snapshot_of(view, record)
   claim switches(view.shown, snapshot, target) == is_in(view.whole, record, index)
   claim not requires(view.shown, snapshot, target)
-
-  slots_are_alike(view, index, target)
 }
 
 // So it reaches just the shown slots that are in use.
@@ -55,11 +53,6 @@ pub proof fn snapshot_reaches(view: Projection, record: [u8], index: Size, targe
   claim if parent is some(member) {
     ends_in(view.shown, snapshot, member) == switches(view.shown, snapshot, member)
   }
-
-  slots_are_alike(view, index, target)
-  if parent is some(member) and view.whole.slots[index].parent is some(source) {
-    snapshot_switches(view, record, source, member)
-  }
 }
 
 proof fn snapshot_is_allowed(view: Projection, record: [u8], target: Size) {
@@ -71,16 +64,12 @@ proof fn snapshot_is_allowed(view: Projection, record: [u8], target: Size) {
 
   if view.sources[target] is some(index) {
     slots_are_alike(view, index, target)
-    slot_is_placed(view.whole, index)
-    snapshot_switches(view, record, index, target)
-    snapshot_reaches(view, record, index, target)
     prove every other in view.shown.first(target)..target {
       if view.shown.first(other) == view.shown.first(target) {
         not (switches(view.shown, snapshot, other) and switches(view.shown, snapshot, target))
       }
     } by {
       sibling_has_source(view, index, target, other)
-      snapshot_switches(view, record, index + other - target, other)
       one_tag(view.whole, record, index + other - target, index)
     }
   }

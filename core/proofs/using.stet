@@ -6,13 +6,11 @@ import ../meaning {
   is_replaced, is_valid, new_bytes, switches,
 }
 import ../numbers { zeros }
-import ../shape { Shape, depth_bound, slot_has_tables, slot_is_placed }
+import ../shape { Shape, slot_has_tables }
 import ./effects {
-  changes_are_reached, field_afterward, has_byte, is_switched, is_zeroed, reaches, record_ends_in,
-  replaced_by_parent, tag_afterward,
+  field_afterward, has_byte, is_switched, is_zeroed, reaches, record_ends_in, tag_afterward,
 }
 import ./meeting { a_change_needs_a_member, unchanged_range_afterward }
-import ./undoing { one_tag }
 
 // Whether a record that accepts the changes is left in this member.
 pub spec fn is_left_in(shape: Shape, changes: [Change], record: [u8], member: Size?) -> Bool {
@@ -27,10 +25,7 @@ proof fn no_sibling_is_sure(shape: Shape, changes: [Change], record: [u8], membe
   claim every other in 0..shape.slots.size {
     if shape.first(other) == shape.first(member) { not ends_in(shape, changes, other) }
   } by {
-    if ends_in(shape, changes, other) {
-      record_ends_in(shape, changes, record, other)
-      one_tag(shape, effect(shape, changes, record), other, member)
-    }
+    if ends_in(shape, changes, other) { record_ends_in(shape, changes, record, other) }
   }
 }
 
@@ -49,10 +44,7 @@ proof fn unnamed_union_afterward(
     and effect(shape, changes, record)[byte]
       == if is_replaced(shape, changes, member) { 0 } else { record[byte] }
 
-  slot_is_placed(shape, member)
   no_sibling_is_sure(shape, changes, record, member)
-  prove not is_switched(shape, changes, member)
-  replaced_by_parent(shape, changes, member)
   if reaches(shape, changes, member) {
     prove every i in shape.first(member)..shape.past(member) {
       not is_changed(shape, changes, i)
@@ -81,18 +73,14 @@ pub proof fn used_field_afterward(shape: Shape, changes: [Change], record: [u8],
 
   claim bytes_at(slot, effect(shape, changes, record)) == new_bytes(slot, changes[index], start)
 
-  slot_is_placed(shape, index)
   if reaches(shape, changes, index) {
     field_afterward(shape, changes, record, index)
   } else if slot.parent is some(parent) {
-    if is_changed(shape, changes, index) { changes_are_reached(shape, changes, index) }
     prove every k in 0..slot.size {
       effect(shape, changes, record)[slot.offset + k] == start[k]
     } by {
       unnamed_union_afterward(shape, changes, record, parent, slot.offset + k)
     }
-
-    prove bytes_at(slot, effect(shape, changes, record)) == start
   }
 }
 
@@ -107,11 +95,9 @@ pub proof fn used_tag_afterward(shape: Shape, changes: [Change], record: [u8], i
     left[offset] == if is_zeroed(shape, changes, index) { 0 } else { record[offset] }
   }
 
-  slot_is_placed(shape, index)
   if reaches(shape, changes, index) {
     tag_afterward(shape, changes, record, index)
   } else if shape.slots[index].parent is some(parent) {
-    if switches(shape, changes, index) { changes_are_reached(shape, changes, index) }
     unnamed_union_afterward(shape, changes, record, parent, offset)
   }
 }
@@ -122,8 +108,6 @@ pub proof fn was_in_already(shape: Shape, changes: [Change], record: [u8], membe
   decreases member
   claim is_in(shape, record, member)
 
-  slot_is_placed(shape, member)
-  replaced_by_parent(shape, changes, member)
   used_tag_afterward(shape, changes, record, member)
   if shape.slots[member].parent is some(parent) { was_in_already(shape, changes, record, parent) }
 }
@@ -138,7 +122,6 @@ pub proof fn tag_stays_known(shape: Shape, changes: [Change], record: [u8], inde
   prove every other in 0..shape.slots.size {
     if shape.first(other) == shape.first(index) { not switches(shape, changes, other) }
   } by {
-    slot_has_tables(shape, other)
     used_tag_afterward(shape, changes, record, other)
   }
 
