@@ -251,7 +251,7 @@ pub fn Update.new(layout: Layout) -> Update {
 }
 
 // Whether a call may replace this update with one of that shape.
-internal inline fn Update.is_for(self, shape: Shape) -> Bool {
+inline fn Update.is_for(self, shape: Shape) -> Bool {
   @shape.fingerprint == shape.fingerprint and @packed.has_room_for(shape)
 }
 
