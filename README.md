@@ -1,5 +1,5 @@
 # fieldpatch
-Applies, combines and reverses small field-level updates to fixed records, including records with unions. An update is a mask of what changed, followed by packed values. Any number of them can be folded into one that has the same effect, so a slow subscriber's backlog stays the size of a single update.
+Applies, combines and reverses small field-level updates to fixed records, including records with unions. An update is a mask of what changed, followed by packed values. Any number of them can be folded into one that has the same effect, so a slow subscriber's backlog stays the size of a single update. A view sends a subscriber only the parts that it should see.
 
 Add it to a project with `stet add DIR local/fieldpatch`, where DIR is this folder.
 
@@ -36,7 +36,7 @@ fn main() {
 }
 ```
 
-demo/main.stet is a small score service. Build and run it with `stet build demo/main.stet -o tmp/demo && tmp/demo`.
+demo/main.stet is a small score service, with a ticker that joins late. Build and run it with `stet build demo/main.stet -o tmp/demo && tmp/demo`.
 
 ## Calls
 | Call | What it does |
@@ -52,6 +52,10 @@ demo/main.stet is a small score service. Build and run it with `stet build demo/
 | `update.require_in(member)` | Has the update rejected unless the record is in that member. Changing a member's field does this for you. |
 | `update.fold_in(bytes)` | Gives the update the effect of itself and then the later one. |
 | `update.bytes()`, `update.reset()` | Returns the packed update, or empties it. |
+| `View.new(layout, paths)` | Chooses what a subscriber is shown. See Views, below. |
+| `view.layout()` | Returns the layout of what's shown. |
+| `view.narrow(bytes, edit narrowed)` | Replaces `narrowed` with what the view shows of an update, and returns whether any change is left. The bytes needn't be trusted. |
+| `view.snapshot(record, edit snapshot)` | Replaces `snapshot` with an update that brings a new subscriber up to date. |
 
 **A path says where its part is.** Names may have dots, as in `home.goals`, and a field may have the same path as a union. But if the path of a field, a union or a member begins with the path of a union or a member, and then a dot, it has to be declared inside that union or member, at any depth. Otherwise `Layout.new` fails with `:misplaced` and its path, as for a field `phase.note` beside the union above. Of several, it gives the one that's declared first, where a union comes before its members, and they all come before the contents of any.
 
@@ -62,6 +66,53 @@ An `Update` takes the memory of one mask and one record, however much is folded 
 **An undo is for the record as its update left it.** After later updates it's only checked against the members that it requires, so undo the newest first. It isn't refused if play has left a member and come back. If 90 is added to a u16 clock, and play then ends and starts again, that addition's undo is accepted and leaves 65,446.
 
 **Compare ids on connecting.** An update doesn't say which layout it's for, and `apply` doesn't check the id, so an update for another layout can silently change the wrong field. Send `layout.id()` once a connection, and have the other end compare it with its own before it applies anything. The id catches mistakes and not forgery, since anyone can send any id, or make up two layouts that share one. An update has no checksum either, so it needs a transport that doesn't damage it.
+
+## Views
+```stet
+import codec
+import local/fieldpatch { Layout, Update, View }
+
+fn main() {
+  layout = Layout.new([:number("goals", :u8), :number("odds", :u16)])
+  view = View.new(layout, ["goals"])
+  var record: List<u8> = [2, 250, 0]
+
+  // A subscriber joins late, so what's waiting for it starts as a snapshot.
+  var waiting = Update.new(view.layout()), narrowed = Update.new(view.layout())
+  view.snapshot(record, edit waiting)
+
+  var goal = Update.new(layout)
+  goal.add(layout.number_field("goals"), 1)
+  goal.set(layout.number_field("odds"), 120)
+  layout.apply(goal.bytes(), edit record)
+  if view.narrow(goal.bytes(), edit narrowed) { waiting.fold_in(narrowed.bytes()) }
+
+  // The subscriber declares only what's shown.
+  ticker = Layout.new([:number("goals", :u8)])
+  if ticker.id() != view.layout().id() { return }
+  var seen = ticker.new_record()
+  ticker.apply(waiting.bytes(), edit seen)
+  Console.print(codec.hex(seen))  // 03
+}
+```
+
+A view is made from a list of paths, which may be empty. Their order and repeats don't matter. `View.new` fails with `NotFound` and the first path that names nothing.
+
+| The path of | Shows |
+|-|-|
+| A field | That field |
+| A union | Which member it's in, and nothing inside. If a field has the same path, both are shown. |
+| A member | Its union, and every field and union inside that member, at any depth |
+
+Whatever is shown also shows each union around it. Everything else is hidden, and so are spare bytes. The view's layout is the same description with the hidden parts left out, and a shown union keeps all of its members. It's an ordinary layout, with the id that it would have if it were declared by hand.
+
+A record's **picture** is the record of the view's layout that has the same member for each shown union in use, the same value for each shown field in use, and zero in every other byte.
+
+**Narrowing** keeps each shown field's change as it is, and the switch and the requirement of each member of a shown union. It needs no record, and takes combined updates and undos like any other, so only narrow what the service's record has accepted. A change is a set, a clear, an addition or a switch. If just requirements are left, `narrow` returns false, and there's no need to send them. A malformed update is refused as `apply` would refuse it, even if the damage is in a hidden part.
+
+**A kept requirement can hint that something hidden changed in that member.** An update that changes a hidden clock in `phase.playing` still requires `phase.playing`, so a subscriber that's shown `phase` can guess that something changed there, though not what. Leaving out the updates with no change doesn't stop that, since one that has a change keeps its requirements too.
+
+A **snapshot** is accepted by any record of the view's layout, whatever its bytes, and leaves exactly the picture. Later narrowed updates can be folded into it. It fails with a `BadRecord`, which is `:wrong_record_size`, or `:unknown_tag` if a shown union that's in use has a tag that names no member.
 
 ## The format
 A **record** has its parts in order, with no padding, and numbers are little-endian. A union is a one-byte tag, which counts its members from 0, and then room for its largest member. So it can have up to 256 members.
@@ -109,6 +160,8 @@ These times are from bench/main.stet, on one core of an AMD EPYC, for random str
 
 Each call scans the mask, and folding in a value that's new moves the values after it. So building that last kind of update a change at a time takes about 0.3 s, and the table's `fold_in` times are averages. At worst, a fold's time grows with the square of the number of changes. Folding in changes to the first half of a record of u64s, when changes to the second half are waiting, takes 0.05 ms for 1,000 fields, 0.5 s for 100,000 and 80 s for a million.
 
+For a view of half the fields, `narrow` takes 1.1 to 1.3 times as long as `apply`. `snapshot` visits each of the view's slots, at 5 to 15 ns a slot on an Intel Xeon. `View.new` reads the whole layout, and takes about a second for a million shown fields, so make each view once.
+
 ## What's proved
 These hold for every layout, every record and any bytes given as an update. The claims are on the calls in fieldpatch.stet, and proved.stet has laws about several calls. core/meaning.stet states the format above for them.
 
@@ -118,20 +171,25 @@ These hold for every layout, every record and any bytes given as an update. The 
 - **Building.** `set`, `add`, `clear`, `switch_to` and the others each give an update the effect of itself and then that change. A number that's set is read back, and an addition gives the exact sum if that fits the field.
 - **Switching.** What a switched union ends up holding doesn't depend on what it held. In a waiting update, no earlier change to that union is left.
 - **Undoing.** `apply_with_undo` does what `apply` does, unless a switch would overwrite a tag that names no member, and then it fails with `:unknown_tag`. The record that it leaves accepts the undo, which puts back every byte. The undo requires just the members that the update named and left the record in.
-- **Refusing.** A rejected update changes no byte of the record, of the undo, or of the update that it was to be folded into. A refused `set`, `add` or other change leaves its update as it was.
-- **No crashes.** Applying, producing an undo, folding and adding changes never panic, always end and never allocate. That's given a field, a member or an undo from the same layout.
+- **Narrowing.** `narrow` accepts just the well-formed updates. The result has each shown slot's code and value, and nothing else, and `narrow` returns true just if one of those is a change. Two updates that differ only in hidden slots are narrowed to the same bytes.
+- **Snapshots.** `snapshot` refuses just a record of the wrong size, or one with an unknown tag in a shown union that's in use, and says which. Any record of the view's layout accepts the snapshot, and is left as the picture. Records with the same picture give the same bytes.
+- **Subscribing.** A subscriber that starts from a snapshot, and applies the narrowed form of each update that the service accepts, holds exactly the picture of the service's record. So does one for which just those with a change are folded into the snapshot. Nothing is refused on the way. Which slots a view's paths show is only tested.
+- **Refusing.** A rejected update changes no byte of the record, of the undo, or of the update that it was to be folded into. A refused `set`, `add` or other change leaves its update as it was, and so does a refused narrowing or snapshot.
+- **No crashes.** Applying, producing an undo, folding, adding changes, narrowing and making a snapshot never panic, always end and never allocate. That's given a field, a member or an update to replace from the right layout.
 
-`stet add` counts without using these claims, so it still reports 3 panics, 6 guards and 9 loops that may not end. The panics, and the guards on how deeply unions nest, are in `Layout.new`, and no loop that an update can reach is left unproved. To rely on that in your own proof, put `claim never panics` on your function that calls the package, as slow/importer.sh does. `must not panic` doesn't use a package's claims, and refuses those calls.
+`stet add` counts without using these claims, so it still reports 7 panics, 8 guards and 11 loops that may not end. The panics, and the guards on how deeply unions nest, are in `Layout.new` and `View.new`, and no loop that an update can reach is left unproved. To rely on that in your own proof, put `claim never panics` on your function that calls the package, as slow/importer.sh does. `must not panic` doesn't use a package's claims, and refuses those calls.
 
 ## What's checked at run time
 - The proofs rely on a layout's tables being sound: its parts nest, don't overlap and cover every byte. Building them isn't proved, so `Layout.new` checks them each time, and would panic if they weren't. It also panics on a layout of over 2^56 bytes, or one that's nested too deeply for the stack.
-- It's a panic to use a field, a member or an undo with a different layout, or to read from a record of the wrong size. Layouts are told apart by their ids. The tests try each such call.
+- They also rely on a view's slots each being spare bytes, or else linked to a slot of the whole layout that's of the same kind, in the same order and in the same member. `View.new` checks that each time, and would panic if they weren't.
+- It's a panic to use a field, a member or an undo with a different layout, to give `narrow` or `snapshot` an update to replace that isn't of the view's layout, or to read from a record of the wrong size. Layouts are told apart by their ids. The tests try each such call.
 
 ## What's only tested
 - That `Layout.new` puts each part where the format says, that it refuses just the layouts that it should, and that a path leads to its own field or member.
 - That whatever has a path under a member's path is in use only while the record is in that member.
+- That a view shows just the parts that its paths call for, that its layout is the one that would be declared by hand, with each slot linked to the one that has the same path, and that `View.new` refuses just what it should. The tests compare views of random layouts with the plain version's.
 - That a layout's id is the one that this page defines, and that different layouts have different ids, barring the chance of a 64-bit hash.
 - That core/meaning.stet says what this page does, including which masks are well formed. The tests compare the package with a separate plain version (tests/model.tests), on every mask and every pair of updates of a tiny layout, and on random layouts with nested unions.
 - That `fold_in`, `set` and the others do refuse parts which no record could accept in order. If they didn't, every record would reject the result.
 - How much memory an `Update` takes.
-- Which of `:bad_mask`, `:wrong_update_size` and `:wrong_record_size` a malformed update or record gets.
+- Which of `:bad_mask`, `:wrong_update_size` and `:wrong_record_size` a malformed update or record gets, and that `narrow` gives the same reason as `apply`.
