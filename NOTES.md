@@ -1,7 +1,7 @@
 # Notes
 
 ## Open questions
-None.
+- Additions that cancel out are to leave no trace, "as if they'd never been made". For a field inside a member, that would drop the requirement too, and a record in another member would accept what its parts reject, against rules 1 and 3. So only the field's code and value go. Adding 5 and then -5 to `phase.playing.seconds` leaves an update that requires `phase.playing`, and has no change. Is that what was meant?
 
 ## Rules that must always hold
 1. A combined update leaves exactly the bytes that its parts would leave in order, and is accepted by exactly the records that would accept all of them.
@@ -16,6 +16,9 @@ None.
 10. A subscriber that starts from a snapshot, and applies the narrowed form of each update that the service then accepts, one by one or folded, holds exactly the picture of the service's record.
 11. No hidden field's value, or hidden union's member, is ever in a narrowed update or a snapshot.
 12. Narrowing and making a snapshot never allocate, and no bytes can crash them. If either is refused, the supplied update is left as it was.
+13. Adding and folding never leave an addition of zero on a field that they've just added to.
+14. Applying an update that says it has no change never alters a record.
+15. Adding, folding and asking whether there's a change never allocate, and no bytes can crash them.
 
 ## Other rules
 - A number that's outside its field's range isn't set, and an amount that would wrap whatever the field held isn't added. Both fail with `DoesNotFit`, as do bytes of the wrong size.
@@ -25,5 +28,6 @@ None.
 - If a union has the same path as a member, the layout is always refused. A part that's inside either one doesn't count as misplaced for being outside the other.
 - A view is refused with `:too_large` if its own layout would be, which is when hiding parts leaves 4 GiB or more of a union unused in some member. A path that names nothing comes before that.
 - A snapshot switches each shown union that's in use, and sets each shown field that's in use, or clears it if it's zero. It requires nothing.
+- Inside a union that an update has switched, adding to a field of an inner union's first member is packed with a switch to that member, in place of a requirement. That switch stays if the additions cancel out.
 - Updates are small, so folding needn't take linear time.
 - A layout comes from the program, and is trusted. Unions that nest 5,000 deep work, but a million deep overflow the stack, and nothing limits a record to a size that fits in memory.
