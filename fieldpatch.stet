@@ -243,7 +243,7 @@ pub type Update { internal readonly shape: Frozen<Shape>, packed: Packed }
 
 // Returns an update that does nothing.
 pub fn Update.new(layout: Layout) -> Update {
-  claim identical(result.shape, layout.shape), result.does_nothing()
+  claim identical(result.shape, layout.shape), result.does_nothing(), not result.has_change()
 
   proof every_record_is_kept(layout.shape)
 
@@ -268,6 +268,16 @@ pub fn Update.bytes(self) -> [u8] {
   @packed.bytes()
 }
 
+// Whether there's a set, a clear, an addition or a switch. If not, there's no need to send this.
+pub fn Update.has_change(self) -> Bool {
+  claim result == has_change(@shape, @changes())
+  claim never allocates
+  claim never panics
+  claim terminates
+
+  @packed.has_change(@shape)
+}
+
 spec fn Update.changes(self) -> [Change] { unpacked(@shape, @bytes()) }
 
 spec fn Update.does_nothing(self) -> Bool {
@@ -278,7 +288,7 @@ spec fn Update.does_nothing(self) -> Bool {
 
 // Makes this an update that does nothing, as after it has been sent.
 pub fn Update.reset(edit self) {
-  claim @does_nothing()
+  claim @does_nothing(), not @has_change()
   claim never allocates
   claim never panics
 

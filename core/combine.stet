@@ -71,6 +71,16 @@ pub fn Packed.new(shape: Shape) -> Packed {
 
 pub fn Packed.bytes(self) -> [u8] { @buffer[..@size] }
 
+pub fn Packed.has_change(self, shape: Shape) -> Bool {
+  proved require @is_for(shape)
+  claim result == meaning.has_change(shape, @changes(shape))
+  claim never panics
+  claim terminates
+
+  var walk = Walk.new()
+  walk.next(:changes, shape, @bytes()) is not none
+}
+
 pub fn Packed.reset(edit self, shape: Shape) {
   proved require @is_for(shape)
   claim @holds(shape, no_changes(shape)), @is_for(shape)

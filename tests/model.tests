@@ -118,6 +118,10 @@ fn makes_sense(changes: [Change]) -> Bool {
   true
 }
 
+pub fn has_change(changes: [Change]) -> Bool {
+  changes.any(change => change.step is not :require_in)
+}
+
 // Makes one change, without looking at the members around it.
 pub fn make(change: Change, edit record: [u8]) fails Rejected {
   edit bytes = record[change.spot.offset..change.spot.offset + change.spot.size]

@@ -74,8 +74,9 @@ fn check_against_model(scene: Scene, update: [u8], edit out: Update) {
   }
 
   kept = model.narrowed(scene.shown.spots, changes)
-  expect scene.view.narrow(update, edit out) == kept.any(change => change.step is not :require_in)
+  expect scene.view.narrow(update, edit out) == model.has_change(kept)
   expect model.unpack(scene.shown.spots, out.bytes()) == kept
+  expect out.has_change() == model.has_change(kept)
 }
 
 test "every update of a tiny layout is narrowed as the plain version says, in every view" {
