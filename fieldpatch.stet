@@ -297,7 +297,8 @@ pub fn Update.reset(edit self) {
 }
 
 // Gives this update the effect of itself and then the later one, which may be any bytes at all. It
-// fails with :wrong_member if no record could accept them both.
+// fails with :wrong_member if no record could accept them both. Additions that come to zero are
+// dropped, as they are by `add`.
 pub fn Update.fold_in(edit self, later: [u8]) fails Rejected {
   claim every record: List<u8> {
     outcome_of_both(@shape, (old self).bytes(), later, record) == @outcome_if(succeeds, record)
@@ -362,7 +363,8 @@ pub fn Update.set(edit self, field: NumberField, value: i128) fails DoesNotFit |
 }
 
 // The amount may be negative, and the sum wraps at the field's width. An amount that would wrap
-// whatever the field held doesn't fit.
+// whatever the field held doesn't fit. If the update's additions to the field come to zero, they're
+// dropped, though it still requires the members around the field.
 pub fn Update.add(edit self, field: NumberField, amount: i128) fails DoesNotFit | Rejected {
   require field.is_in(@shape)
   spec change = Change { code: mask.add, value: bytes_of(u64.wrap(amount), field.number.size) }

@@ -2,7 +2,8 @@
 //
 // An update's requirements are about the record before it, and its changes are about the record
 // after its switches. So a switch discards the earlier changes inside its union, but has to keep
-// the earlier requirements, or the result would be accepted where its parts weren't.
+// the earlier requirements, or the result would be accepted where its parts weren't. Additions that
+// cancel out leave their requirements for the same reason.
 //
 // The private calls claim which list of changes they leave, and proofs/ shows what those lists do.
 
@@ -489,7 +490,9 @@ inline fn Packed.merge_change(
   proof packing.update_fits(shape, with_change(shape, ours, index, change))
   earlier = mask.code_at(@buffer, index)
   kept = mask.surviving(earlier, code)
-  merged = code | kept
+  is_canceled =
+    (code | kept) == mask.add and cancels(slot, @buffer, at, mask.has_value(kept), later, later_at)
+  merged = if is_canceled { mask.nothing } else { code | kept }
   prove merged == merged_field(ours[index], change).code
   if merged != earlier {
     mask.put_code(edit @buffer, index, merged)
@@ -501,11 +504,32 @@ inline fn Packed.merge_change(
   spec resized = @buffer
   prove is_resized(shape, old @buffer, old @size, ours, resized, index, merged)
 
-  if mask.has_value(code) {
+  if mask.has_value(code) and not is_canceled {
     merge_value(slot, edit @buffer, at, mask.has_value(kept), later, later_at)
   }
 
   proof field_is_merged(shape, old @buffer, old @size, ours, resized, @buffer, index, change)
+}
+
+// Whether the later amount comes to zero with the one at `at`, or by itself if that isn't kept.
+inline fn cancels(
+  slot: Slot,
+  buffer: [u8],
+  at: Size,
+  is_kept: Bool,
+  later: [u8],
+  later_at: Size,
+) -> Bool {
+  proved require has_shortcuts(slot), slot.kind is :number(_)
+  proved require at + slot.size * Int(is_kept) <= buffer.size, later_at + slot.size <= later.size
+  spec value = later[later_at..later_at + slot.size]
+  claim result == numbers.is_zero(
+    if is_kept { numbers.sum_of(buffer[at..at + slot.size], value) } else { value }
+  )
+  claim never panics
+
+  earlier = numbers.load(buffer, at, slot.width * u8(is_kept))
+  numbers.wraps_to_zero(earlier +% numbers.load(later, later_at, slot.width), slot.width)
 }
 
 // Adds the later value to the one at `at`, or else replaces that.

@@ -1,7 +1,7 @@
 // What an update means: README.md's format, in the words that the claims use. None of it runs.
 
 import ./mask { Code }
-import ./numbers { overwritten, sum_of, zeros }
+import ./numbers { is_zero, overwritten, sum_of, zeros }
 import ./projection { Projection }
 import ./shape { Shape, Slot, depth_bound }
 
@@ -39,6 +39,9 @@ pub spec fn outcome_with(
 pub spec data Change { code: Code, value: [u8] }
 
 pub spec fn no_change() -> Change { Change { code: mask.nothing, value: [] } }
+
+// Whether a field's change is an addition of zero.
+pub spec fn adds_zero(change: Change) -> Bool { change.code == mask.add and is_zero(change.value) }
 
 // Returns a Change for each slot. The values follow the mask, in slot order.
 pub spec fn unpacked(shape: Shape, update: [u8]) -> [Change] {

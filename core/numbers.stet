@@ -55,6 +55,10 @@ pub spec fn sum_of(a: [u8], b: [u8]) -> [u8] { bytes_of(number_of(a) +% number_o
 
 pub spec fn zeros(size: Int) -> [u8] { repeated_byte(0, size) }
 
+pub spec fn is_zero(bytes: [u8]) -> Bool {
+  every byte in bytes { byte == 0 }
+}
+
 // The bytes, with those from `at` on overwritten by the part.
 pub spec fn overwritten(bytes: [u8], at: Int, part: [u8]) -> [u8] {
   opaque
@@ -117,6 +121,12 @@ pub inline fn added_in(window: u64, size: Width, amount: u64, is_kept: Bool) -> 
 
   sum = window * u64(is_kept) +% amount
   (window & ~all_ones[size]) | (sum & all_ones[size])
+}
+
+pub inline fn wraps_to_zero(number: u64, size: Width) -> Bool {
+  claim result == is_zero(bytes_of(number, size))
+
+  number & all_ones[size] == 0
 }
 
 // These two are for a record or an update that's too short to have a window.

@@ -7,7 +7,7 @@ test "the subscriber catches up from one update, and the ticker from a snapshot"
   expect stdout.out.utf8_lossy().lines() == [
     "After a goal, 5,402 updates are waiting in 14 bytes.",
     "A ticker joins, and sees 1-0 from a snapshot of 3 bytes.",
-    "The shootout discards the changes to play, leaving 6.",
+    "The shootout discards the changes to play, leaving 5.",
     "The subscriber sees 0-1. Same record as the service: true.",
     "The ticker sees 0-1 after 4 more bytes.",
     "A late goal is rejected: the update is meant for another member of a union.",

@@ -2,8 +2,8 @@
 
 import ../mask
 import ../meaning {
-  Change, after, bytes_at, changed, effect, ends_in, is_allowed, is_changed, is_replaced, is_valid,
-  new_bytes, requires, size_at, switches,
+  Change, adds_zero, after, bytes_at, changed, effect, ends_in, is_allowed, is_changed, is_replaced,
+  is_valid, new_bytes, no_change, requires, size_at, switches,
 }
 import ../numbers { overwritten, sum_of, zeros }
 import ../shape { Shape, Slot, has_shortcuts, ranges_nest, slot_has_tables, spans_by_parent }
@@ -59,6 +59,15 @@ spec fn merged_at(shape: Shape, changes: [Change], index: Size, change: Change, 
 }
 
 pub spec fn merged_field(earlier: Change, later: Change) -> Change {
+  unless_canceled(summed_field(earlier, later))
+}
+
+// An addition of zero is dropped.
+pub spec fn unless_canceled(change: Change) -> Change {
+  if adds_zero(change) { no_change() } else { change }
+}
+
+pub spec fn summed_field(earlier: Change, later: Change) -> Change {
   if later.code != mask.add or earlier.code == mask.nothing { return later }
   if earlier.code == mask.clear { return Change { code: mask.set, value: later.value } }
   Change { code: earlier.code, value: sum_of(earlier.value, later.value) }
