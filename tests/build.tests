@@ -118,6 +118,7 @@ test "a built update has the effect of its calls in order" (seed: u64) {
       expect world.outcome(longer.bytes(), target) == outcome_in_order(world, changes, target)
     }
 
+    expect world.field_changes(longer.bytes()) == model.folded_fields(world.spots, changes)
     model.make(change, edit record) catch :wrong_member {
       _ = changes.pop()
       continue

@@ -2,6 +2,10 @@
 
 import codec
 import fieldpatch { Layout, Number, Update }
+import random
+import sim
+import ./generate { World }
+import ./model
 import ./views { bytes, goal, in_review, match_layout, score }
 
 // An update in hex, and whether it has a change.
@@ -139,4 +143,46 @@ test "an update that's refused cancels nothing" {
   update.add_each("home", [1])
   expect update.fold_in(bytes("01000000ff00")) fails :wrong_update_size
   expect update.summary() == ("0100000001", true)
+}
+
+// Half of the updates are followed by their undos, so that additions of every width cancel.
+test "a backlog with undos in it is packed as the plain version says" (seed: u64) {
+  var rng = random.new(seed)
+  world = World.random(edit rng)
+  start = world.random_record(edit rng)
+  var record = copy start, waiting = Update.new(world.layout), undo = Update.new(world.layout)
+  var changes = List<model.Change>()
+  for step in 0..8 {
+    is_undone = step % 2 == 1 and rng.chance(0.5)
+    update = if is_undone { copy undo.bytes() } else { world.random_update(edit rng, record) }
+    world.layout.apply_with_undo(update, edit record, edit undo)
+    changes.append(model.unpack(world.spots, update))
+
+    var has_change = false
+    allocated = sim.bytes_allocated(() => {
+      waiting.fold_in(update)
+      has_change = waiting.has_change()
+    })
+
+    expect allocated == 0
+    expect world.field_changes(waiting.bytes()) == model.folded_fields(world.spots, changes)
+    expect has_change == model.has_change(model.unpack(world.spots, waiting.bytes()))
+    expect world.outcome(waiting.bytes(), start) == :changed(record)
+    expect has_change or record == start
+  }
+}
+
+test "after random steps up and down, just the counters that have moved are waiting" (seed: u64) {
+  var rng = random.new(seed)
+  layout = Layout.new(List.filled_by(200, i => :number("n{i}", :u8)))
+  var waiting = Update.new(layout), totals = List.filled(200, 0)
+  for _ in 0..400 {
+    (i, amount) = (rng.below(200), if rng.chance(0.5) { 1 } else { -1 })
+    waiting.add(layout.number_field("n{i}"), amount)
+    totals[i] += amount
+  }
+
+  values = totals.map(total => u8.wrap(total))
+  expect waiting.bytes()
+    == generate.mask_of(values.map(value => u8(value != 0))) + values.filter(value => value != 0)
 }

@@ -2,7 +2,7 @@
 
 import fieldpatch { Layout, Number, Part, View }
 import random { Rng }
-import ./model { Outcome, Spot }
+import ./model { Change, Outcome, Spot }
 
 pub data World { layout: Layout, spots: List<Spot> }
 
@@ -178,6 +178,10 @@ pub fn World.every_update(self) -> List<List<u8>> {
 pub fn World.is_well_formed(self, update: [u8]) -> Bool {
   _ = model.unpack(@spots, update) catch _ { return false }
   true
+}
+
+pub fn World.field_changes(self, update: [u8]) -> List<Change> {
+  model.unpack(@spots, update).filter(change => change.spot.role is not :member(_, _))
 }
 
 // A view, with the service's world and its subscriber's. The subscriber's layout is declared from

@@ -148,6 +148,37 @@ fn tag_of(spot: Spot) -> u8 {
   tag
 }
 
+// What an update has for its fields, in slot order, once these have gone into it one at a time.
+pub fn folded_fields(spots: [Spot], changes: [Change]) -> List<Change> {
+  spots.filter_map(spot => Change { spot, step: try folded_step(spot, changes) })
+}
+
+fn folded_step(spot: Spot, changes: [Change]) -> Step? {
+  var step: Step? = none
+  for change in changes {
+    if change.spot.role is :member(_, union) {
+      is_inside = spot.parent is some(parent) and parent.starts_with("{union}.")
+      if is_inside and change.step is :switch_to { step = none }
+    } else if change.spot == spot {
+      step = followed_by(step, change)
+    }
+  }
+
+  step
+}
+
+fn followed_by(earlier: Step?, later: Change) -> Step? {
+  if later.step is not :add(_) { return later.step }
+  var value = match earlier {
+    some(:add(kept) | :set(kept)) => copy kept
+    else => List.filled(later.spot.size, u8(0))
+  }
+
+  make(Change { ..later, spot: Spot { ..later.spot, offset: 0 } }, edit value)
+  if earlier is some(:set(_) | :clear) { return :set(value) }
+  if value.all(byte => byte == 0) { none } else { :add(value) }
+}
+
 pub type Outcome = changed(List<u8>) | rejected(Rejected)
 
 // What the updates do to a record, one after another.
