@@ -45,12 +45,17 @@ fn Service.open_feed(edit self, view: View) {
   @feed = Feed { view, waiting, narrowed: Update.new(view.layout()) }
 }
 
-// Sends the feed's subscriber what's waiting for it, and returns how many bytes that was.
 fn Service.send_feed(edit self, edit subscriber: Subscriber) -> Size {
   edit feed = @feed else return 0
-  size = feed.waiting.bytes().size
-  subscriber.receive(feed.waiting.bytes())
-  feed.waiting.reset()
+  send(edit feed.waiting, edit subscriber)
+}
+
+// Sends a subscriber what's waiting for it if that has a change, and returns how many bytes went.
+fn send(edit waiting: Update, edit subscriber: Subscriber) -> Size {
+  if not waiting.has_change() { return 0 }
+  size = waiting.bytes().size
+  subscriber.receive(waiting.bytes())
+  waiting.reset()
   size
 }
 
@@ -125,13 +130,21 @@ fn main() {
   )
 
   // The subscriber catches up.
-  subscriber.receive(service.waiting.bytes())
-  service.waiting.reset()
+  _ = send(edit service.waiting, edit subscriber)
   is_same = subscriber.record == service.record
   Console.print("The subscriber sees {subscriber.score()}. Same record as the service: {is_same}.")
 
   sent = service.send_feed(edit ticker)
   Console.print("The ticker sees {ticker.score()} after {sent} more bytes.")
+
+  // A kick is scored and then disallowed before either is sent it, so neither has to wake.
+  var kick = Update.new(layout)
+  kick.add(layout.number_field("phase.shootout.home_kicks"), 1)
+  kick.add(home, 1)
+  service.publish(kick.bytes())
+  service.publish(copy service.undo.bytes())
+  to_both = send(edit service.waiting, edit subscriber) + service.send_feed(edit ticker)
+  Console.print("A disallowed kick cancels out, and they're sent {to_both} bytes.")
 
   service.publish(goal.bytes()) catch e { Console.print("A late goal is rejected: {e}.") }
 }
