@@ -304,7 +304,8 @@ pub fn Update.fold_in(edit self, later: [u8]) fails Rejected {
     outcome_of_both(@shape, (old self).bytes(), later, record) == @outcome_if(succeeds, record)
   }
 
-  // In a union that the later update switches, only its own changes are left.
+  // In a union that the later update switches, only its own changes are left, less any additions of
+  // zero.
   claim if succeeds {
     every i in 0..@shape.slots.size {
       if is_replaced(@shape, unpacked(@shape, later), i) {

@@ -208,10 +208,12 @@ proof fn field_is_merged(
   require has_sizes(shape, merged),
     is_resized(shape, before, size, changes, resized, index, merged[index].code)
 
-  spec is_kept = change.code == mask.add and mask.has_value(changes[index].code)
+  spec is_kept = change.code == mask.add
+    and mask.has_value(changes[index].code)
+    and mask.has_value(merged[index].code)
 
   require buffer
-    == if not mask.has_value(change.code) {
+    == if not mask.has_value(merged[index].code) {
       resized
     } else {
       numbers.overwritten(

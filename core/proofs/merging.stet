@@ -81,6 +81,8 @@ proof fn fields_fold_exactly(slot: Slot, earlier: Change, later: Change, bytes: 
     == new_bytes(slot, later, new_bytes(slot, earlier, bytes))
 
   if later.code != mask.add { return }
+  spec summed = summed_field(earlier, later)
+  if adds_zero(summed) { numbers.adding_zero(bytes, summed.value) }
   if earlier.code == mask.add { numbers.sums_regroup(bytes, earlier.value, later.value) }
   if earlier.code == mask.clear {
     numbers.zeros_are_0(bytes.size)

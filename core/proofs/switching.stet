@@ -4,15 +4,16 @@ import ../meaning { Change, after, effect, is_changed, is_replaced, is_valid, sw
 import ../shape { Shape, ranges_nest, slot_is_placed }
 import ./effects { later_changes_miss, one_member, one_more_change }
 import ./folding { with_changes }
-import ./merging { is_update }
+import ./merging { is_update, unless_canceled }
 
-// Whether two lists make the same change to this slot. What they require of it may differ.
+// Whether `a` makes just the change that `b` does to this slot, or none if that's an addition of
+// zero. What they require of it may differ.
 pub spec fn is_same_change(shape: Shape, a: [Change], b: [Change], index: Size) -> Bool {
   index < min(shape.slots.size, min(a.size, b.size))
     and if shape.slots[index].is_member() {
       switches(shape, a, index) == switches(shape, b, index)
     } else {
-      a[index] == b[index]
+      a[index] == unless_canceled(b[index])
     }
 }
 
