@@ -10,8 +10,9 @@ import ./core/choice { shown_parts }
 import ./core/combine { Packed }
 import ./core/mask
 import ./core/meaning {
-  Change, bytes_at, has_change, has_picture, is_changed, is_picture, is_replaced, is_well_formed,
-  keeps_up, kept, outcome, outcome_in, outcome_of_both, outcome_with, requires, unpacked,
+  Change, adds_to, adds_zero, bytes_at, has_change, has_picture, is_changed, is_picture,
+  is_replaced, is_well_formed, keeps_up, kept, outcome, outcome_in, outcome_of_both, outcome_with,
+  requires, unpacked,
 }
 import ./core/numbers { bytes_of, number_of }
 import ./core/projection { Projection }
@@ -314,6 +315,12 @@ pub fn Update.fold_in(edit self, later: [u8]) fails Rejected {
     }
   }
 
+  claim if succeeds {
+    every i in 0..@shape.slots.size {
+      if adds_to(@shape, unpacked(@shape, later), i) { not adds_zero(@changes()[i]) }
+    }
+  }
+
   claim if fails { (fails :wrong_member) == is_well_formed(@shape, later) }
   claim if fails { identical(self, old self) }
   claim never allocates
@@ -371,6 +378,7 @@ pub fn Update.add(edit self, field: NumberField, amount: i128) fails DoesNotFit 
   spec change = Change { code: mask.add, value: bytes_of(u64.wrap(amount), field.number.size) }
   claim (fails DoesNotFit) == (max(amount, -amount) >= 1 << (8 * field.number.size))
   claim fails DoesNotFit or @adds_change(old self, field.slot, change, succeeds)
+  claim if succeeds { not adds_zero(@changes()[field.slot]) }
   claim if fails {
     identical(self, old self) and (fails DoesNotFit or fails :wrong_member)
   }

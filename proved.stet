@@ -194,6 +194,24 @@ pub fn a_discarded_change_still_needs_its_member(
   false
 }
 
+// Applying an update that says it has no change never alters a record.
+pub fn no_change_alters_nothing(layout: Layout, update: Update, edit record: List<u8>) -> Bool {
+  proved require identical(update.shape, layout.shape)
+  claim result
+
+  if update.has_change() { return true }
+  before = copy record
+  proof no_changes_between(
+    layout.shape,
+    unpacked(layout.shape, update.bytes()),
+    before,
+    0,
+    layout.shape.slots.size,
+  )
+  layout.apply(update.bytes(), edit record) catch _ {}
+  record == before
+}
+
 // An undo is always accepted by the record that it was made for, and puts back every byte.
 pub fn an_undo_restores(layout: Layout, update: [u8], edit record: List<u8>) -> Bool {
   claim result

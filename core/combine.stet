@@ -157,6 +157,12 @@ pub fn Packed.fold_in(edit self, shape: Shape, later: [u8]) fails Rejected {
     }
   }
 
+  claim if succeeds {
+    every i in 0..shape.slots.size {
+      if meaning.adds_to(shape, theirs, i) { not meaning.adds_zero(@changes(shape)[i]) }
+    }
+  }
+
   claim if fails {
     identical(self, old self) and (fails :wrong_member) == is_well_formed(shape, later)
   }
@@ -182,6 +188,7 @@ pub fn Packed.fold_in(edit self, shape: Shape, later: [u8]) fails Rejected {
   }
 
   proof only_the_later_changes_stay(shape, @changes(shape), theirs)
+  proof folding.no_zero_is_added(shape, @changes(shape), theirs, shape.slots.size)
   @merge_changes(shape, later)
 }
 

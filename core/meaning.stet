@@ -125,6 +125,12 @@ pub spec fn switches(shape: Shape, changes: [Change], index: Size) -> Bool {
   index < shape.slots.size and shape.slots[index].is_member() and code(changes, index) >= 2
 }
 
+pub spec fn adds_to(shape: Shape, changes: [Change], index: Size) -> Bool {
+  index < shape.slots.size
+    and not shape.slots[index].is_member()
+    and code(changes, index) == mask.add
+}
+
 // A requirement by itself changes nothing.
 pub spec fn is_changed(shape: Shape, changes: [Change], index: Size) -> Bool {
   index < shape.slots.size and code(changes, index) > Int(shape.slots[index].is_member())

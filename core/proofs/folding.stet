@@ -1,9 +1,10 @@
 // A folded update has the effect of its two parts in order, and is accepted where they both are.
 
 import ../meaning {
-  Change, accepts, after, changed, effect, ends_in, is_changed, is_in, is_valid, requires, switches,
+  Change, accepts, adds_to, adds_zero, after, changed, effect, ends_in, is_changed, is_in, is_valid,
+  requires, switches,
 }
-import ../shape { Shape, ranges_nest }
+import ../shape { Shape, ranges_nest, slot_has_tables }
 import ./effects { a_switch_replaces, changes_are_reached, reaches }
 import ./meeting { are_needs, around, around_are_needs, can_meet, meeting_all, met, tags_around }
 import ./merging {
@@ -149,6 +150,26 @@ proof fn changes_have_their_effect(
       later[last],
       record,
     )
+  }
+}
+
+pub proof fn no_zero_is_added(shape: Shape, changes: [Change], later: [Change], count: Size) {
+  require changes.size == shape.slots.size,
+    later.size == shape.slots.size,
+    count <= shape.slots.size
+  decreases count
+
+  spec merged = with_changes(shape, changes, later, count)
+  claim every i in 0..count {
+    if adds_to(shape, later, i) { not adds_zero(merged[i]) }
+  }
+
+  if count == 0 { return }
+  no_zero_is_added(shape, changes, later, count - 1)
+  prove every i in 0..count - 1 {
+    if shape.spans(count - 1, i) { shape.slots[i].is_member() }
+  } by {
+    slot_has_tables(shape, count - 1)
   }
 }
 
