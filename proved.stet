@@ -201,13 +201,6 @@ pub fn no_change_alters_nothing(layout: Layout, update: Update, edit record: Lis
 
   if update.has_change() { return true }
   before = copy record
-  proof no_changes_between(
-    layout.shape,
-    unpacked(layout.shape, update.bytes()),
-    before,
-    0,
-    layout.shape.slots.size,
-  )
   layout.apply(update.bytes(), edit record) catch _ {}
   record == before
 }

@@ -220,9 +220,6 @@ pub proof fn zeros_are_0(size: Int) {
 pub proof fn adding_zero(bytes: [u8], amount: [u8]) {
   require bytes.size <= 8, is_zero(amount)
   claim sum_of(bytes, amount) == bytes
-
-  is_number_of(0, amount)
-  bytes_read_back(bytes)
 }
 
 pub proof fn sums_regroup(a: [u8], b: [u8], c: [u8]) {

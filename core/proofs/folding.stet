@@ -4,7 +4,7 @@ import ../meaning {
   Change, accepts, adds_to, adds_zero, after, changed, effect, ends_in, is_changed, is_in, is_valid,
   requires, switches,
 }
-import ../shape { Shape, ranges_nest, slot_has_tables }
+import ../shape { Shape, ranges_nest }
 import ./effects { a_switch_replaces, changes_are_reached, reaches }
 import ./meeting { are_needs, around, around_are_needs, can_meet, meeting_all, met, tags_around }
 import ./merging {
@@ -166,11 +166,6 @@ pub proof fn no_zero_is_added(shape: Shape, changes: [Change], later: [Change], 
 
   if count == 0 { return }
   no_zero_is_added(shape, changes, later, count - 1)
-  prove every i in 0..count - 1 {
-    if shape.spans(count - 1, i) { shape.slots[i].is_member() }
-  } by {
-    slot_has_tables(shape, count - 1)
-  }
 }
 
 pub proof fn folding_is_valid(shape: Shape, earlier: [Change], later: [Change]) {
