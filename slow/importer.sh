@@ -29,6 +29,16 @@ pub fn receive_with_undo(layout: Layout, bytes: [u8], edit record: [u8]) -> Upda
   undo
 }
 
+pub fn count(layout: Layout, bytes: [u8], path: Str, amount: Int) -> Bool {
+  claim never panics
+  claim terminates
+
+  var waiting = Update.new(layout)
+  waiting.fold_in(bytes)
+  waiting.add(layout.number_field(path), amount)
+  waiting.has_change()
+}
+
 pub fn serve(view: View, record: [u8], bytes: [u8]) -> Update {
   claim never panics
   claim terminates
