@@ -52,6 +52,7 @@ demo/main.stet is a small score service, with a ticker that joins late. Build an
 | `update.require_in(member)` | Has the update rejected unless the record is in that member. Changing a member's field does this for you. |
 | `update.fold_in(bytes)` | Gives the update the effect of itself and then the later one. |
 | `update.bytes()`, `update.reset()` | Returns the packed update, or empties it. |
+| `update.has_change()` | Returns whether it has a set, a clear, an addition or a switch. If not, there's no need to send it. |
 | `View.new(layout, paths)` | Chooses what a subscriber is shown. See Views, below. |
 | `view.layout()` | Returns the layout of what's shown. |
 | `view.narrow(bytes, edit narrowed)` | Replaces `narrowed` with what the view shows of an update, and returns whether any change is left. The bytes needn't be trusted. |
@@ -60,6 +61,10 @@ demo/main.stet is a small score service, with a ticker that joins late. Build an
 **A path says where its part is.** Names may have dots, as in `home.goals`, and a field may have the same path as a union. But if the path of a field, a union or a member begins with the path of a union or a member, and then a dot, it has to be declared inside that union or member, at any depth. Otherwise `Layout.new` fails with `:misplaced` and its path, as for a field `phase.note` beside the union above. Of several, it gives the one that's declared first, where a union comes before its members, and they all come before the contents of any.
 
 **A combined update is all or nothing.** A record that would reject any of its parts rejects it, even if a switch has discarded that part's changes. If no record could accept the parts in order, `fold_in` fails with `:wrong_member`.
+
+**Additions that cancel out are dropped.** If `add` or `fold_in` brings an update's additions to a field to zero, at the field's width, the field is left with no code and no value. So 200 and 56 cancel in a u8, an addition of 0 goes by itself, and a later addition starts afresh. A field that the update sets or clears stays changed, whatever is added to it. The update still requires the members around the field, since its parts did, but a requirement isn't a change.
+
+An addition of zero from an older sender is still accepted everywhere. An undo or a narrowed update keeps it, and counts it as a change.
 
 An `Update` takes the memory of one mask and one record, however much is folded into it.
 
@@ -158,7 +163,7 @@ These times are from bench/main.stet, on one core of an AMD EPYC, for random str
 | 1,000 | About 3 | 130 ns | 270 ns | 270 ns |
 | 100,000 | Tens of thousands | 0.6 ms | 0.7 ms | 12 ms |
 
-Each call scans the mask, and folding in a value that's new moves the values after it. So building that last kind of update a change at a time takes about 0.3 s, and the table's `fold_in` times are averages. At worst, a fold's time grows with the square of the number of changes. Folding in changes to the first half of a record of u64s, when changes to the second half are waiting, takes 0.05 ms for 1,000 fields, 0.5 s for 100,000 and 80 s for a million.
+Each call scans the mask, and folding in a value that's new moves the values after it. So building that last kind of update a change at a time takes about 0.3 s, and the table's `fold_in` times are averages. At worst, a fold's time grows with the square of the number of changes. Folding in changes to the first half of a record of u64s, when changes to the second half are waiting, takes 0.05 ms for 1,000 fields, 0.5 s for 100,000 and 80 s for a million. Dropping an addition moves the values after it too, so a fold that cancels an addition to every one of those fields takes 0.07 ms for 1,000, 0.7 s for 100,000 and 30 s for half a million, on an Intel Xeon. `has_change` only scans the mask.
 
 For a view of half the fields, `narrow` takes 1.1 to 1.3 times as long as `apply`. `snapshot` visits each of the view's slots, at 5 to 15 ns a slot on an Intel Xeon. `View.new` reads the whole layout, and takes about a second for a million shown fields, so make each view once.
 
@@ -169,13 +174,15 @@ These hold for every layout, every record and any bytes given as an update. The 
 - **The wrong member.** A well-formed update that requires a member which the record isn't in fails with `:wrong_member`, even if a switch has discarded the change that needed it.
 - **Combining.** Any number of updates that are folded together leave the bytes that they would one by one, and are accepted by exactly the records that would accept them all. `fold_in` never refuses an update that some record would accept in that order. The result is never larger than a mask and a record.
 - **Building.** `set`, `add`, `clear`, `switch_to` and the others each give an update the effect of itself and then that change. A number that's set is read back, and an addition gives the exact sum if that fits the field.
+- **Canceling.** `add` and `fold_in` never leave an addition of zero on a field that they've just added to. Exactly how they pack a field's changes is only tested.
+- **Asking.** `has_change` is true just if the update has a set, a clear, an addition or a switch, so it's false for a new or emptied one. Applying an update for which it's false never alters a record.
 - **Switching.** What a switched union ends up holding doesn't depend on what it held. In a waiting update, no earlier change to that union is left.
 - **Undoing.** `apply_with_undo` does what `apply` does, unless a switch would overwrite a tag that names no member, and then it fails with `:unknown_tag`. The record that it leaves accepts the undo, which puts back every byte. The undo requires just the members that the update named and left the record in.
 - **Narrowing.** `narrow` accepts just the well-formed updates. The result has each shown slot's code and value, and nothing else, and `narrow` returns true just if one of those is a change. Two updates that differ only in hidden slots are narrowed to the same bytes.
 - **Snapshots.** `snapshot` refuses just a record of the wrong size, or one with an unknown tag in a shown union that's in use, and says which. Any record of the view's layout accepts the snapshot, and is left as the picture. Records with the same picture give the same bytes.
 - **Subscribing.** A subscriber that starts from a snapshot, and applies the narrowed form of each update that the service accepts, holds exactly the picture of the service's record. So does one for which just those with a change are folded into the snapshot. Nothing is refused on the way. Which slots a view's paths show is only tested.
 - **Refusing.** A rejected update changes no byte of the record, of the undo, or of the update that it was to be folded into. A refused `set`, `add` or other change leaves its update as it was, and so does a refused narrowing or snapshot.
-- **No crashes.** Applying, producing an undo, folding, adding changes, narrowing and making a snapshot never panic, always end and never allocate. That's given a field, a member or an update to replace from the right layout.
+- **No crashes.** Applying, producing an undo, folding, adding changes, asking whether there's one, narrowing and making a snapshot never panic, always end and never allocate. That's given a field, a member or an update to replace from the right layout.
 
 `stet add` counts without using these claims, so it still reports 7 panics, 8 guards and 11 loops that may not end. The panics, and the guards on how deeply unions nest, are in `Layout.new` and `View.new`, and no loop that an update can reach is left unproved. To rely on that in your own proof, put `claim never panics` on your function that calls the package, as slow/importer.sh does. `must not panic` doesn't use a package's claims, and refuses those calls.
 
@@ -191,5 +198,6 @@ These hold for every layout, every record and any bytes given as an update. The 
 - That a layout's id is the one that this page defines, and that different layouts have different ids, barring the chance of a 64-bit hash.
 - That core/meaning.stet says what this page does, including which masks are well formed. The tests compare the package with a separate plain version (tests/model.tests), on every mask and every pair of updates of a tiny layout, and on random layouts with nested unions.
 - That `fold_in`, `set` and the others do refuse parts which no record could accept in order. If they didn't, every record would reject the result.
+- Exactly which code and value a field has after `add` or `fold_in`: that additions which cancel out leave neither, and that a field that's set or cleared is packed as a set once it's added to. The tests compare them with the plain version's.
 - How much memory an `Update` takes.
 - Which of `:bad_mask`, `:wrong_update_size` and `:wrong_record_size` a malformed update or record gets, and that `narrow` gives the same reason as `apply`.
