@@ -6,6 +6,7 @@ import random
 import sim
 import ./generate { World }
 import ./model
+import ./samples { match_parts, packed }
 import ./views { bytes, goal, in_review, match_layout, score }
 
 // An update in hex, and whether it has a change.
@@ -97,6 +98,17 @@ test "a switch stays when the additions inside it cancel out" {
   update.switch_to(match_layout().member("phase.playing"))
   update.add_each("phase.playing.seconds", [5, -5])
   expect update.summary() == ("00080000", true)
+}
+
+test "a switch that stands in for their requirement stays when additions cancel out" {
+  layout = Layout.new(match_parts)
+  var update = Update.new(layout)
+  update.switch_to(layout.member("phase.playing"))
+  for amount in [5, -5] {
+    update.add(layout.number_field("phase.playing.ball.live.holder"), amount)
+  }
+
+  expect update.bytes() == packed([(:switch_to, :playing), (:switch_to, :live)])
 }
 
 test "additions that cancel out are still only for their member" {
