@@ -115,7 +115,7 @@ A record's **picture** is the record of the view's layout that has the same memb
 
 **Narrowing** keeps each shown field's change as it is, and the switch and the requirement of each member of a shown union. It needs no record, and takes combined updates and undos like any other, so only narrow what the service's record has accepted. A change is a set, a clear, an addition or a switch. If just requirements are left, `narrow` returns false, and there's no need to send them. A malformed update is refused as `apply` would refuse it, even if the damage is in a hidden part.
 
-**A kept requirement can hint that something hidden changed in that member.** An update that changes a hidden clock in `phase.playing` still requires `phase.playing`, so a subscriber that's shown `phase` can guess that something changed there, though not what. Leaving out the updates with no change doesn't stop that, since one that has a change keeps its requirements too.
+**A kept requirement can hint that something hidden changed in that member.** An update that changes a hidden clock in `phase.playing` still requires `phase.playing`, so a subscriber that's shown `phase` can guess that something changed there, though not what. Leaving out the updates with no change doesn't stop that, since one that has a change keeps its requirements too. A kept switch can hint in the same way. If an update switches to `phase.playing`, and then changes a hidden field in the first member of a shown union inside it, the subscriber is sent a switch to that member too.
 
 A **snapshot** is accepted by any record of the view's layout, whatever its bytes, and leaves exactly the picture. Later narrowed updates can be folded into it. It fails with a `BadRecord`, which is `:wrong_record_size`, or `:unknown_tag` if a shown union that's in use has a tag that names no member.
 
@@ -170,21 +170,23 @@ For a view of half the fields, `narrow` takes 1.1 to 1.3 times as long as `apply
 ## What's proved
 These hold for every layout, every record and any bytes given as an update. The claims are on the calls in fieldpatch.stet, and proved.stet has laws about several calls. core/meaning.stet states the format above for them.
 
+The proofs start from a layout or a view that's already made. So it's only tested that a path leads to the right field, and that **a view shows just what its paths call for.**
+
 - **Applying.** `apply` accepts an update exactly when it's well formed, and the record has the right size and is in each member that it requires. It then makes the update's changes in slot order. No byte changes outside the fields and unions that the update changes, and those are in use afterward.
 - **The wrong member.** A well-formed update that requires a member which the record isn't in fails with `:wrong_member`, even if a switch has discarded the change that needed it.
 - **Combining.** Any number of updates that are folded together leave the bytes that they would one by one, and are accepted by exactly the records that would accept them all. `fold_in` never refuses an update that some record would accept in that order. The result is never larger than a mask and a record.
 - **Building.** `set`, `add`, `clear`, `switch_to` and the others each give an update the effect of itself and then that change. A number that's set is read back, and an addition gives the exact sum if that fits the field.
-- **Canceling.** `add` and `fold_in` never leave an addition of zero on a field that they've just added to. Exactly how they pack a field's changes is only tested.
-- **Asking.** `has_change` is true just if the update has a set, a clear, an addition or a switch, so it's false for a new or emptied one. Applying an update for which it's false never alters a record.
+- **Canceling.** `add` and `fold_in` never leave an addition of zero on a field that they've just added to. That the field is then left with no code and no value is only tested.
+- **Asking.** `has_change` is true just if the update has a set, a clear, an addition or a switch, so it's false for a new or emptied one. Applying an update for which it's false never alters a record, though the record can still reject it.
 - **Switching.** What a switched union ends up holding doesn't depend on what it held. In a waiting update, no earlier change to that union is left.
-- **Undoing.** `apply_with_undo` does what `apply` does, unless a switch would overwrite a tag that names no member, and then it fails with `:unknown_tag`. The record that it leaves accepts the undo, which puts back every byte. The undo requires just the members that the update named and left the record in.
-- **Narrowing.** `narrow` accepts just the well-formed updates. The result has each shown slot's code and value, and nothing else, and `narrow` returns true just if one of those is a change. Two updates that differ only in hidden slots are narrowed to the same bytes.
+- **Undoing.** `apply_with_undo` does what `apply` does, unless a switch would overwrite a tag that names no member, and then it fails with `:unknown_tag`. The record that it leaves accepts the undo, which puts back every byte. The undo requires a member just if the update required it or switched to it, and left the record in it.
+- **Narrowing.** `narrow` accepts just the well-formed updates. The result has what the update had for each shown field and member, and nothing else, and `narrow` returns true just if any of that is a change. So two updates that differ only in hidden parts are narrowed to the same bytes. But changing a hidden field can add a requirement or a switch for a shown member, and that hint is kept (see Views).
 - **Snapshots.** `snapshot` refuses just a record of the wrong size, or one with an unknown tag in a shown union that's in use, and says which. Any record of the view's layout accepts the snapshot, and is left as the picture. Records with the same picture give the same bytes.
-- **Subscribing.** A subscriber that starts from a snapshot, and applies the narrowed form of each update that the service accepts, holds exactly the picture of the service's record. So does one for which just those with a change are folded into the snapshot. Nothing is refused on the way. Which slots a view's paths show is only tested.
+- **Subscribing.** A subscriber that starts from a snapshot, and applies the narrowed form of each update that the service accepts, holds exactly the picture of the service's record. So does a slow one, whose narrowed updates are folded into the snapshot, leaving out those with no change. Nothing is refused on the way.
 - **Refusing.** A rejected update changes no byte of the record, of the undo, or of the update that it was to be folded into. A refused `set`, `add` or other change leaves its update as it was, and so does a refused narrowing or snapshot.
-- **No crashes.** Applying, producing an undo, folding, adding changes, asking whether there's one, narrowing and making a snapshot never panic, always end and never allocate. That's given a field, a member or an update to replace from the right layout.
+- **No crashes.** Applying, producing an undo, folding, adding changes, asking whether there's one, narrowing and making a snapshot never panic, always end and never allocate. That assumes that any field, member or `Update` that you pass is of the right layout.
 
-`stet add` counts without using these claims, so it still reports 7 panics, 8 guards and 11 loops that may not end. The panics, and the guards on how deeply unions nest, are in `Layout.new` and `View.new`, and no loop that an update can reach is left unproved. To rely on that in your own proof, put `claim never panics` on your function that calls the package, as slow/importer.sh does. `must not panic` doesn't use a package's claims, and refuses those calls.
+`stet add` doesn't look at these claims, so it still warns of 7 panics, 8 guards and 11 loops that may not end. No update can set off any of them. The panics, and the guards on how deeply unions nest, are in `Layout.new` and `View.new`. To prove that your own code can't crash, put `claim never panics` on your function that calls the package, as slow/importer.sh does. `must not panic` doesn't use a package's claims, and refuses those calls.
 
 ## What's checked at run time
 - The proofs rely on a layout's tables being sound: its parts nest, don't overlap and cover every byte. Building them isn't proved, so `Layout.new` checks them each time, and would panic if they weren't. It also panics on a layout of over 2^56 bytes, or one that's nested too deeply for the stack.
