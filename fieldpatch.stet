@@ -330,6 +330,14 @@ pub fn Update.fold_in(edit self, later: [u8]) fails Rejected {
   @packed.fold_in(@shape, later)
 }
 
+// Does just what `fold_in` does with the later update's bytes.
+pub fn Update.fold_in_update(edit self, later: Update) fails Rejected {
+  // No update gets into one of another layout, where its values would pass for other fields'.
+  claim later.shape.fingerprint == @shape.fingerprint
+
+  @fold_in(later.bytes())
+}
+
 // A call that's refused stands for an update that every record rejects.
 spec fn Update.outcome_if(self, succeeded: Bool, record: [u8]) -> [u8]? {
   if succeeded { outcome(@shape, @bytes(), record) } else { none }
