@@ -19,6 +19,8 @@
 13. Adding and folding never leave an addition of zero on a field that they've just added to.
 14. Applying an update that says it has no change never alters a record.
 15. Adding, folding and asking whether there's a change never allocate, and no bytes can crash them.
+16. An update that's folded in itself, and not as bytes, never gets into an update of another layout.
+17. Within one layout, folding in an update does exactly what folding in its bytes does, and never allocates or crashes.
 
 ## Other rules
 - A number that's outside its field's range isn't set, and an amount that would wrap whatever the field held isn't added. Both fail with `DoesNotFit`, as do bytes of the wrong size.

@@ -251,7 +251,7 @@ pub fn Update.new(layout: Layout) -> Update {
   Update { shape: layout.shape, packed: Packed.new(layout.shape) }
 }
 
-// Whether a call may replace this update with one of that shape.
+// Whether this update may be replaced with one of that shape, or folded into one.
 inline fn Update.is_for(self, shape: Shape) -> Bool {
   @shape.fingerprint == shape.fingerprint and @packed.has_room_for(shape)
 }
@@ -330,10 +330,17 @@ pub fn Update.fold_in(edit self, later: [u8]) fails Rejected {
   @packed.fold_in(@shape, later)
 }
 
-// Does just what `fold_in` does with the later update's bytes.
+// Does just what `fold_in` does with the later update's bytes, but panics first if that update is
+// of another layout. Bytes can't be checked for that, so use this wherever you hold the update.
 pub fn Update.fold_in_update(edit self, later: Update) fails Rejected {
+  require later.is_for(@shape)
+
   // No update gets into one of another layout, where its values would pass for other fields'.
   claim later.shape.fingerprint == @shape.fingerprint
+
+  claim never allocates
+  claim never panics
+  claim terminates
 
   @fold_in(later.bytes())
 }

@@ -6,12 +6,26 @@ import random { Rng }
 import sim
 import tasks
 import ./generate { Scene, World }
-import ./samples { u8_named }
+import ./samples { phase, u8_named }
+import ./views { bytes }
 
 fn odds_layout() -> Layout { Layout.new([u8_named("odds"), u8_named("goals")]) }
 fn ticker() -> View { View.new(odds_layout(), ["goals"]) }
 
 fn Update.hex(self) -> Text { codec.hex(@bytes()) }
+
+fn update_of(layout: Layout, hex: Str) -> Update {
+  var update = Update.new(layout)
+  update.fold_in(bytes(hex))
+  expect update.hex() == hex
+  update
+}
+
+fn ticker_snapshot(record: Str) -> Update {
+  var snapshot = Update.new(ticker().layout())
+  ticker().snapshot(bytes(record), edit snapshot)
+  snapshot
+}
 
 fn expect_a_panic(waiting: Update, later: Update) {
   sim.allow_panics(1)
@@ -26,6 +40,50 @@ test "an update that wasn't narrowed doesn't get into what's waiting for a view"
   odds.set(odds_layout().number_field("odds"), 120)
   expect odds.hex() == "0378"
   expect_a_panic(Update.new(ticker().layout()), odds)
+}
+
+test "an update of another layout panics even if it's empty, and in either direction" {
+  expect_a_panic(Update.new(ticker().layout()), Update.new(odds_layout()))
+  expect_a_panic(Update.new(odds_layout()), update_of(ticker().layout(), each("00", "0101")))
+}
+
+test "a narrowed update is folded into a snapshot, and is left as it was" {
+  var waiting = ticker_snapshot("fa02"), narrowed = Update.new(ticker().layout())
+  expect waiting.hex() == "0302"
+
+  var goal = Update.new(odds_layout())
+  goal.set(odds_layout().number_field("odds"), 120)
+  goal.add(odds_layout().number_field("goals"), 1)
+  expect goal.hex() == "077801"
+  expect ticker().narrow(goal.bytes(), edit narrowed) and narrowed.hex() == "0101"
+  waiting.fold_in_update(narrowed)
+  expect waiting.hex() == "0303" and narrowed.hex() == "0101"
+}
+
+test "layouts with the same id are the same, however they were made" {
+  layout = odds_layout()
+  var waiting = Update.new(layout)
+  waiting.add(layout.number_field("goals"), 1)
+  expect waiting.hex() == "0401"
+  waiting.fold_in_update(update_of(odds_layout(), "0401"))
+  expect waiting.hex() == "0402"
+  waiting.fold_in_update(update_of(View.new(layout, ["odds", "goals"]).layout(), "04fe"))
+  expect waiting.hex() == "00" and not waiting.has_change()
+}
+
+test "an update for a member that's ruled out is refused, and doesn't panic" {
+  layout = Layout.new([phase])
+  var finish = update_of(layout, "08"), tick = update_of(layout, "110500")
+  expect finish.fold_in_update(tick) fails :wrong_member
+  expect finish.hex() == "08"
+  tick.fold_in_update(finish)
+  expect tick.hex() == "09"
+}
+
+test "bytes can't say what layout they're for, so those that weren't narrowed can be accepted" {
+  var waiting = ticker_snapshot("fa02")
+  waiting.fold_in(bytes("0378"))
+  expect waiting.hex() == "0378"
 }
 
 fn any_update(world: World, edit rng: Rng) -> Update {

@@ -19,6 +19,7 @@ type Call =
   | get_bytes
   | is_in
   | apply_with_undo
+  | fold_in_update
   | set
   | add
   | clear
@@ -40,6 +41,7 @@ fn make(call: Call, layout: Layout, other: Layout, record: [u8]) {
     :get_bytes => _ = layout.get_bytes(record, venue)
     :is_in => _ = layout.is_in(record, playing)
     :apply_with_undo => layout.apply_with_undo(update.bytes(), edit target, edit undo)
+    :fold_in_update => update.fold_in_update(undo)
     :set => update.set(score, 1)
     :add => update.add(score, 1)
     :clear => update.clear(score)
