@@ -11,7 +11,7 @@ import ./core/proofs/packing { packing_is_unique }
 import ./core/proofs/pictures { pictures_are_equal, snapshots_are_equal }
 import ./core/proofs/switching { former_contents_are_gone }
 import ./core/shape { Shape }
-import ./fieldpatch { Layout, Member, NumberField, Update, View }
+import ./fieldpatch { Layout, Member, NumberField, Rejected, Update, View }
 
 // A combined update leaves the bytes that its parts do, and is rejected just if one of them is.
 pub fn combining_is_exact(layout: Layout, updates: [List<u8>], record: List<u8>) -> Bool {
@@ -68,6 +68,19 @@ proof fn a_rejection_is_final(shape: Shape, updates: [List<u8>], from: Int, to: 
   }
 
   if from < to { a_rejection_is_final(shape, updates, from, to - 1, record) }
+}
+
+// Folding in an update leaves the same bytes as folding in its bytes, with the same refusal if any.
+pub fn an_update_folds_as_its_bytes(waiting: Update, later: Update) -> Bool {
+  proved require identical(later.shape, waiting.shape)
+  claim result
+  claim never panics
+
+  var ours = copy waiting, theirs = copy waiting
+  var our_refusal: Rejected? = none, their_refusal: Rejected? = none
+  ours.fold_in_update(later) catch reason { our_refusal = reason }
+  theirs.fold_in(later.bytes()) catch reason { their_refusal = reason }
+  ours.bytes() == theirs.bytes() and our_refusal == their_refusal
 }
 
 // After a switch, the record is in that member and its fields are 0, whatever was waiting before.

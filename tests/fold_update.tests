@@ -1,7 +1,7 @@
 // Folding in an update itself, and not its bytes, so that its layout can be checked.
 
 import codec
-import fieldpatch { Layout, Update, View }
+import fieldpatch { Layout, Rejected, Update, View }
 import random { Rng }
 import sim
 import tasks
@@ -104,5 +104,22 @@ test "updates of a layout and of its views are only folded together if the ids m
     expect waiting.fold_in_update(later) succeeds
   } else {
     expect_a_panic(waiting, later)
+  }
+}
+
+// The updates are for unrelated records, so some are refused.
+test "folding in an update does what folding in its bytes does, and allocates nothing" (seed: u64) {
+  var rng = random.new(seed)
+  world = World.random(edit rng)
+  var waiting = Update.new(world.layout), by_bytes = Update.new(world.layout)
+  for _ in 0..10 {
+    later = any_update(world, edit rng)
+    var refusal: Rejected? = none, bytes_refusal: Rejected? = none
+    allocated = sim.bytes_allocated(() => {
+      waiting.fold_in_update(later) catch reason { refusal = reason }
+    })
+
+    by_bytes.fold_in(later.bytes()) catch reason { bytes_refusal = reason }
+    expect waiting.bytes() == by_bytes.bytes() and refusal == bytes_refusal and allocated == 0
   }
 }
