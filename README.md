@@ -24,7 +24,9 @@ fn main() {
 
   // The switch discards the seconds, and keeps the goals.
   var waiting = Update.new(layout)
-  for update in [goal.bytes(), goal.bytes(), finish.bytes()] { waiting.fold_in(update) }
+  waiting.fold_in_update(goal)
+  waiting.fold_in_update(goal)
+  waiting.fold_in_update(finish)
 
   var record = layout.new_record(), undo = Update.new(layout)
   layout.apply_with_undo(waiting.bytes(), edit record, edit undo)
@@ -90,7 +92,7 @@ fn main() {
   goal.add(layout.number_field("goals"), 1)
   goal.set(layout.number_field("odds"), 120)
   layout.apply(goal.bytes(), edit record)
-  if view.narrow(goal.bytes(), edit narrowed) { waiting.fold_in(narrowed.bytes()) }
+  if view.narrow(goal.bytes(), edit narrowed) { waiting.fold_in_update(narrowed) }
 
   // The subscriber declares only what's shown.
   ticker = Layout.new([:number("goals", :u8)])

@@ -34,7 +34,7 @@ fn Service.publish(edit self, update: [u8]) {
   @layout.apply_with_undo(update, edit @record, edit @undo)
   @waiting.fold_in(update)
   if edit @feed is some(feed) and feed.view.narrow(update, edit feed.narrowed) {
-    feed.waiting.fold_in(feed.narrowed.bytes())
+    feed.waiting.fold_in_update(feed.narrowed)
   }
 }
 

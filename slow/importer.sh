@@ -48,5 +48,15 @@ pub fn serve(view: View, record: [u8], bytes: [u8]) -> Update {
   if view.narrow(bytes, edit narrowed) { waiting.fold_in(narrowed.bytes()) }
   waiting
 }
+
+pub fn serve_by_update(view: View, record: [u8], bytes: [u8]) -> Update {
+  claim never panics
+  claim terminates
+
+  var waiting = Update.new(view.layout()), narrowed = Update.new(view.layout())
+  view.snapshot(record, edit waiting)
+  if view.narrow(bytes, edit narrowed) { waiting.fold_in_update(narrowed) }
+  waiting
+}
 END
 stet prove src/subscriber.stet
