@@ -52,7 +52,8 @@ demo/main.stet is a small score service, with a ticker that joins late. Build an
 | `update.set(field, n)`, `add`, `clear`, `set_bytes`, `clear_bytes` | Adds a change to an update. Additions wrap at the field's width. |
 | `update.switch_to(member)` | Puts a union in that member with all of its bytes zero, even if it was in that member already. |
 | `update.require_in(member)` | Has the update rejected unless the record is in that member. Changing a member's field does this for you. |
-| `update.fold_in(bytes)` | Gives the update the effect of itself and then the later one. |
+| `update.fold_in_update(later)` | Gives the update the effect of itself and then the later one, which is left as it was. It panics, before anything is folded, if their layouts' ids differ. |
+| `update.fold_in(bytes)` | Does the same with an update's bytes, which needn't be trusted. It can't tell what layout they're for, so use `fold_in_update` wherever you hold the update. |
 | `update.bytes()`, `update.reset()` | Returns the packed update, or empties it. |
 | `update.has_change()` | Returns whether it has a set, a clear, an addition or a switch. If not, there's no need to send it. |
 | `View.new(layout, paths)` | Chooses what a subscriber is shown. See Views, below. |
@@ -62,9 +63,9 @@ demo/main.stet is a small score service, with a ticker that joins late. Build an
 
 **A path says where its part is.** Names may have dots, as in `home.goals`, and a field may have the same path as a union. But if the path of a field, a union or a member begins with the path of a union or a member, and then a dot, it has to be declared inside that union or member, at any depth. Otherwise `Layout.new` fails with `:misplaced` and its path, as for a field `phase.note` beside the union above. Of several, it gives the one that's declared first, where a union comes before its members, and they all come before the contents of any.
 
-**A combined update is all or nothing.** A record that would reject any of its parts rejects it, even if a switch has discarded that part's changes. If no record could accept the parts in order, `fold_in` fails with `:wrong_member`.
+**A combined update is all or nothing.** A record that would reject any of its parts rejects it, even if a switch has discarded that part's changes. If no record could accept the parts in order, folding fails with `:wrong_member`.
 
-**Additions that cancel out are dropped.** If `add` or `fold_in` brings an update's additions to a field to zero, at the field's width, the field is left with no code and no value. So 200 and 56 cancel in a u8, an addition of 0 goes by itself, and a later addition starts afresh. A field that the update sets or clears stays changed, whatever is added to it. The update still requires the members around the field, since its parts did, but a requirement isn't a change.
+**Additions that cancel out are dropped.** If adding or folding brings an update's additions to a field to zero, at the field's width, the field is left with no code and no value. So 200 and 56 cancel in a u8, an addition of 0 goes by itself, and a later addition starts afresh. A field that the update sets or clears stays changed, whatever is added to it. The update still requires the members around the field, since its parts did, but a requirement isn't a change.
 
 An addition of zero from an older sender is still accepted everywhere. An undo or a narrowed update keeps it, and counts it as a change.
 
@@ -116,6 +117,8 @@ Whatever is shown also shows each union around it. Everything else is hidden, an
 A record's **picture** is the record of the view's layout that has the same member for each shown union in use, the same value for each shown field in use, and zero in every other byte.
 
 **Narrowing** keeps each shown field's change as it is, and the switch and the requirement of each member of a shown union. It needs no record, and takes combined updates and undos like any other, so only narrow what the service's record has accepted. A change is a set, a clear, an addition or a switch. If just requirements are left, `narrow` returns false, and there's no need to send them. A malformed update is refused as `apply` would refuse it, even if the damage is in a hidden part.
+
+**Bytes that weren't narrowed can show a hidden value.** Bytes can't say which layout they're for, so `fold_in` and `apply` can accept an update of the whole layout as one of the view's. With the u8s `odds` and `goals`, and a view of `goals`, setting `odds` to 120 gives `0378`, which the view's subscriber would show as 120 goals. So fold with `fold_in_update`, which panics on that slip, and only send the bytes of an update of the view's layout.
 
 **A kept requirement can hint that something hidden changed in that member.** An update that changes a hidden clock in `phase.playing` still requires `phase.playing`, so a subscriber that's shown `phase` can guess that something changed there, though not what. Leaving out the updates with no change doesn't stop that, since one that has a change keeps its requirements too. A kept switch can hint in the same way. If an update switches to `phase.playing`, and then changes a hidden field in the first member of a shown union inside it, the subscriber is sent a switch to that member too.
 
@@ -177,6 +180,7 @@ The proofs start from a layout or a view that's already made. So it's only teste
 - **Applying.** `apply` accepts an update exactly when it's well formed, and the record has the right size and is in each member that it requires. It then makes the update's changes in slot order. No byte changes outside the fields and unions that the update changes, and those are in use afterward.
 - **The wrong member.** A well-formed update that requires a member which the record isn't in fails with `:wrong_member`, even if a switch has discarded the change that needed it.
 - **Combining.** Any number of updates that are folded together leave the bytes that they would one by one, and are accepted by exactly the records that would accept them all. `fold_in` never refuses an update that some record would accept in that order. The result is never larger than a mask and a record.
+- **Folding in an update itself.** Within one layout, `fold_in_update` leaves exactly the bytes that `fold_in` would for the later update's bytes, and gives the same refusal. So what's said here of `fold_in` holds for it too.
 - **Building.** `set`, `add`, `clear`, `switch_to` and the others each give an update the effect of itself and then that change. A number that's set is read back, and an addition gives the exact sum if that fits the field.
 - **Canceling.** `add` and `fold_in` never leave an addition of zero on a field that they've just added to. That the field is then left with no code and no value is only tested.
 - **Asking.** `has_change` is true just if the update has a set, a clear, an addition or a switch, so it's false for a new or emptied one. Applying an update for which it's false never alters a record, though the record can still reject it.
@@ -193,7 +197,7 @@ The proofs start from a layout or a view that's already made. So it's only teste
 ## What's checked at run time
 - The proofs rely on a layout's tables being sound: its parts nest, don't overlap and cover every byte. Building them isn't proved, so `Layout.new` checks them each time, and would panic if they weren't. It also panics on a layout of over 2^56 bytes, or one that's nested too deeply for the stack.
 - They also rely on a view's slots each being spare bytes, or else linked to a slot of the whole layout that's of the same kind, in the same order and in the same member. `View.new` checks that each time, and would panic if they weren't.
-- It's a panic to use a field, a member or an undo with a different layout, to give `narrow` or `snapshot` an update to replace that isn't of the view's layout, or to read from a record of the wrong size. Layouts are told apart by their ids. The tests try each such call.
+- It's a panic to use a field, a member or an undo with a different layout, to give `fold_in_update` an update of a different layout, to give `narrow` or `snapshot` an update to replace that isn't of the view's layout, or to read from a record of the wrong size. Layouts are told apart by their ids. The tests try each such call.
 
 ## What's only tested
 - That `Layout.new` puts each part where the format says, that it refuses just the layouts that it should, and that a path leads to its own field or member.
