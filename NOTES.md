@@ -13,7 +13,7 @@
 7. No bytes from the network can crash a subscriber, or write into a member that isn't in use.
 8. Two ends whose layouts differ in any way can tell from their ids, barring the hash's chance, and two with the same layout always agree, in every run, build and machine.
 9. In any layout that's accepted, whatever has a path under a member's path is in use only while the record is in that member.
-10. A subscriber that starts from a snapshot, and applies the narrowed form of each update that the service then accepts, one by one or folded, holds exactly the picture of the service's record.
+10. A subscriber that starts from a snapshot, and applies the narrowed form of each update that the service then accepts, once and in order, one by one or folded, holds exactly the picture of the service's record.
 11. No hidden field's value, or hidden union's member, is ever in a narrowed update or a snapshot.
 12. Narrowing and making a snapshot never allocate, and no bytes can crash them. If either is refused, the supplied update is left as it was.
 13. Adding and folding never leave an addition of zero on a field that they've just added to.

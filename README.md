@@ -75,6 +75,8 @@ An `Update` takes the memory of one mask and one record, however much is folded 
 
 **Compare ids on connecting.** An update doesn't say which layout it's for, and `apply` doesn't check the id, so an update for another layout can silently change the wrong field. Send `layout.id()` once a connection, and have the other end compare it with its own before it applies anything. The id catches mistakes and not forgery, since anyone can send any id, or make up two layouts that share one. An update has no checksum either, so it needs a transport that doesn't damage it.
 
+**Each update has to arrive exactly once, and in order.** Nothing notices if one doesn't. A goal that's sent again after a lost acknowledgment counts twice, and setting the goals to 5 and then adding 1 leaves 5 if the two arrive swapped. A subscriber that may have missed or repeated an update, or had one out of order, has to start again from a snapshot (see Views). Call `view.snapshot(record, edit waiting)`, which replaces whatever was waiting for it, and make sure that no earlier update arrives after that. For a subscriber of the whole layout, use a view of every path, which has the same id.
+
 ## Views
 ```stet
 import codec

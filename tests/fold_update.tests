@@ -10,7 +10,7 @@ import ./samples { phase, u8_named }
 import ./views { bytes }
 
 fn odds_layout() -> Layout { Layout.new([u8_named("odds"), u8_named("goals")]) }
-fn ticker() -> View { View.new(odds_layout(), ["goals"]) }
+pub fn ticker() -> View { View.new(odds_layout(), ["goals"]) }
 
 fn Update.hex(self) -> Text { codec.hex(@bytes()) }
 
@@ -21,7 +21,7 @@ fn update_of(layout: Layout, hex: Str) -> Update {
   update
 }
 
-fn ticker_snapshot(record: Str) -> Update {
+pub fn ticker_snapshot(record: Str) -> Update {
   var snapshot = Update.new(ticker().layout())
   ticker().snapshot(bytes(record), edit snapshot)
   snapshot
