@@ -1,7 +1,7 @@
 # Notes
 
 ## Open questions
-- Additions that cancel out are to leave no trace, "as if they'd never been made". For a field inside a member, that would drop the requirement too, and a record in another member would accept what its parts reject, against rules 1 and 3. So only the field's code and value go. Adding 5 and then -5 to `phase.playing.seconds` leaves an update that requires `phase.playing`, and has no change. Is that what was meant?
+None.
 
 ## Rules that must always hold
 1. A combined update leaves exactly the bytes that its parts would leave in order, and is accepted by exactly the records that would accept all of them.
