@@ -2,10 +2,10 @@ import fieldpatch { Layout, Rejected }
 import random
 import ./generate { World, tiny_records }
 import ./model
-import ./samples { dead_ball, match_parts, packed, warm_up }
+import ./samples { ball_match, dead_ball, packed, warm_up }
 
 fn applied(update: [u8], before: [u8]) -> List<u8> fails Rejected {
-  layout = Layout.new(match_parts) catch _ { panic("the sample layout is valid") }
+  layout = ball_match() catch _ { panic("the sample layout is valid") }
   var record = copy before
   layout.apply(update, edit record) catch reason {
     expect record == before

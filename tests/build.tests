@@ -2,10 +2,10 @@ import fieldpatch { DoesNotFit, Layout, Update }
 import random { Rng }
 import ./generate { World }
 import ./model { Change, Outcome, Spot }
-import ./samples { match_parts, packed }
+import ./samples { ball_match, packed }
 
 test "calls in any order are packed in slot order, with the members that they need" {
-  layout = Layout.new(match_parts)
+  layout = ball_match()
   var update = Update.new(layout)
   update.set(layout.number_field("phase.playing.ball.live.holder"), 9)
   update.clear_bytes(layout.bytes_field("venue"))
@@ -23,7 +23,7 @@ test "calls in any order are packed in slot order, with the members that they ne
 }
 
 test "a value that doesn't fit its field is refused" {
-  layout = Layout.new(match_parts)
+  layout = ball_match()
   (home, lead) = (layout.number_field("home"), layout.number_field("lead"))
   var update = Update.new(layout)
   expect update.set(home, each(-1, 256)) fails DoesNotFit {}
@@ -46,7 +46,7 @@ test "the widest numbers can be set and added over their whole range" {
 }
 
 test "a change to a member that has been ruled out leaves the update as it was" {
-  layout = Layout.new(match_parts)
+  layout = ball_match()
   var update = Update.new(layout)
   update.switch_to(layout.member("phase.over"))
   expect update.clear(layout.number_field("phase.playing.ball.live.holder")) fails :wrong_member

@@ -6,18 +6,18 @@ import random
 import sim
 import ./generate { World }
 import ./model
-import ./samples { match_parts, packed }
-import ./views { bytes, goal, in_review, match_layout, score }
+import ./samples { ball_match, goal, in_review, packed, review_match, score, u8_fields }
+import ./views { bytes }
 
 // An update in hex, and whether it has a change.
 fn Update.summary(self) -> (Text, Bool) { (codec.hex(@bytes()), @has_change()) }
 
 fn Update.add_each(edit self, path: Str, amounts: [Int]) {
-  for amount in amounts { @add(match_layout().number_field(path), amount) }
+  for amount in amounts { @add(review_match().number_field(path), amount) }
 }
 
 fn after_adding(path: Str, amounts: [Int]) -> (Text, Bool) {
-  var update = Update.new(match_layout())
+  var update = Update.new(review_match())
   update.add_each(path, amounts)
   update.summary()
 }
@@ -48,7 +48,7 @@ test "two halves of its range cancel in any number, even in a very short update"
 }
 
 test "the values after a dropped one move up, and a later addition starts afresh" {
-  layout = match_layout()
+  layout = review_match()
   var update = Update.new(layout)
   update.add_each("home", [1])
   update.add_each("corners", [2])
@@ -65,8 +65,8 @@ test "the values after a dropped one move up, and a later addition starts afresh
 test "a field that's set stays set, whatever is added to it" {
   cases: List<(List<Int>, Text)> = [([1, -1], "0300000005"), ([-5], "0300000000")]
   for (amounts, expected) in cases {
-    var update = Update.new(match_layout())
-    update.set(match_layout().number_field("home"), 5)
+    var update = Update.new(review_match())
+    update.set(review_match().number_field("home"), 5)
     update.add_each("home", amounts)
     expect update.summary() == (expected, true)
   }
@@ -74,15 +74,15 @@ test "a field that's set stays set, whatever is added to it" {
 
 test "a field that's cleared and then added to is set, even to zero" {
   amounts: List<Int> = each([1, -1], [0])
-  var update = Update.new(match_layout())
-  update.clear(match_layout().number_field("home"))
+  var update = Update.new(review_match())
+  update.clear(review_match().number_field("home"))
   update.add_each("home", amounts)
   expect update.summary() == ("0300000000", true)
 }
 
 test "a goal and its undo cancel out in a view of the score" {
-  var record = bytes(in_review), undo = Update.new(match_layout())
-  match_layout().apply_with_undo(bytes(goal), edit record, edit undo)
+  var record = bytes(in_review), undo = Update.new(review_match())
+  review_match().apply_with_undo(bytes(goal), edit record, edit undo)
   expect codec.hex(undo.bytes()) == "0104100fff044f4c49"
 
   var narrowed = Update.new(score().layout()), waiting = Update.new(score().layout())
@@ -94,14 +94,14 @@ test "a goal and its undo cancel out in a view of the score" {
 }
 
 test "a switch stays when the additions inside it cancel out" {
-  var update = Update.new(match_layout())
-  update.switch_to(match_layout().member("phase.playing"))
+  var update = Update.new(review_match())
+  update.switch_to(review_match().member("phase.playing"))
   update.add_each("phase.playing.seconds", [5, -5])
   expect update.summary() == ("00080000", true)
 }
 
 test "a switch that stands in for their requirement stays when additions cancel out" {
-  layout = Layout.new(match_parts)
+  layout = ball_match()
   var update = Update.new(layout)
   update.switch_to(layout.member("phase.playing"))
   for amount in [5, -5] {
@@ -115,11 +115,11 @@ test "additions that cancel out are still only for their member" {
   amounts: List<Int> = each([5, -5], [0])
   expect after_adding("phase.playing.seconds", amounts) == ("00040000", false)
 
-  var warm_up = match_layout().new_record()
-  expect match_layout().apply(bytes("00040000"), edit warm_up) fails :wrong_member
+  var warm_up = review_match().new_record()
+  expect review_match().apply(bytes("00040000"), edit warm_up) fails :wrong_member
 
-  var finish = Update.new(match_layout())
-  finish.switch_to(match_layout().member("phase.over"))
+  var finish = Update.new(review_match())
+  finish.switch_to(review_match().member("phase.over"))
   expect finish.add_each("phase.playing.seconds", amounts) fails :wrong_member
 }
 
@@ -127,12 +127,12 @@ test "additions that cancel out are still only for their member" {
 const from_older_sender: Text = "110000000001"
 
 test "an older sender's addition of zero is dropped by folding, and by nothing else" {
-  var waiting = Update.new(match_layout())
+  var waiting = Update.new(review_match())
   waiting.fold_in(bytes(from_older_sender))
   expect waiting.summary() == ("1000000001", true)
 
-  var record = bytes(in_review), undo = Update.new(match_layout())
-  match_layout().apply_with_undo(bytes(from_older_sender), edit record, edit undo)
+  var record = bytes(in_review), undo = Update.new(review_match())
+  review_match().apply_with_undo(bytes(from_older_sender), edit record, edit undo)
   expect codec.hex(record) == "020502fa00018c0a01044f4c49"
   expect undo.summary() == ("1100000000ff", true)
 
@@ -151,7 +151,7 @@ test "a narrowed addition of zero is a change, until its own field is added to" 
 }
 
 test "an update that's refused cancels nothing" {
-  var update = Update.new(match_layout())
+  var update = Update.new(review_match())
   update.add_each("home", [1])
   expect update.fold_in(bytes("01000000ff00")) fails :wrong_update_size
   expect update.summary() == ("0100000001", true)
@@ -186,7 +186,7 @@ test "a backlog with undos in it is packed as the plain version says" (seed: u64
 
 test "after random steps up and down, just the counters that have moved are waiting" (seed: u64) {
   var rng = random.new(seed)
-  layout = Layout.new(List.filled_by(200, i => :number("n{i}", :u8)))
+  layout = Layout.new(u8_fields(200))
   var waiting = Update.new(layout), totals = List.filled(200, 0)
   for _ in 0..400 {
     (i, amount) = (rng.below(200), if rng.chance(0.5) { 1 } else { -1 })

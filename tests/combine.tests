@@ -2,9 +2,9 @@ import fieldpatch { Layout, Update }
 import random
 import ./generate { World, tiny_records }
 import ./model
-import ./samples { dead_ball, match_parts, packed }
+import ./samples { ball_match, ball_match_parts, dead_ball, packed }
 
-fn combined(updates: [List<u8>]) -> List<u8> { combined_in(Layout.new(match_parts), updates) }
+fn combined(updates: [List<u8>]) -> List<u8> { combined_in(ball_match(), updates) }
 
 fn combined_in(layout: Layout, updates: [List<u8>]) -> List<u8> {
   var all = Update.new(layout)
@@ -55,7 +55,7 @@ test "a switch discards the changes to its union, and keeps their requirements" 
     ],
     [1, 2],
   )
-  expect World.of(match_parts).outcome(both, dead_ball) == :rejected(:wrong_member)
+  expect World.of(ball_match_parts).outcome(both, dead_ball) == :rejected(:wrong_member)
 }
 
 test "switching away and back doesn't revive what was waiting" {
@@ -84,7 +84,7 @@ test "a malformed update isn't folded in" {
 }
 
 test "an update that has been reset does nothing" {
-  var update = Update.new(Layout.new(match_parts))
+  var update = Update.new(ball_match())
   update.fold_in(packed([(:switch_to, :over), (:set, :winner)], [2]))
   update.reset()
   expect update.bytes() == packed([])

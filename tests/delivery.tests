@@ -3,27 +3,28 @@
 import codec
 import fieldpatch { Layout, Update, View }
 import random
-import ./fold_update { ticker, ticker_snapshot }
+import ./fold_update { ticker_snapshot }
 import ./generate { usable_parts }
 import ./model
+import ./samples { goals_only }
 import ./views { applied, bytes }
 
 test "a repeated update counts twice, and a repeated snapshot doesn't" {
-  expect applied(ticker(), "0101", applied(ticker(), "0101", "00")) == "02"
+  expect applied(goals_only(), "0101", applied(goals_only(), "0101", "00")) == "02"
   expect codec.hex(ticker_snapshot("fa01").bytes()) == "0301"
-  expect applied(ticker(), "0301", "02") == "01"
-  expect applied(ticker(), "0301", "01") == "01"
+  expect applied(goals_only(), "0301", "02") == "01"
+  expect applied(goals_only(), "0301", "01") == "01"
 }
 
 test "updates that arrive swapped are accepted" {
-  expect applied(ticker(), "0101", applied(ticker(), "0305", "00")) == "06"
-  expect applied(ticker(), "0305", applied(ticker(), "0101", "00")) == "05"
+  expect applied(goals_only(), "0101", applied(goals_only(), "0305", "00")) == "06"
+  expect applied(goals_only(), "0305", applied(goals_only(), "0101", "00")) == "05"
 }
 
 test "a snapshot replaces whatever was waiting" {
-  var waiting = Update.new(ticker().layout())
+  var waiting = Update.new(goals_only().layout())
   waiting.fold_in(bytes("0101"))
-  ticker().snapshot(bytes("fa01"), edit waiting)
+  goals_only().snapshot(bytes("fa01"), edit waiting)
   expect codec.hex(waiting.bytes()) == "0301"
 }
 

@@ -4,6 +4,7 @@ import fieldpatch { Part, Update }
 import random
 import ./generate { World }
 import ./model
+import ./samples { u8_fields, widest_union_parts }
 
 fn check_all_operations(world: World, updates: [List<u8>], start: [u8]) {
   var record = copy start, undo = Update.new(world.layout), waiting = Update.new(world.layout)
@@ -26,19 +27,14 @@ test "a layout with no fields has one update, of no bytes" {
 
 test "the largest update and its undo fit, whatever the mask's size" {
   for count in 1..=70 {
-    world = World.of(List.filled_by(count, i => :number("n{i}", :u8)))
+    world = World.of(u8_fields(count))
     set_all = generate.mask_of(List.filled(count, u8(3))) + List.filled(count, u8(9))
     check_all_operations(world, [set_all, set_all], List.filled(count, u8(1)))
   }
 }
 
 test "a union can switch between any of 256 members, which have long fields" {
-  members = List.filled_by(256, tag => {
-    parts: List<Part> = [:bytes("text", u32(tag + 100)), :number("count", :u32)]
-    ("m{tag}", parts)
-  })
-
-  world = World.of([:number("before", :u8), :union("u", members), :number("after", :u64)])
+  world = World.of(widest_union_parts())
   updates = [255, 0, 31, 128, 255, 254].map(tag => {
     var update = Update.new(world.layout)
     update.add(world.layout.number_field("after"), 1)

@@ -6,11 +6,8 @@ import random { Rng }
 import sim
 import tasks
 import ./generate { Scene, World }
-import ./samples { phase, u8_named }
+import ./samples { goals_only, odds_layout, phase }
 import ./views { bytes }
-
-fn odds_layout() -> Layout { Layout.new([u8_named("odds"), u8_named("goals")]) }
-pub fn ticker() -> View { View.new(odds_layout(), ["goals"]) }
 
 fn Update.hex(self) -> Text { codec.hex(@bytes()) }
 
@@ -22,8 +19,8 @@ fn update_of(layout: Layout, hex: Str) -> Update {
 }
 
 pub fn ticker_snapshot(record: Str) -> Update {
-  var snapshot = Update.new(ticker().layout())
-  ticker().snapshot(bytes(record), edit snapshot)
+  var snapshot = Update.new(goals_only().layout())
+  goals_only().snapshot(bytes(record), edit snapshot)
   snapshot
 }
 
@@ -39,23 +36,23 @@ test "an update that wasn't narrowed doesn't get into what's waiting for a view"
   var odds = Update.new(odds_layout())
   odds.set(odds_layout().number_field("odds"), 120)
   expect odds.hex() == "0378"
-  expect_a_panic(Update.new(ticker().layout()), odds)
+  expect_a_panic(Update.new(goals_only().layout()), odds)
 }
 
 test "an update of another layout panics even if it's empty, and in either direction" {
-  expect_a_panic(Update.new(ticker().layout()), Update.new(odds_layout()))
-  expect_a_panic(Update.new(odds_layout()), update_of(ticker().layout(), each("00", "0101")))
+  expect_a_panic(Update.new(goals_only().layout()), Update.new(odds_layout()))
+  expect_a_panic(Update.new(odds_layout()), update_of(goals_only().layout(), each("00", "0101")))
 }
 
 test "a narrowed update is folded into a snapshot, and is left as it was" {
-  var waiting = ticker_snapshot("fa02"), narrowed = Update.new(ticker().layout())
+  var waiting = ticker_snapshot("fa02"), narrowed = Update.new(goals_only().layout())
   expect waiting.hex() == "0302"
 
   var goal = Update.new(odds_layout())
   goal.set(odds_layout().number_field("odds"), 120)
   goal.add(odds_layout().number_field("goals"), 1)
   expect goal.hex() == "077801"
-  expect ticker().narrow(goal.bytes(), edit narrowed) and narrowed.hex() == "0101"
+  expect goals_only().narrow(goal.bytes(), edit narrowed) and narrowed.hex() == "0101"
   waiting.fold_in_update(narrowed)
   expect waiting.hex() == "0303" and narrowed.hex() == "0101"
 }

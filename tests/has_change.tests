@@ -3,11 +3,10 @@
 import fieldpatch { Layout, Update }
 import ./generate { World, tiny_records }
 import ./model
-import ./samples { u8_named }
-import ./views { match_layout }
+import ./samples { review_match, u8_fields }
 
 test "a new or emptied update has no change" {
-  layout = match_layout()
+  layout = review_match()
   var update = Update.new(layout)
   expect not update.has_change()
   update.add(layout.number_field("home"), 1)
@@ -18,7 +17,7 @@ test "a new or emptied update has no change" {
 }
 
 test "a switch is a change, and a requirement isn't" {
-  layout = match_layout()
+  layout = review_match()
   var update = Update.new(layout)
   update.require_in(layout.member("phase.playing.review.on"))
   expect not update.has_change()
@@ -28,7 +27,7 @@ test "a switch is a change, and a requirement isn't" {
 
 test "a change is found wherever it is in the mask, and what's after the mask is ignored" {
   for count in 1..=70 {
-    layout = Layout.new(List.filled_by(count, i => u8_named("n{i}")))
+    layout = Layout.new(u8_fields(count))
     var update = Update.new(layout)
     for i in 0..count {
       update.set(layout.number_field("n{i}"), 255)

@@ -1,10 +1,10 @@
 import fieldpatch { Layout, NotFound, Part, Update }
 import random { Rng }
 import ./model
-import ./samples { dead_ball, match_parts, warm_up }
+import ./samples { ball_match, dead_ball, four_gib, union_of_empty_members, warm_up }
 
 test "fields are packed in order, and a union is a tag and then its largest member" {
-  layout = Layout.new(match_parts)
+  layout = ball_match()
   expect layout.record_size() == 12
   expect layout.get(dead_ball, layout.number_field("home")) == 3
   expect layout.get(dead_ball, layout.number_field("lead")) == -2
@@ -15,7 +15,7 @@ test "fields are packed in order, and a union is a tag and then its largest memb
 }
 
 test "a member that isn't in use can't be read" {
-  layout = Layout.new(match_parts)
+  layout = ball_match()
   expect layout.get(dead_ball, layout.number_field("phase.over.winner")) is none
   expect layout.get(dead_ball, layout.number_field("phase.playing.ball.live.holder")) is none
 
@@ -27,26 +27,21 @@ test "a member that isn't in use can't be read" {
 }
 
 test "a path has to lead to the right kind of thing" {
-  layout = Layout.new(match_parts)
+  layout = ball_match()
   expect layout.number_field("clock") fails NotFound { path: "clock" }
   expect layout.number_field("venue") fails NotFound { path: "venue" }
   expect layout.bytes_field("home") fails NotFound { path: "home" }
   expect layout.member("home") fails NotFound { path: "home" }
 }
 
-fn union_of(member_count: Size) -> Part {
-  :union("u", List.filled_by(member_count, tag => ("m{tag}", List<Part>())))
-}
-
 test "a layout that can't be used is refused" {
   expect Layout.new([:number("a", :u8), :bytes("a", 2)]) fails :repeated_name("a")
   expect Layout.new([:union("u", [("m", []), ("m", [])])]) fails :repeated_name("u.m")
-  expect Layout.new([union_of(0)]) fails :no_members("u")
-  expect Layout.new([union_of(257)]) fails :too_many_members("u")
-  expect Layout.new([union_of(256)]).record_size() == 1
+  expect Layout.new([union_of_empty_members(0)]) fails :no_members("u")
+  expect Layout.new([union_of_empty_members(257)]) fails :too_many_members("u")
+  expect Layout.new([union_of_empty_members(256)]).record_size() == 1
 
-  huge: List<Part> = [:bytes("a", u32.max_value()), :bytes("b", 1)]
-  expect Layout.new([:union("u", [("empty", []), ("huge", huge)])]) fails :too_large("u")
+  expect Layout.new([:union("u", [("empty", []), ("huge", four_gib)])]) fails :too_large("u")
 }
 
 test "two unions can't have the same path, even if their members differ" {

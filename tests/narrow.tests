@@ -3,9 +3,8 @@ import fieldpatch { Update, View }
 import random
 import ./generate { Scene, tiny_scenes }
 import ./model
-import ./views {
-  applied, bytes, goal, in_review, match_layout, score, scorer, tick, ticker, whistle,
-}
+import ./samples { goal, in_review, review_match, score, scorer, tick, ticker, whistle }
+import ./views { applied, bytes }
 
 // The narrowed update in hex, and whether any change is left.
 fn narrowed(view: View, update: Str) -> (Text, Bool) {
@@ -45,8 +44,8 @@ test "a combined update is narrowed like any other" {
 }
 
 test "an undo is narrowed like any other update" {
-  var record = bytes(in_review), undo = Update.new(match_layout())
-  match_layout().apply_with_undo(bytes(whistle), edit record, edit undo)
+  var record = bytes(in_review), undo = Update.new(review_match())
+  review_match().apply_with_undo(bytes(whistle), edit record, edit undo)
   expect codec.hex(undo.bytes()) == "0018230f8c0a044f4c49"
   expect narrowed(scorer(), "0018230f8c0a044f4c49") == ("600c4f4c49", true)
   expect applied(scorer(), "600c4f4c49", "0202000000") == "02014f4c49"

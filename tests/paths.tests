@@ -4,7 +4,7 @@ import fieldpatch { BadLayout, Layout, Part, Update }
 import random { Rng }
 import ./generate { dotted_parts }
 import ./model { Spot }
-import ./samples { phase, u8_named }
+import ./samples { four_gib, phase, u8_named, union_of_empty_members }
 
 test "a field beside a union can't have a path inside one of its members" {
   expect Layout.new([phase, u8_named("phase.playing.extra")]) fails :misplaced(
@@ -60,13 +60,13 @@ test "any other reason to refuse a layout comes before a misplaced path" {
   )
   expect Layout.new([phase, note, :union("u", [])]) fails :no_members("u")
 
-  many = List.filled_by(257, tag => ("m{tag}", List<Part>()))
-  expect Layout.new([phase, note, :union("u", many)]) fails :too_many_members("u")
+  expect Layout.new([phase, note, union_of_empty_members(257)]) fails :too_many_members("u")
 
-  huge: List<Part> = [:bytes("a", u32.max_value()), :bytes("b", 1)]
-  expect Layout.new([phase, note, :union("u", [("empty", []), ("huge", huge)])]) fails :too_large(
-    "u"
-  )
+  expect Layout.new([
+    phase,
+    note,
+    :union("u", [("empty", []), ("huge", four_gib)]),
+  ]) fails :too_large("u")
 }
 
 test "the reason says which part is misplaced" {

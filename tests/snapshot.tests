@@ -2,7 +2,8 @@ import codec
 import fieldpatch { Update, View }
 import random
 import ./generate { Scene, random_value }
-import ./views { applied, bytes, goal, in_review, score, scorer, twin_layout, whistle }
+import ./samples { goal, in_review, review_match, score, scorer, twin_layout, whistle }
+import ./views { applied, bytes }
 
 fn snapshot_of(view: View, record: Str) -> Text {
   var snapshot = Update.new(view.layout())
@@ -38,7 +39,7 @@ test "a bad tag is only refused if its union is shown and in use" {
   expect applied(score(), snapshot_of(score(), bad_phase), "ffff") == "0201"
 
   // The last byte of the winner is where the tag of `review` would be.
-  review = View.new(views.match_layout(), ["phase.playing.review"])
+  review = View.new(review_match(), ["phase.playing.review"])
   expect applied(review, snapshot_of(review, "020501fa00024c495300000000"), "ffff") == "0200"
   expect snapshot_of(review, "020501fa00014c495300000000") fails :unknown_tag
 }

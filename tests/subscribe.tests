@@ -5,6 +5,7 @@ import random { Rng }
 import sim
 import ./generate { Scene, random_value, tiny_records, tiny_scenes }
 import ./model
+import ./samples { u8_fields, widest_union_parts }
 
 // Returns a plain update, the undo of the last one, or several combined. The record accepts it.
 fn next_update(scene: Scene, edit rng: Rng, record: [u8], undo: Update) -> List<u8> {
@@ -67,13 +68,8 @@ test "every update that a tiny record accepts takes its picture to the next, in 
 }
 
 test "a view can show a few of 256 members' long fields, or nothing at all" {
-  members = List.filled_by(256, tag => {
-    parts: List<Part> = [:bytes("text", u32(tag + 100)), :number("count", :u32)]
-    ("m{tag}", parts)
-  })
-
   paths: List<Text> = each([], ["u"], ["u.m255.text", "u.m0", "u.m31.count", "after"])
-  scene = Scene.of([:number("before", :u8), :union("u", members), :number("after", :u64)], paths)
+  scene = Scene.of(widest_union_parts(), paths)
   var rng = random.new(1), record = scene.whole.random_record(edit rng)
   record[1] = u8(each(0, 31, 255))
   follow(scene, edit rng, record, 5)
@@ -81,7 +77,7 @@ test "a view can show a few of 256 members' long fields, or nothing at all" {
 
 test "the largest narrowed update and snapshot fit, whatever the mask's size" {
   for count in 1..=70 {
-    parts: List<Part> = List.filled_by(count, i => :number("n{i}", :u8))
+    parts = u8_fields(count)
     scene = Scene.of(parts, model.paths_of(parts))
     set_all = generate.mask_of(List.filled(count, u8(3))) + List.filled(count, u8(9))
     var out = Update.new(scene.shown.layout)

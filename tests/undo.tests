@@ -2,10 +2,10 @@ import fieldpatch { Layout, Update }
 import random
 import ./generate { World, tiny_records }
 import ./model
-import ./samples { dead_ball, match_parts, packed, warm_up }
+import ./samples { ball_match, ball_match_parts, dead_ball, packed, warm_up }
 
 fn undo_of(update: [u8], before: [u8]) -> List<u8> {
-  layout = Layout.new(match_parts)
+  layout = ball_match()
   var record = copy before, undo = Update.new(layout)
   layout.apply_with_undo(update, edit record, edit undo)
   undo.bytes()
@@ -37,7 +37,7 @@ test "the undo of a switch restores bytes that no field uses" {
 }
 
 test "a switch from a tag that names no member can be applied, but not with an undo" {
-  layout = Layout.new(match_parts)
+  layout = ball_match()
   var record = copy dead_ball, undo = Update.new(layout)
   (tag_at, member_count) = each((6, 3), (9, 2))
   record[tag_at] = u8(member_count)
@@ -96,14 +96,14 @@ test "the undo of a switch inside a switch is rejected once the inner union has 
   expect undo == packed([(:switch_to, :warm_up), (:require_in, :playing), (:require_in, :dead)])
 
   live_ball = concat([warm_up[..6], [1, 0, 0, 0, 0, 0]])
-  expect World.of(match_parts).outcome(undo, live_ball) == :rejected(:wrong_member)
+  expect World.of(ball_match_parts).outcome(undo, live_ball) == :rejected(:wrong_member)
 }
 
 test "an undo requires an inner member that a switch has put the record back in" {
   live_ball = concat([warm_up[..6], [1, 0, 0, 0, 0, 0]])
   restart = packed([(:require_in, :playing), (:switch_to, :playing), (:require_in, :live)])
   undo = undo_of(restart, live_ball)
-  expect World.of(match_parts).outcome(undo, dead_ball) == :rejected(:wrong_member)
+  expect World.of(ball_match_parts).outcome(undo, dead_ball) == :rejected(:wrong_member)
 }
 
 // The undo has to require just the members that the update names and leaves the record in.

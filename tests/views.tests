@@ -1,37 +1,11 @@
-// Making a view. The other tests of views use these samples too.
+// Making a view.
 
 import codec
 import fieldpatch { Layout, NotFound, Part, View }
 import random
 import ./generate { random_paths, usable_parts }
 import ./model
-import ./samples { u8_named }
-
-pub fn match_layout() -> Layout {
-  review: Part = :union("review", [("off", []), ("on", [u8_named("camera")])])
-  Layout.new([
-    u8_named("home"),
-    u8_named("corners"),
-    u8_named("away"),
-    :number("odds", :u16),
-    :union("phase", [
-      ("warm_up", []),
-      ("playing", [:number("seconds", :u16), review, :bytes("scorer", 3)]),
-      ("over", [:bytes("winner", 3)]),
-    ]),
-  ])
-}
-
-pub fn score() -> View { View.new(match_layout(), ["away", "home", "away"]) }
-pub fn ticker() -> View { View.new(match_layout(), ["home", "away", "phase"]) }
-pub fn scorer() -> View { View.new(match_layout(), ["home", "phase.playing.scorer"]) }
-
-// The home side leads 2-1, and the goal by "OLI" is under review on camera 4.
-pub const in_review: Text = "020501fa00018c0a01044f4c49"
-
-pub const tick: Text = "000401000100"
-pub const goal: Text = "0104100f01044f4c49"
-pub const whistle: Text = "002400304c4953"  // A tick, a switch to `over` and a winner, combined.
+import ./samples { four_gib, review_match, score, scorer, ticker, twin_layout, u8_named }
 
 pub fn bytes(hex: Str) -> List<u8> { codec.from_hex(hex) else panic("{hex} isn't hex") }
 
@@ -40,15 +14,6 @@ pub fn applied(view: View, update: Str, before: Str) -> Text {
   var record = bytes(before)
   view.layout().apply(bytes(update), edit record)
   codec.hex(record)
-}
-
-// The field `phase` has the same path as the union.
-pub fn twin_layout() -> Layout {
-  Layout.new([
-    u8_named("phase"),
-    u8_named("odds"),
-    :union("phase", [("a", []), ("b", [u8_named("x")])]),
-  ])
 }
 
 test "a view's layout is the one that a subscriber would declare by hand" {
@@ -61,7 +26,7 @@ test "a view's layout is the one that a subscriber would declare by hand" {
 }
 
 test "a member shows all that's in it, and a field shows the unions around it" {
-  layout = match_layout()
+  layout = review_match()
   expect View.new(layout, ["phase.playing"]).layout().record_size() == 8
   expect View.new(layout, ["phase.playing.review.on.camera"]).layout().record_size() == 3
   expect View.new(layout, ["phase.warm_up"]).layout().record_size() == 1
@@ -76,7 +41,7 @@ test "a field and a union with the same path are both shown" {
 }
 
 test "a view is refused for the first path that names nothing" {
-  layout = match_layout()
+  layout = review_match()
   expect View.new(layout, ["home", "phase.extra", "shots"]) fails NotFound { path: "phase.extra" }
 
   path: Text = each("", "phase.", "phase.playing.", "seconds", "phase.over.seconds")
@@ -90,8 +55,7 @@ test "a path doesn't show a field whose name only begins with it" {
 }
 
 test "a view is refused if its layout would be" {
-  huge: List<Part> = [:bytes("a", u32.max_value()), :bytes("b", 1)]
-  layout = Layout.new([:union("u", [("x", huge), ("y", huge)])])
+  layout = Layout.new([:union("u", [("x", four_gib), ("y", four_gib)])])
   expect View.new(layout, ["u.x"]) fails :too_large("u")
   expect View.new(layout, ["u.x", "u.z"]) fails NotFound { path: "u.z" }
   expect View.new(layout, ["u.x", "u.y.b"]) succeeds
