@@ -5,12 +5,12 @@ import fieldpatch { Layout, Number, Update }
 import random
 import sim
 import ./generate { World }
+import ./helpers { bytes, hex }
 import ./model
 import ./samples { ball_match, goal, in_review, packed, review_match, score, u8_fields }
-import ./views { bytes }
 
 // An update in hex, and whether it has a change.
-fn Update.summary(self) -> (Text, Bool) { (codec.hex(@bytes()), @has_change()) }
+fn Update.summary(self) -> (Text, Bool) { (hex(self), @has_change()) }
 
 fn Update.add_each(edit self, path: Str, amounts: [Int]) {
   for amount in amounts { @add(review_match().number_field(path), amount) }
@@ -83,7 +83,7 @@ test "a field that's cleared and then added to is set, even to zero" {
 test "a goal and its undo cancel out in a view of the score" {
   var record = bytes(in_review), undo = Update.new(review_match())
   review_match().apply_with_undo(bytes(goal), edit record, edit undo)
-  expect codec.hex(undo.bytes()) == "0104100fff044f4c49"
+  expect hex(undo) == "0104100fff044f4c49"
 
   var narrowed = Update.new(score().layout()), waiting = Update.new(score().layout())
   expect score().narrow(bytes(goal), edit narrowed) and narrowed.summary() == ("0101", true)

@@ -1,6 +1,6 @@
 // Sizes that the random layouts don't reach.
 
-import fieldpatch { Part, Update }
+import fieldpatch { Update }
 import random
 import ./generate { World }
 import ./model

@@ -1,86 +1,78 @@
 // Folding in an update itself, and not its bytes, so that its layout can be checked.
 
-import codec
 import fieldpatch { Layout, Rejected, Update, View }
 import random { Rng }
 import sim
-import tasks
 import ./generate { Scene, World }
+import ./helpers { bytes, expect_a_panic, hex, snapshot_of }
 import ./samples { goals_only, odds_layout, phase }
-import ./views { bytes }
 
-fn Update.hex(self) -> Text { codec.hex(@bytes()) }
-
-fn update_of(layout: Layout, hex: Str) -> Update {
+fn update_of(layout: Layout, digits: Str) -> Update {
   var update = Update.new(layout)
-  update.fold_in(bytes(hex))
-  expect update.hex() == hex
+  update.fold_in(bytes(digits))
+  expect hex(update) == digits
   update
 }
 
-pub fn ticker_snapshot(record: Str) -> Update {
-  var snapshot = Update.new(goals_only().layout())
-  goals_only().snapshot(bytes(record), edit snapshot)
-  snapshot
-}
-
-fn expect_a_panic(waiting: Update, later: Update) {
-  sim.allow_panics(1)
-  expect tasks.isolated(() => {
+fn expect_folding_to_panic(waiting: Update, later: Update) {
+  expect_a_panic(() => {
     var target = copy waiting
     target.fold_in_update(later)
-  }) fails tasks.StopReport { reason: :panic, .. }
+  })
 }
 
 test "an update that wasn't narrowed doesn't get into what's waiting for a view" {
   var odds = Update.new(odds_layout())
   odds.set(odds_layout().number_field("odds"), 120)
-  expect odds.hex() == "0378"
-  expect_a_panic(Update.new(goals_only().layout()), odds)
+  expect hex(odds) == "0378"
+  expect_folding_to_panic(Update.new(goals_only().layout()), odds)
 }
 
 test "an update of another layout panics even if it's empty, and in either direction" {
-  expect_a_panic(Update.new(goals_only().layout()), Update.new(odds_layout()))
-  expect_a_panic(Update.new(odds_layout()), update_of(goals_only().layout(), each("00", "0101")))
+  expect_folding_to_panic(Update.new(goals_only().layout()), Update.new(odds_layout()))
+  expect_folding_to_panic(
+    Update.new(odds_layout()),
+    update_of(goals_only().layout(), each("00", "0101")),
+  )
 }
 
 test "a narrowed update is folded into a snapshot, and is left as it was" {
-  var waiting = ticker_snapshot("fa02"), narrowed = Update.new(goals_only().layout())
-  expect waiting.hex() == "0302"
+  var waiting = snapshot_of(goals_only(), "fa02"), narrowed = Update.new(goals_only().layout())
+  expect hex(waiting) == "0302"
 
   var goal = Update.new(odds_layout())
   goal.set(odds_layout().number_field("odds"), 120)
   goal.add(odds_layout().number_field("goals"), 1)
-  expect goal.hex() == "077801"
-  expect goals_only().narrow(goal.bytes(), edit narrowed) and narrowed.hex() == "0101"
+  expect hex(goal) == "077801"
+  expect goals_only().narrow(goal.bytes(), edit narrowed) and hex(narrowed) == "0101"
   waiting.fold_in_update(narrowed)
-  expect waiting.hex() == "0303" and narrowed.hex() == "0101"
+  expect hex(waiting) == "0303" and hex(narrowed) == "0101"
 }
 
 test "layouts with the same id are the same, however they were made" {
   layout = odds_layout()
   var waiting = Update.new(layout)
   waiting.add(layout.number_field("goals"), 1)
-  expect waiting.hex() == "0401"
+  expect hex(waiting) == "0401"
   waiting.fold_in_update(update_of(odds_layout(), "0401"))
-  expect waiting.hex() == "0402"
+  expect hex(waiting) == "0402"
   waiting.fold_in_update(update_of(View.new(layout, ["odds", "goals"]).layout(), "04fe"))
-  expect waiting.hex() == "00" and not waiting.has_change()
+  expect hex(waiting) == "00" and not waiting.has_change()
 }
 
 test "an update for a member that's ruled out is refused, and doesn't panic" {
   layout = Layout.new([phase])
   var finish = update_of(layout, "08"), tick = update_of(layout, "110500")
   expect finish.fold_in_update(tick) fails :wrong_member
-  expect finish.hex() == "08"
+  expect hex(finish) == "08"
   tick.fold_in_update(finish)
-  expect tick.hex() == "09"
+  expect hex(tick) == "09"
 }
 
 test "bytes can't say what layout they're for, so those that weren't narrowed can be accepted" {
-  var waiting = ticker_snapshot("fa02")
+  var waiting = snapshot_of(goals_only(), "fa02")
   waiting.fold_in(bytes("0378"))
-  expect waiting.hex() == "0378"
+  expect hex(waiting) == "0378"
 }
 
 fn any_update(world: World, edit rng: Rng) -> Update {
@@ -100,7 +92,7 @@ test "updates of a layout and of its views are only folded together if the ids m
   if ours.layout.id() == theirs.layout.id() {
     expect waiting.fold_in_update(later) succeeds
   } else {
-    expect_a_panic(waiting, later)
+    expect_folding_to_panic(waiting, later)
   }
 }
 

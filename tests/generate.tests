@@ -2,6 +2,7 @@
 
 import fieldpatch { Layout, Number, Part, View }
 import random { Rng }
+import ./helpers { applied }
 import ./model { Change, Outcome, Spot }
 
 pub data World { layout: Layout, spots: List<Spot> }
@@ -138,14 +139,9 @@ pub fn mask_of(codes: [u8]) -> List<u8> {
   mask
 }
 
-// What the package does with an update. If it's rejected, the record has to be untouched.
+// What the package does with an update.
 pub fn World.outcome(self, update: [u8], before: [u8]) -> Outcome {
-  var record = copy before
-  @layout.apply(update, edit record) catch reason {
-    expect record == before
-    return :rejected(reason)
-  }
-
+  record = applied(@layout, update, before) catch reason { return :rejected(reason) }
   :changed(record)
 }
 

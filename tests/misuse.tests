@@ -1,8 +1,7 @@
 // A caller's mistakes, which have to panic and not give a wrong answer.
 
 import fieldpatch { Layout, Part, Update, View }
-import sim
-import tasks
+import ./helpers { expect_a_panic }
 
 // Layouts with different names have the same slots and sizes, so no index would catch a mix-up.
 fn layout_named(name: Str) -> Layout {
@@ -61,10 +60,7 @@ test "two layouts of the same description can share fields, members and undos" {
 
 test "a field, a member or an undo from a different layout panics" {
   (call, layout, other) = (each(Call.all), layout_named("over"), layout_named("abandoned"))
-  sim.allow_panics(1)
-  expect tasks.isolated(
-    () => make(call, layout, other, layout.new_record())
-  ) fails tasks.StopReport { reason: :panic, .. }
+  expect_a_panic(() => make(call, layout, other, layout.new_record()))
 }
 
 test "a field can only be used with a layout of the same description" {
@@ -72,30 +68,24 @@ test "a field can only be used with a layout of the same description" {
   expect Layout.new([:number("score", :u8)]).get([4], field) == 4
 
   other = Layout.new([:number("score", :i8)])
-  sim.allow_panics(1)
-  expect tasks.isolated(() => other.get([4], field)) fails tasks.StopReport { .. }
+  expect_a_panic(() => _ = other.get([4], field))
 }
 
 test "reading from a record of the wrong size panics" {
   (call, layout) = (each(Call.get, :get_bytes, :is_in), layout_named("over"))
   record = List.filled(layout.record_size() + each(-1, 1), u8(0))
-  sim.allow_panics(1)
-  expect tasks.isolated(() => make(call, layout, layout, record)) fails tasks.StopReport {
-    reason: :panic,
-    ..,
-  }
+  expect_a_panic(() => make(call, layout, layout, record))
 }
 
 test "a view doesn't take an update of the whole layout to replace" {
   layout = layout_named("over")
   (view, is_snapshot) = (View.new(layout, ["score"]), each(false, true))
-  sim.allow_panics(1)
-  expect tasks.isolated(() => {
+  expect_a_panic(() => {
     var supplied = Update.new(layout)
     if is_snapshot {
       view.snapshot(layout.new_record(), edit supplied)
     } else {
       _ = view.narrow(Update.new(layout).bytes(), edit supplied)
     }
-  }) fails tasks.StopReport { reason: :panic, .. }
+  })
 }

@@ -1,16 +1,15 @@
-import codec
 import fieldpatch { Update, View }
 import random
 import ./generate { Scene, tiny_scenes }
+import ./helpers { bytes, hex, seen_after }
 import ./model
 import ./samples { goal, in_review, review_match, score, scorer, tick, ticker, whistle }
-import ./views { applied, bytes }
 
 // The narrowed update in hex, and whether any change is left.
 fn narrowed(view: View, update: Str) -> (Text, Bool) {
   var out = Update.new(view.layout())
   has_change = view.narrow(bytes(update), edit out)
-  (codec.hex(out.bytes()), has_change)
+  (hex(out), has_change)
 }
 
 test "only the changes to shown fields are kept" {
@@ -23,7 +22,7 @@ test "only the changes to shown fields are kept" {
 test "a requirement is kept, but isn't a change" {
   expect narrowed(score(), tick) == ("00", false)
   expect narrowed(ticker(), tick) == ("4000", false)
-  expect applied(ticker(), "4000", "000000") fails :wrong_member
+  expect seen_after(ticker(), "4000", "000000") fails :wrong_member
 }
 
 test "adding 0 and clearing are changes" {
@@ -39,16 +38,16 @@ test "a hidden union leaves no trace" {
 test "a combined update is narrowed like any other" {
   expect narrowed(score(), whistle) == ("00", false)
   expect narrowed(scorer(), whistle) == ("9000", true)
-  expect applied(scorer(), "9000", "02014f4c49") == "0202000000"
-  expect applied(scorer(), "9000", "0202000000") fails :wrong_member
+  expect seen_after(scorer(), "9000", "02014f4c49") == "0202000000"
+  expect seen_after(scorer(), "9000", "0202000000") fails :wrong_member
 }
 
 test "an undo is narrowed like any other update" {
   var record = bytes(in_review), undo = Update.new(review_match())
   review_match().apply_with_undo(bytes(whistle), edit record, edit undo)
-  expect codec.hex(undo.bytes()) == "0018230f8c0a044f4c49"
+  expect hex(undo) == "0018230f8c0a044f4c49"
   expect narrowed(scorer(), "0018230f8c0a044f4c49") == ("600c4f4c49", true)
-  expect applied(scorer(), "600c4f4c49", "0202000000") == "02014f4c49"
+  expect seen_after(scorer(), "600c4f4c49", "0202000000") == "02014f4c49"
 }
 
 test "damage in a hidden part is refused, and the supplied update is left alone" {
@@ -57,7 +56,7 @@ test "damage in a hidden part is refused, and the supplied update is left alone"
   _ = view.narrow(bytes("d40000000101fa00"), edit out)
   expect view.narrow(bytes("0004010001"), edit out) fails :wrong_update_size
   expect view.narrow(bytes("000001000100"), edit out) fails :bad_mask
-  expect codec.hex(out.bytes()) == "0401"
+  expect hex(out) == "0401"
 }
 
 // `out` is reused from one call to the next, so that anything left over would show.

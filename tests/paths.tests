@@ -1,7 +1,7 @@
 // A path mustn't make a part look as if it's in a union or a member that it isn't in.
 
 import fieldpatch { BadLayout, Layout, Part, Update }
-import random { Rng }
+import random
 import ./generate { dotted_parts }
 import ./model { Spot }
 import ./samples { four_gib, phase, u8_named, union_of_empty_members }

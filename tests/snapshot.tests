@@ -1,19 +1,12 @@
-import codec
 import fieldpatch { Update, View }
 import random
 import ./generate { Scene, random_value }
+import ./helpers { bytes, hex, seen_after, snapshot_of }
 import ./samples { goal, in_review, review_match, score, scorer, twin_layout, whistle }
-import ./views { applied, bytes }
-
-fn snapshot_of(view: View, record: Str) -> Text {
-  var snapshot = Update.new(view.layout())
-  view.snapshot(bytes(record), edit snapshot)
-  codec.hex(snapshot.bytes())
-}
 
 test "a snapshot leaves the picture, whatever the subscriber held" {
   before: Text = each("0000000000", "ffffffffff")
-  expect applied(scorer(), snapshot_of(scorer(), in_review), before) == "02014f4c49"
+  expect seen_after(scorer(), hex(snapshot_of(scorer(), in_review)), before) == "02014f4c49"
 }
 
 test "later updates can be folded into a snapshot" {
@@ -25,22 +18,24 @@ test "later updates can be folded into a snapshot" {
     waiting.fold_in(narrowed.bytes())
   }
 
-  expect applied(view, codec.hex(waiting.bytes()), each("0000000000", "ffffffffff")) == "0302000000"
+  expect seen_after(view, hex(waiting), each("0000000000", "ffffffffff")) == "0302000000"
 }
 
 test "hidden parts make no difference to a snapshot, even a bad tag" {
-  expect snapshot_of(scorer(), "0209070000010000090a4f4c49") == snapshot_of(scorer(), in_review)
+  expect hex(snapshot_of(scorer(), "0209070000010000090a4f4c49"))
+    == hex(snapshot_of(scorer(), in_review))
 }
 
 const bad_phase: Text = "020501fa00098c0a01044f4c49"
 
 test "a bad tag is only refused if its union is shown and in use" {
   expect snapshot_of(scorer(), bad_phase) fails :unknown_tag
-  expect applied(score(), snapshot_of(score(), bad_phase), "ffff") == "0201"
+  expect seen_after(score(), hex(snapshot_of(score(), bad_phase)), "ffff") == "0201"
 
   // The last byte of the winner is where the tag of `review` would be.
   review = View.new(review_match(), ["phase.playing.review"])
-  expect applied(review, snapshot_of(review, "020501fa00024c495300000000"), "ffff") == "0200"
+  expect seen_after(review, hex(snapshot_of(review, "020501fa00024c495300000000")), "ffff")
+    == "0200"
   expect snapshot_of(review, "020501fa00014c495300000000") fails :unknown_tag
 }
 
@@ -60,7 +55,7 @@ test "a refused snapshot leaves the supplied update alone" {
 
 test "a snapshot has both the field and the union that share a path" {
   view = View.new(twin_layout(), ["phase"])
-  expect applied(view, snapshot_of(view, "07090105"), "ffff") == "0701"
+  expect seen_after(view, hex(snapshot_of(view, "07090105")), "ffff") == "0701"
 }
 
 test "a random record's snapshot leaves the plain version's picture" (seed: u64) {

@@ -1,6 +1,6 @@
 // A service and the subscribers of one view, from the snapshot on.
 
-import fieldpatch { Part, Update }
+import fieldpatch { Update }
 import random { Rng }
 import sim
 import ./generate { Scene, random_value, tiny_records, tiny_scenes }

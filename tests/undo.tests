@@ -1,4 +1,4 @@
-import fieldpatch { Layout, Update }
+import fieldpatch { Update }
 import random
 import ./generate { World, tiny_records }
 import ./model

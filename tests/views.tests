@@ -1,20 +1,11 @@
 // Making a view.
 
 import codec
-import fieldpatch { Layout, NotFound, Part, View }
+import fieldpatch { Layout, NotFound, View }
 import random
 import ./generate { random_paths, usable_parts }
 import ./model
 import ./samples { four_gib, review_match, score, scorer, ticker, twin_layout, u8_named }
-
-pub fn bytes(hex: Str) -> List<u8> { codec.from_hex(hex) else panic("{hex} isn't hex") }
-
-// What a subscriber's record is after an update, with all three in hex.
-pub fn applied(view: View, update: Str, before: Str) -> Text {
-  var record = bytes(before)
-  view.layout().apply(bytes(update), edit record)
-  codec.hex(record)
-}
 
 test "a view's layout is the one that a subscriber would declare by hand" {
   expect codec.hex(score().layout().id()) == "d0588e79cc5ebd3e"
