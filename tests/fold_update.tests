@@ -69,6 +69,15 @@ test "an update for a member that's ruled out is refused, and doesn't panic" {
   expect hex(tick) == "09"
 }
 
+test "an update can be folded into itself, unless it rules itself out" {
+  layout = Layout.new([phase])
+  var tick = update_of(layout, "110500"), finish = update_of(layout, "09")
+  tick.fold_in_update(tick)
+  expect hex(tick) == "110a00"
+  expect finish.fold_in_update(finish) fails :wrong_member
+  expect hex(finish) == "09"
+}
+
 test "bytes can't say what layout they're for, so those that weren't narrowed can be accepted" {
   var waiting = snapshot_of(goals_only(), "fa02")
   waiting.fold_in(bytes("0378"))

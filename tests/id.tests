@@ -5,7 +5,7 @@ import fieldpatch { Layout, Number, Part, Update }
 import random { Rng }
 import ./generate
 import ./model
-import ./samples { phase, u8_named }
+import ./samples { phase, readme_match_parts, u8_named }
 
 test "a subscriber that would count an away goal as a corner can tell from the ids" {
   service = Layout.new([:number("home", :u8), :number("away", :u8)])
@@ -51,14 +51,9 @@ test "layouts that could run together have different ids" {
 const readme: [u8] = embed "../README.md"
 
 test "README.md's worked example has the description and the id that are printed there" {
-  parts: List<Part> = [
-    :number("goals", :u8),
-    :union("phase", [("playing", [:number("seconds", :u16)]), ("over", [:bytes("winner", 3)])]),
-  ]
-
-  expect codec.hex(id_of(parts)) == "9da07c621628220e"
+  expect codec.hex(id_of(readme_match_parts)) == "9da07c621628220e"
   expect readme.contains("`9da07c621628220e`")
-  expect readme.contains("\n{model.description_of(parts)}\n")
+  expect readme.contains("\n{model.description_of(readme_match_parts)}\n")
 }
 
 // Some of these look alike, some run together, and some look like pieces of a description.

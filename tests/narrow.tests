@@ -1,9 +1,9 @@
-import fieldpatch { Update, View }
+import fieldpatch { Layout, Part, Update, View }
 import random
 import ./generate { Scene, tiny_scenes }
 import ./helpers { bytes, hex, seen_after }
 import ./model
-import ./samples { goal, in_review, review_match, score, scorer, tick, ticker, whistle }
+import ./samples { goal, in_review, review_match, score, scorer, tick, ticker, u8_named, whistle }
 
 // The narrowed update in hex, and whether any change is left.
 fn narrowed(view: View, update: Str) -> (Text, Bool) {
@@ -33,6 +33,17 @@ test "adding 0 and clearing are changes" {
 test "a hidden union leaves no trace" {
   without_camera = "0104000c014f4c49"
   expect narrowed(scorer(), without_camera) == ("110c014f4c49", true)
+}
+
+test "a kept switch hints that a hidden field has changed" {
+  ball: Part = :union("ball", [("live", [u8_named("holder")]), ("dead", [])])
+  layout = Layout.new([:union("phase", [("warm_up", []), ("playing", [ball])])])
+  view = View.new(layout, ["phase.playing.ball"])
+  var update = Update.new(layout)
+  update.switch_to(layout.member("phase.playing"))
+  expect hex(update) == "0800" and narrowed(view, "0800") == ("0800", true)
+  update.add(layout.number_field("phase.playing.ball.live.holder"), 5)
+  expect hex(update) == "880405" and narrowed(view, "880405") == ("8800", true)
 }
 
 test "a combined update is narrowed like any other" {

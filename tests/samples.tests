@@ -115,6 +115,18 @@ pub fn twin_layout() -> Layout {
   ])
 }
 
+// The layout of README.md's first example.
+pub const readme_match_parts: List<Part> = [
+  :number("goals", :u8),
+  :union("phase", [("playing", [:number("seconds", :u16)]), ("over", [:bytes("winner", 3)])]),
+]
+
+pub fn readme_match() -> Layout { Layout.new(readme_match_parts) }
+
+pub fn readme_view() -> View {
+  View.new(readme_match(), ["goals", "phase.playing", "phase.over"])
+}
+
 // A smaller union, for tests of the layouts themselves.
 pub const phase: Part = :union("phase", [("playing", [:number("seconds", :u16)]), ("over", [])])
 

@@ -2,11 +2,17 @@ import fieldpatch { Update, View }
 import random
 import ./generate { Scene, random_value }
 import ./helpers { bytes, hex, seen_after, snapshot_of }
-import ./samples { goal, in_review, review_match, score, scorer, twin_layout, whistle }
+import ./samples { goal, in_review, readme_view, review_match, score, scorer, twin_layout, whistle }
 
 test "a snapshot leaves the picture, whatever the subscriber held" {
   before: Text = each("0000000000", "ffffffffff")
   expect seen_after(scorer(), hex(snapshot_of(scorer(), in_review)), before) == "02014f4c49"
+}
+
+test "a snapshot clears what's zero, switches, sets the rest and leaves out spare bytes" {
+  expect hex(snapshot_of(readme_view(), "00005a00ff")) == "ca005a00"
+  expect seen_after(readme_view(), "ca005a00", "ffffffffff") == "00005a0000"
+  expect hex(snapshot_of(readme_view(), "02014c4953")) == "230c024c4953"
 }
 
 test "later updates can be folded into a snapshot" {

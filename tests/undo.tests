@@ -1,8 +1,9 @@
-import fieldpatch { Update }
+import fieldpatch { Layout, Update }
 import random
 import ./generate { World, tiny_records }
+import ./helpers { bytes, hex }
 import ./model
-import ./samples { ball_match, ball_match_parts, dead_ball, packed, warm_up }
+import ./samples { ball_match, ball_match_parts, dead_ball, packed, phase, warm_up }
 
 fn undo_of(update: [u8], before: [u8]) -> List<u8> {
   layout = ball_match()
@@ -104,6 +105,21 @@ test "an undo requires an inner member that a switch has put the record back in"
   restart = packed([(:require_in, :playing), (:switch_to, :playing), (:require_in, :live)])
   undo = undo_of(restart, live_ball)
   expect World.of(ball_match_parts).outcome(undo, dead_ball) == :rejected(:wrong_member)
+}
+
+test "an undo is rejected while play is in another member, and accepted once it has come back" {
+  layout = Layout.new([phase])
+  seconds = layout.number_field("phase.playing.seconds")
+  var record = layout.new_record(), update = Update.new(layout), undo = Update.new(layout)
+  update.add(seconds, 90)
+  layout.apply_with_undo(update.bytes(), edit record, edit undo)
+  expect hex(update) == "115a00" and hex(undo) == "11a6ff"
+
+  layout.apply(bytes("08"), edit record)
+  expect layout.apply(undo.bytes(), edit record) fails :wrong_member
+  layout.apply(bytes("02"), edit record)
+  layout.apply(undo.bytes(), edit record)
+  expect layout.get(record, seconds) == 65_446
 }
 
 // The undo has to require just the members that the update names and leaves the record in.

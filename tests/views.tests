@@ -4,6 +4,7 @@ import codec
 import fieldpatch { Layout, NotFound, View }
 import random
 import ./generate { random_paths, usable_parts }
+import ./helpers { hex, snapshot_of }
 import ./model
 import ./samples { four_gib, review_match, score, scorer, ticker, twin_layout, u8_named }
 
@@ -43,6 +44,14 @@ test "a path doesn't show a field whose name only begins with it" {
   layout = Layout.new([u8_named("home"), u8_named("home.odds"), u8_named("away.goals")])
   expect View.new(layout, ["home"]).layout().record_size() == 1
   expect View.new(layout, ["away"]) fails NotFound { path: "away" }
+}
+
+test "a view keeps the whole name of a field that begins with its member's path" {
+  layout = Layout.new([:union("u", [("a", [u8_named("u.a.x"), u8_named("y")])])])
+  view = View.new(layout, ["u.a.u.a.x"])
+  expect codec.hex(view.layout().id()) == "402e75b5b82dccc4"
+  expect view.layout().id() == Layout.new([:union("u", [("a", [u8_named("u.a.x")])])]).id()
+  expect hex(snapshot_of(view, "000709")) == "0e07"
 }
 
 test "a view is refused if its layout would be" {
