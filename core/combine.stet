@@ -17,14 +17,14 @@ import ./meaning {
 }
 import ./numbers
 import ./projection { Projection }
-import ./proofs/effects { is_switched, reaches }
+import ./proofs/effects { reaches }
 import ./proofs/folding {
   can_fold, changing_is_exact, folded, folding_is_exact, folding_is_valid, requiring_is_exact,
   is_ready, needs_of, next_change_fits, requirements_are_needs, with_changes,
 }
 import ./proofs/meeting {
-  are_needs, around, around_are_needs, can_meet, is_around, is_required, meeting_all, met,
-  needs_are_independent, to_meet, with_bits,
+  are_needs, around, around_are_needs, can_meet, is_around, meeting_all, met, needs_are_independent,
+  to_meet, with_bits,
 }
 import ./proofs/merging {
   a_change_keeps_it_valid, has_sizes, is_change, is_update, merged_field, with_change,
@@ -308,7 +308,7 @@ inline fn Packed.code_to_meet(self, shape: Shape, index: Size) -> Code? {
 
   proof slot_has_tables(shape, index)
   proof if @holds(shape, @changes(shape)) {
-    union_has_codes(shape, @buffer, @changes(shape), index, union)
+    packing.union_has_codes(shape, @buffer, @changes(shape), index, union)
   }
 
   own = mask.code_at(@buffer, index)

@@ -372,6 +372,19 @@ pub inline fn Shape.has_tag(self, record: [u8], member: Size) -> Bool {
     and record.get(slot.offset) == tag
 }
 
+// Whether this slot is a member of a union that the record uses, and whose tag names no member.
+pub inline fn Shape.has_unknown_tag(self, record: [u8], index: Size) -> Bool {
+  proved require index < @slots.size, record.size == @record_size
+  claim result == meaning.has_unknown_tag(self, record, index)
+  claim never panics
+  claim terminates
+
+  slot = @slots[index]
+  slot.kind is :member(_, union)
+    and record[slot.offset] >= union.members_end - union.first
+    and @is_in(record, slot.parent)
+}
+
 // How many bytes of value an update has for this slot, if it has this code.
 pub inline fn Slot.value_size(self, code: mask.Code) -> Size {
   Int(@size) * Int(mask.has_value(code))

@@ -2,7 +2,6 @@
 
 part proofs/saving
 
-import ./combine { union_has_codes }
 import ./mask { Code, code_of, is_recoded }
 import ./meaning {
   Change, is_in, is_replaced, is_well_formed, no_change, size_at, switches, unpacked, value_start,
@@ -42,24 +41,12 @@ pub fn loses_a_tag(shape: Shape, update: [u8], record: [u8]) -> Bool {
       invariant every i in union.first..index { not meaning.has_unknown_tag(shape, record, i) }
 
       proof a_switch_replaces(shape, changes, member, index)
-      if has_unknown_tag(shape, record, index) { return true }
+      if shape.has_unknown_tag(record, index) { return true }
     }
   }
 
   proof no_tag_is_lost(shape, update, record, walk.done)
   false
-}
-
-pub inline fn has_unknown_tag(shape: Shape, record: [u8], index: Size) -> Bool {
-  proved require index < shape.slots.size, record.size == shape.record_size
-  claim result == meaning.has_unknown_tag(shape, record, index)
-  claim never panics
-  claim terminates
-
-  slot = shape.slots[index]
-  slot.kind is :member(_, union)
-    and record[slot.offset] >= union.members_end - union.first
-    and shape.is_in(record, slot.parent)
 }
 
 // A number is written with one store of eight bytes, so the buffer needs this much extra room.
@@ -156,7 +143,7 @@ inline fn undo_member(
   proof slot_is_placed(shape, index)
   slot = shape.slots[index]
   :member(tag, union) = slot.kind else never
-  proof union_has_codes(shape, update, changes, index, union)
+  proof packing.union_has_codes(shape, update, changes, index, union)
   is_union_switched = mask.switches(mask.merged_codes(update, union.first, union.members_end))
   var size = at, until = saved_until
   if index >= saved_until and is_union_switched {

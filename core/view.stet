@@ -9,7 +9,6 @@ import ./proofs/packing { first_changes, packs }
 import ./proofs/snapshots { next_in_snapshot, snapshot_is_update, snapshot_of }
 import ./proofs/values { no_values_between, value_is_at }
 import ./shape { Shape }
-import ./undo { has_unknown_tag }
 import ./walk { Walk }
 
 // Why a record has no snapshot.
@@ -85,7 +84,7 @@ pub fn check_record(view: Projection, record: [u8]) fails BadRecord {
 
   if record.size != view.whole.record_size { fail :wrong_record_size }
   for source in view.sources {
-    if source is some(index) and has_unknown_tag(view.whole, record, index) { fail :unknown_tag }
+    if source is some(index) and view.whole.has_unknown_tag(record, index) { fail :unknown_tag }
   }
 }
 

@@ -52,28 +52,6 @@ proof fn meeting_onward(shape: Shape, changes: [Change], needs: [Bool], done: Si
   needs_are_independent(shape, changes, needs, 0, done, index)
 }
 
-pub proof fn union_has_codes(
-  shape: Shape,
-  buffer: [u8],
-  changes: [Change],
-  index: Size,
-  union: Union,
-) {
-  require has_mask(shape, buffer, changes),
-    index < shape.slots.size,
-    shape.slots[index].kind is :member(_, own) and own == union
-  claim is_switched(shape, changes, index)
-    == any k in union.first..union.members_end { mask.switches(code_of(buffer, k)) }
-  claim is_required(shape, changes, index)
-    == any k in union.first..union.members_end { mask.requires(code_of(buffer, k)) }
-
-  slot_has_tables(shape, index)
-  prove every k in union.first..union.members_end {
-    switches(shape, changes, k) == mask.switches(code_of(buffer, k))
-      and requires(shape, changes, k) == mask.requires(code_of(buffer, k))
-  }
-}
-
 proof fn skipping(shape: Shape, changes: [Change], later: [u8], from: Size, to: Size) {
   require from <= to <= shape.slots.size,
     every i in from..to { not stops_at(:changes, shape, later, i) }

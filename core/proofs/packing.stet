@@ -2,12 +2,12 @@
 
 import ../mask { Code, code_of, is_recoded }
 import ../meaning {
-  Change, accepts, code, effect, is_valid, is_well_formed, no_change, size_at, unpacked,
-  value_start,
+  Change, accepts, code, effect, is_valid, is_well_formed, no_change, requires, size_at, switches,
+  unpacked, value_start,
 }
-import ../shape { Shape, slot_is_placed }
-import ./effects { no_changes_between, reached_are_apart, reaches }
-import ./meeting { with_bits }
+import ../shape { Shape, Union, slot_has_tables, slot_is_placed }
+import ./effects { is_switched, no_changes_between, reached_are_apart, reaches }
+import ./meeting { is_required, with_bits }
 import ./merging { has_sizes, is_update }
 import ./values { value_is_at }
 
@@ -69,6 +69,29 @@ pub proof fn no_values(changes: [Change], from: Int, to: Int) {
 pub proof fn same_mask(shape: Shape, a: [u8], b: [u8]) {
   require mask_size(shape) <= min(a.size, b.size), every i in 0..mask_size(shape) { a[i] == b[i] }
   claim every k in 0..4 * mask_size(shape) { code_of(a, k) == code_of(b, k) }
+}
+
+// Whether a union is switched or required can be read from its members' codes.
+pub proof fn union_has_codes(
+  shape: Shape,
+  buffer: [u8],
+  changes: [Change],
+  index: Size,
+  union: Union,
+) {
+  require has_mask(shape, buffer, changes),
+    index < shape.slots.size,
+    shape.slots[index].kind is :member(_, own) and own == union
+  claim is_switched(shape, changes, index)
+    == any k in union.first..union.members_end { mask.switches(code_of(buffer, k)) }
+  claim is_required(shape, changes, index)
+    == any k in union.first..union.members_end { mask.requires(code_of(buffer, k)) }
+
+  slot_has_tables(shape, index)
+  prove every k in union.first..union.members_end {
+    switches(shape, changes, k) == mask.switches(code_of(buffer, k))
+      and requires(shape, changes, k) == mask.requires(code_of(buffer, k))
+  }
 }
 
 pub proof fn positions_match(shape: Shape, buffer: [u8], changes: [Change], index: Size) {
