@@ -7,7 +7,6 @@ must only panic explicitly
 import ./core/apply
 import ./core/check
 import ./core/choice { shown_parts }
-import ./core/combine { Packed }
 import ./core/mask
 import ./core/meaning {
   Change, adds_to, adds_zero, bytes_at, has_change, has_picture, is_changed, is_picture,
@@ -15,6 +14,7 @@ import ./core/meaning {
   requires, unpacked,
 }
 import ./core/numbers { bytes_of, number_of }
+import ./core/packed { Packed }
 import ./core/projection { Projection }
 import ./core/proofs/effects { is_written, only_used_slots_are_written }
 import ./core/proofs/packing { every_record_is_kept, update_fits, well_formed_is_update }

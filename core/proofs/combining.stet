@@ -1,6 +1,6 @@
-// The steps that tie the loops and edits in combine.stet to lists of changes.
+// The steps that tie the loops and edits in meet.stet and merge.stet to lists of changes.
 
-part of combine
+part of packed
 
 spec fn a_switch() -> Change { Change { code: mask.switch, value: [] } }
 
