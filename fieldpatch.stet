@@ -39,28 +39,28 @@ pub type Layout { internal readonly shape: Frozen<Shape> }
 // Each of these names one thing in a layout, so that its path is only looked up once. Passing one
 // to a different layout panics.
 pub type NumberField {
-  fingerprint: u64,
+  layout_id: u64,
   internal readonly slot: Size,
   internal readonly number: Number,
 }
 
-pub type BytesField { fingerprint: u64, slot: Size }
-pub type Member { fingerprint: u64, internal readonly slot: Size }
+pub type BytesField { layout_id: u64, slot: Size }
+pub type Member { layout_id: u64, internal readonly slot: Size }
 
-// Two layouts' fingerprints could be the same by chance, so these look at the slot too.
-internal inline fn NumberField.is_in(self, shape: Shape) -> Bool {
-  @fingerprint == shape.fingerprint
+// Two layouts' ids could be the same by chance, so these look at the slot too.
+internal inline fn NumberField.belongs_to(self, shape: Shape) -> Bool {
+  @layout_id == shape.id
     and shape.slots.get(@slot) is some(slot)
     and slot.kind is :number(number)
     and number == @number
 }
 
-inline fn BytesField.is_in(self, shape: Shape) -> Bool {
-  @fingerprint == shape.fingerprint and shape.slots.get(@slot) is some(slot) and slot.kind is :bytes
+inline fn BytesField.belongs_to(self, shape: Shape) -> Bool {
+  @layout_id == shape.id and shape.slots.get(@slot) is some(slot) and slot.kind is :bytes
 }
 
-internal inline fn Member.is_in(self, shape: Shape) -> Bool {
-  @fingerprint == shape.fingerprint and shape.slots.get(@slot) is some(slot) and slot.is_member()
+internal inline fn Member.belongs_to(self, shape: Shape) -> Bool {
+  @layout_id == shape.id and shape.slots.get(@slot) is some(slot) and slot.is_member()
 }
 
 // The layout has nothing at this path, or has another kind of thing there.
@@ -83,7 +83,7 @@ pub fn Layout.new(parts: [Part]) -> Layout fails BadLayout {
 
 // Updates don't say which layout they're for, so send this once a connection, and have the other
 // end compare it with its own. It depends only on the layout's description.
-pub fn Layout.id(self) -> [u8; 8] { @shape.fingerprint.le_bytes() }
+pub fn Layout.id(self) -> [u8; 8] { @shape.id.le_bytes() }
 
 pub fn Layout.record_size(self) -> Size { @shape.record_size }
 
@@ -94,19 +94,19 @@ pub fn Layout.new_record(self) -> List<u8> { List.filled(@shape.record_size, u8(
 pub fn Layout.number_field(self, path: Str) -> NumberField fails NotFound {
   slot = @slot_at(path)
   :number(number) = @shape.slots[slot].kind else fail NotFound { path }
-  NumberField { fingerprint: @shape.fingerprint, slot, number }
+  NumberField { layout_id: @shape.id, slot, number }
 }
 
 pub fn Layout.bytes_field(self, path: Str) -> BytesField fails NotFound {
   slot = @slot_at(path)
   if @shape.slots[slot].kind is not :bytes { fail NotFound { path } }
-  BytesField { fingerprint: @shape.fingerprint, slot }
+  BytesField { layout_id: @shape.id, slot }
 }
 
 pub fn Layout.member(self, path: Str) -> Member fails NotFound {
   slot = @slot_at(path)
   if @shape.slots[slot].kind is not :member(_, _) { fail NotFound { path } }
-  Member { fingerprint: @shape.fingerprint, slot }
+  Member { layout_id: @shape.id, slot }
 }
 
 fn Layout.slot_at(self, path: Str) -> Size fails NotFound {
@@ -117,7 +117,7 @@ fn Layout.slot_at(self, path: Str) -> Size fails NotFound {
 
 // Returns none if the field belongs to a member that the record isn't in.
 pub fn Layout.get(self, record: [u8], field: NumberField) -> i128? {
-  require field.is_in(@shape), record.size == @shape.record_size
+  require field.belongs_to(@shape), record.size == @shape.record_size
   claim result
     == if @is_using(record, field.slot) {
       some(field.number.value_of(number_of(bytes_at(@shape.slots[field.slot], record))))
@@ -137,7 +137,7 @@ pub fn Layout.get(self, record: [u8], field: NumberField) -> i128? {
 // Returns none if the field belongs to a member that the record isn't in.
 pub fn Layout.get_bytes(self, record: [u8], field: BytesField) -> [u8]? {
   from record
-  require field.is_in(@shape), record.size == @shape.record_size
+  require field.belongs_to(@shape), record.size == @shape.record_size
   claim result
     == if @is_using(record, field.slot) {
       some(bytes_at(@shape.slots[field.slot], record))
@@ -154,7 +154,7 @@ pub fn Layout.get_bytes(self, record: [u8], field: BytesField) -> [u8]? {
 }
 
 pub fn Layout.is_in(self, record: [u8], member: Member) -> Bool {
-  require member.is_in(@shape), record.size == @shape.record_size
+  require member.belongs_to(@shape), record.size == @shape.record_size
   claim result == meaning.is_in(@shape, record, member.slot)
   claim never panics
   claim terminates
@@ -196,7 +196,7 @@ pub fn Layout.apply(self, update: [u8], edit record: [u8]) fails Rejected {
 // addition is undone by the opposite addition, so that keeps any others that were made since.
 pub fn Layout.apply_with_undo(self, update: [u8], edit record: [u8], edit undo: Update)
     fails Rejected {
-  require undo.is_for(@shape)
+  require undo.belongs_to(@shape)
   spec changes = unpacked(@shape, update)
   spec applied = outcome(@shape, update, old record)
   spec is_for_a_record = is_well_formed(@shape, update) and (old record).size == @shape.record_size
@@ -230,7 +230,7 @@ pub fn Layout.apply_with_undo(self, update: [u8], edit record: [u8], edit undo: 
   proof undo_is_accepted(@shape, changes, record)
   proof undo_is_exact(@shape, changes, record)
 
-  // The two shapes are alike unless their fingerprints collide, and this makes it certain.
+  // The two shapes are alike unless their ids collide, and this makes it certain.
   undo.shape = @shape
   undo.packed.replace_with_undo(@shape, update, record)
   apply.write(@shape, update, edit record)
@@ -239,7 +239,7 @@ pub fn Layout.apply_with_undo(self, update: [u8], edit record: [u8], edit undo: 
 // An update that more can be folded into. It's always packed and ready to send, and it starts with
 // room for a mask and a whole record's values, so it never allocates again.
 pub type Update { internal readonly shape: Frozen<Shape>, packed: Packed }
-  claim @packed.is_for(@shape)
+  claim @packed.is_valid_for(@shape)
   claim every method { identical(@shape, old @shape) }
 
 // Returns an update that does nothing.
@@ -251,9 +251,10 @@ pub fn Update.new(layout: Layout) -> Update {
   Update { shape: layout.shape, packed: Packed.new(layout.shape) }
 }
 
-// Whether this update may be replaced with one of that shape, or folded into one.
-inline fn Update.is_for(self, shape: Shape) -> Bool {
-  @shape.fingerprint == shape.fingerprint and @packed.has_room_for(shape)
+// Whether this update has that shape's id, so that it may be replaced with one of that shape, or
+// folded into one.
+inline fn Update.belongs_to(self, shape: Shape) -> Bool {
+  @shape.id == shape.id and @packed.has_room_for(shape)
 }
 
 pub fn Update.bytes(self) -> [u8] {
@@ -333,10 +334,10 @@ pub fn Update.fold_in(edit self, later: [u8]) fails Rejected {
 // Does just what `fold_in` does with the later update's bytes, but panics first if that update is
 // of another layout. Bytes can't be checked for that, so use this wherever you hold the update.
 pub fn Update.fold_in_update(edit self, later: Update) fails Rejected {
-  require later.is_for(@shape)
+  require later.belongs_to(@shape)
 
   // No update gets into one of another layout, where its values would pass for other fields'.
-  claim later.shape.fingerprint == @shape.fingerprint
+  claim later.shape.id == @shape.id
 
   claim never allocates
   claim never panics
@@ -367,7 +368,7 @@ spec fn Update.adds_change(
 // members around what it changes. It fails with :wrong_member if the update has ruled one out.
 
 pub fn Update.set(edit self, field: NumberField, value: i128) fails DoesNotFit | Rejected {
-  require field.is_in(@shape)
+  require field.belongs_to(@shape)
   spec change = Change { code: mask.set, value: bytes_of(u64.wrap(value), field.number.size) }
   claim (fails DoesNotFit) == (not field.number.holds(value))
   claim fails DoesNotFit or @adds_change(old self, field.slot, change, succeeds)
@@ -389,7 +390,7 @@ pub fn Update.set(edit self, field: NumberField, value: i128) fails DoesNotFit |
 // whatever the field held doesn't fit. If the update's additions to the field come to zero, they're
 // dropped, though it still requires the members around the field.
 pub fn Update.add(edit self, field: NumberField, amount: i128) fails DoesNotFit | Rejected {
-  require field.is_in(@shape)
+  require field.belongs_to(@shape)
   spec change = Change { code: mask.add, value: bytes_of(u64.wrap(amount), field.number.size) }
   claim (fails DoesNotFit) == (max(amount, -amount) >= 1 << (8 * field.number.size))
   claim fails DoesNotFit or @adds_change(old self, field.slot, change, succeeds)
@@ -409,7 +410,7 @@ pub fn Update.add(edit self, field: NumberField, amount: i128) fails DoesNotFit 
 }
 
 pub fn Update.clear(edit self, field: NumberField) fails Rejected {
-  require field.is_in(@shape)
+  require field.belongs_to(@shape)
   claim @adds_change(old self, field.slot, Change { code: mask.clear, value: [] }, succeeds)
   claim if fails { identical(self, old self) and fails :wrong_member }
   claim never allocates
@@ -420,7 +421,7 @@ pub fn Update.clear(edit self, field: NumberField) fails Rejected {
 }
 
 pub fn Update.set_bytes(edit self, field: BytesField, value: [u8]) fails DoesNotFit | Rejected {
-  require field.is_in(@shape)
+  require field.belongs_to(@shape)
   claim (fails DoesNotFit) == (value.size != @shape.slots[field.slot].size)
   claim fails DoesNotFit
     or @adds_change(old self, field.slot, Change { code: mask.set, value }, succeeds)
@@ -437,7 +438,7 @@ pub fn Update.set_bytes(edit self, field: BytesField, value: [u8]) fails DoesNot
 }
 
 pub fn Update.clear_bytes(edit self, field: BytesField) fails Rejected {
-  require field.is_in(@shape)
+  require field.belongs_to(@shape)
   claim @adds_change(old self, field.slot, Change { code: mask.clear, value: [] }, succeeds)
   claim if fails { identical(self, old self) and fails :wrong_member }
   claim never allocates
@@ -449,7 +450,7 @@ pub fn Update.clear_bytes(edit self, field: BytesField) fails Rejected {
 
 // Puts the union in this member with all of its bytes zero, whichever member it was in.
 pub fn Update.switch_to(edit self, member: Member) fails Rejected {
-  require member.is_in(@shape)
+  require member.belongs_to(@shape)
   claim @adds_change(old self, member.slot, Change { code: mask.switch, value: [] }, succeeds)
 
   // No other change to the union is left.
@@ -469,7 +470,7 @@ pub fn Update.switch_to(edit self, member: Member) fails Rejected {
 
 // Changes nothing, but has the update rejected unless the record is in this member at this point.
 pub fn Update.require_in(edit self, member: Member) fails Rejected {
-  require member.is_in(@shape)
+  require member.belongs_to(@shape)
   claim every record: List<u8> {
     outcome_in(@shape, (old self).bytes(), member.slot, record) == @outcome_if(succeeds, record)
   }
@@ -505,7 +506,7 @@ pub fn View.layout(self) -> Layout { Layout { shape: @projection.shown } }
 // Replaces `narrowed` with what the view shows of an update of the whole layout, which may be any
 // bytes at all. Returns whether any change is left. If not, there's no need to send it.
 pub fn View.narrow(self, update: [u8], edit narrowed: Update) -> Bool fails Rejected {
-  require narrowed.is_for(@projection.shown)
+  require narrowed.belongs_to(@projection.shown)
   spec changes = unpacked(@projection.whole, update)
   claim succeeds == is_well_formed(@projection.whole, update)
   claim if succeeds {
@@ -537,7 +538,7 @@ pub fn View.narrow(self, update: [u8], edit narrowed: Update) -> Bool fails Reje
 // Replaces `snapshot` with an update that turns any record of the view's layout into the picture of
 // this record of the whole layout. Later narrowed updates can be folded into it.
 pub fn View.snapshot(self, record: [u8], edit snapshot: Update) fails BadRecord {
-  require snapshot.is_for(@projection.shown)
+  require snapshot.belongs_to(@projection.shown)
   claim succeeds == has_picture(@projection, record)
   claim if succeeds {
     identical(snapshot.shape, @projection.shown)

@@ -91,8 +91,8 @@ pub fn a_switch_discards(
   field: NumberField,
   edit record: List<u8>,
 ) -> Bool {
-  require member.is_in(layout.shape),
-    field.is_in(layout.shape),
+  require member.belongs_to(layout.shape),
+    field.belongs_to(layout.shape),
     layout.shape.slots[field.slot].parent == member.slot
   proved require identical(waiting.shape, layout.shape)
   claim result
@@ -138,7 +138,9 @@ pub fn a_set_needs_its_member(
   value: i128,
   edit record: List<u8>,
 ) -> Bool {
-  require field.is_in(layout.shape), field.number.holds(value), record.size == layout.record_size()
+  require field.belongs_to(layout.shape),
+    field.number.holds(value),
+    record.size == layout.record_size()
   claim result
 
   before = copy record
@@ -165,7 +167,7 @@ pub fn an_addition_adds(
   amount: i128,
   edit record: List<u8>,
 ) -> Bool {
-  require field.is_in(layout.shape),
+  require field.belongs_to(layout.shape),
     record.size == layout.record_size(),
     -field.number.span() < amount < field.number.span()
   claim result
@@ -196,7 +198,9 @@ pub fn a_discarded_change_still_needs_its_member(
   other: Member,
   edit record: List<u8>,
 ) -> Bool {
-  require field.is_in(layout.shape), other.is_in(layout.shape), record.size == layout.record_size()
+  require field.belongs_to(layout.shape),
+    other.belongs_to(layout.shape),
+    record.size == layout.record_size()
   claim result
 
   if layout.get(record, field) is not none { return true }

@@ -18,7 +18,7 @@ pub simd fn write(shape: Shape, update: [u8], edit record: [u8]) {
   var at = mask.size_for(shape.slots.size), walk = Walk.new()
   loop {
     // The record has had the changes to the slots that the walk has passed, and no others.
-    invariant walk.is_in(:changes, shape, update)
+    invariant walk.is_through(:changes, shape, update)
     invariant at == value_start(shape, update, walk.done),
       record == after(shape, changes, old record, walk.done)
     decreases shape.slots.size - walk.done

@@ -13,10 +13,10 @@ part of packed
 pub fn Packed.fold_in(edit self, shape: Shape, later: [u8]) fails Rejected {
   spec ours = (old self).changes(shape)
   spec theirs = unpacked(shape, later)
-  proved require @is_for(shape)
+  proved require @is_valid_for(shape)
   claim succeeds == (is_well_formed(shape, later) and can_fold(shape, ours, theirs))
   claim if succeeds {
-    @holds(shape, folded(shape, ours, theirs)) and @is_for(shape)
+    @holds(shape, folded(shape, ours, theirs)) and @is_valid_for(shape)
   }
 
   claim every record: List<u8> {
@@ -76,13 +76,13 @@ pub fn Packed.change(edit self, shape: Shape, index: Size, code: Code, value: [u
   spec ours = (old self).changes(shape)
   spec needs = around(shape, shape.slots[index].parent)
   spec change = Change { code, value: value[..shape.slots[index].value_size(code)] }
-  proved require @is_for(shape),
+  proved require @is_valid_for(shape),
     index < shape.slots.size,
     shape.slots[index].value_size(code) <= value.size
   proved require is_change(shape.slots[index], change)
   claim if succeeds {
     @holds(shape, with_change(shape, met(shape, ours, needs, 0, shape.slots.size), index, change))
-      and @is_for(shape)
+      and @is_valid_for(shape)
   }
 
   claim every record: List<u8> {

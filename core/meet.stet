@@ -7,11 +7,11 @@ pub fn Packed.require_in(edit self, shape: Shape, member: Size?) fails Rejected 
   spec ours = (old self).changes(shape)
   spec needs = around(shape, member)
   spec count = shape.slots.size
-  proved require @is_for(shape), shape.has_member(member)
+  proved require @is_valid_for(shape), shape.has_member(member)
   claim succeeds == can_meet(shape, ours, needs, count)
   claim if succeeds {
     @holds(shape, met(shape, ours, needs, 0, count))
-      and @is_for(shape)
+      and @is_valid_for(shape)
       and meaning.ends_in(shape, @changes(shape), member)
   }
 
@@ -46,7 +46,7 @@ pub fn Packed.require_in(edit self, shape: Shape, member: Size?) fails Rejected 
 // Whether this update could leave a record in the member, and in each member around it.
 inline fn Packed.can_meet_around(self, shape: Shape, member: Size?) -> Bool {
   spec needs = around(shape, member)
-  proved require @is_for(shape), shape.has_member(member)
+  proved require @is_valid_for(shape), shape.has_member(member)
   claim result == can_meet(shape, @changes(shape), needs, shape.slots.size)
   claim never panics
   claim terminates
@@ -134,7 +134,7 @@ inline fn Packed.switches_to_or_around(self, shape: Shape, member: Size?) -> Boo
 fn Packed.merge_requirements(edit self, shape: Shape, later: [u8]) {
   spec ours = (old self).changes(shape)
   spec needs = needs_of(shape, unpacked(shape, later))
-  proved require @is_for(shape),
+  proved require @is_valid_for(shape),
     is_well_formed(shape, later),
     can_meet(shape, ours, needs, shape.slots.size)
   claim @holds(shape, met(shape, ours, needs, 0, shape.slots.size))
@@ -147,7 +147,7 @@ fn Packed.merge_requirements(edit self, shape: Shape, later: [u8]) {
 
   var walk = Walk.new()
   loop {
-    invariant walk.is_in(:requirements, shape, later),
+    invariant walk.is_through(:requirements, shape, later),
       @holds(shape, met(shape, ours, needs, 0, walk.done))
     decreases shape.slots.size - walk.done
 

@@ -5,7 +5,7 @@ part of packed
 simd fn Packed.merge_changes(edit self, shape: Shape, later: [u8]) {
   spec ours = (old self).changes(shape)
   spec theirs = unpacked(shape, later)
-  proved require @is_for(shape), is_well_formed(shape, later), is_ready(shape, ours, theirs)
+  proved require @is_valid_for(shape), is_well_formed(shape, later), is_ready(shape, ours, theirs)
   claim @holds(shape, with_changes(shape, ours, theirs, shape.slots.size))
   claim never panics
   claim terminates
@@ -16,7 +16,7 @@ simd fn Packed.merge_changes(edit self, shape: Shape, later: [u8]) {
   loop {
     spec merged = with_changes(shape, ours, theirs, walk.done)
 
-    invariant walk.is_in(:changes, shape, later), @holds(shape, merged)
+    invariant walk.is_through(:changes, shape, later), @holds(shape, merged)
     invariant reached % 32 == 0, reached <= walk.done, word_at == position(shape, merged, reached)
     invariant later_at == value_start(shape, later, walk.done)
     decreases shape.slots.size - walk.done

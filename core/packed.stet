@@ -52,12 +52,13 @@ pub spec fn Packed.holds(self, shape: Shape, changes: [Change]) -> Bool {
   @has_room_for(shape) and packs(shape, @buffer, @size, changes)
 }
 
-pub spec fn Packed.is_for(self, shape: Shape) -> Bool {
+// Whether the contents are a well-formed update of that shape.
+pub spec fn Packed.is_valid_for(self, shape: Shape) -> Bool {
   @holds(shape, @changes(shape)) and is_update(shape, @changes(shape))
 }
 
 pub fn Packed.new(shape: Shape) -> Packed {
-  claim result.holds(shape, no_changes(shape)), result.is_for(shape)
+  claim result.holds(shape, no_changes(shape)), result.is_valid_for(shape)
 
   buffer = List.filled(shape.max_update_size + undo.overrun, u8(0))
   proof packing.zeros_pack_nothing(shape, buffer)
@@ -71,7 +72,7 @@ pub inline fn Packed.has_room_for(self, shape: Shape) -> Bool {
 }
 
 pub fn Packed.has_change(self, shape: Shape) -> Bool {
-  proved require @is_for(shape)
+  proved require @is_valid_for(shape)
   claim result == meaning.has_change(shape, @changes(shape))
   claim never panics
   claim terminates
@@ -81,8 +82,8 @@ pub fn Packed.has_change(self, shape: Shape) -> Bool {
 }
 
 pub fn Packed.reset(edit self, shape: Shape) {
-  proved require @is_for(shape)
-  claim @holds(shape, no_changes(shape)), @is_for(shape)
+  proved require @is_valid_for(shape)
+  claim @holds(shape, no_changes(shape)), @is_valid_for(shape)
   claim never panics
 
   @size = mask.size_for(shape.slots.size)

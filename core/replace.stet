@@ -7,7 +7,7 @@ pub fn Packed.replace_with_undo(edit self, shape: Shape, update: [u8], record: [
   proved require is_well_formed(shape, update),
     is_undoable(shape, changes, record),
     @has_room_for(shape)
-  claim @holds(shape, undo_of(shape, changes, record)), @is_for(shape)
+  claim @holds(shape, undo_of(shape, changes, record)), @is_valid_for(shape)
   claim never panics
   claim terminates
 
@@ -19,7 +19,7 @@ pub fn Packed.replace_with_undo(edit self, shape: Shape, update: [u8], record: [
 pub fn Packed.replace_with_narrowed(edit self, view: Projection, update: [u8]) -> Bool {
   spec narrowed = meaning.kept(view, unpacked(view.whole, update))
   proved require is_well_formed(view.whole, update), @has_room_for(view.shown)
-  claim @holds(view.shown, narrowed), @is_for(view.shown)
+  claim @holds(view.shown, narrowed), @is_valid_for(view.shown)
   claim result == meaning.has_change(view.shown, narrowed)
   claim never panics
   claim terminates
@@ -31,7 +31,7 @@ pub fn Packed.replace_with_narrowed(edit self, view: Projection, update: [u8]) -
 
 pub fn Packed.replace_with_snapshot(edit self, view: Projection, record: [u8]) {
   proved require record.size == view.whole.record_size, @has_room_for(view.shown)
-  claim @holds(view.shown, snapshot_of(view, record)), @is_for(view.shown)
+  claim @holds(view.shown, snapshot_of(view, record)), @is_valid_for(view.shown)
   claim never panics
   claim terminates
 

@@ -134,7 +134,7 @@ pub type Shape {
   pub readonly union_by_path: Map<Text, Size>,  // The slot of each union's first member.
   pub readonly record_size: Size,
   pub readonly max_update_size: Size,
-  pub readonly fingerprint: u64,  // The layout's id, as a number.
+  pub readonly id: u64,  // The layout's id, as a number.
 }
   claim is_sound(@slots, @words, @record_size)
   claim every _, slot in @slot_by_path { slot < @slots.size }
@@ -176,8 +176,8 @@ pub fn Shape.new(parts: [Part]) -> Shape fails BadLayout {
   for slot in slots { with_every_value = total(with_every_value, slot.size) }
 
   max_update_size = total(mask.size_for(slots.size), record_size)
-  fingerprint = id_of(parts)
-  Shape { slots, words, slot_by_path, union_by_path, record_size, max_update_size, fingerprint }
+  id = id_of(parts)
+  Shape { slots, words, slot_by_path, union_by_path, record_size, max_update_size, id }
 }
 
 // It would take millions of fields of 4 GiB each to reach this limit.

@@ -31,7 +31,8 @@ pub fn loses_a_tag(shape: Shape, update: [u8], record: [u8]) -> Bool {
 
   var walk = Walk.new()
   loop {
-    invariant walk.is_in(:switches, shape, update), keeps_tags(shape, changes, record, walk.done)
+    invariant walk.is_through(:switches, shape, update),
+      keeps_tags(shape, changes, record, walk.done)
     decreases shape.slots.size - walk.done
 
     (member, _) = walk.next(:switches, shape, update) else break
@@ -68,7 +69,7 @@ pub simd fn write(shape: Shape, update: [u8], record: [u8], edit out: [u8]) -> S
   out[..size].fill(0)
   proof nothing_is_written(shape, undo, out)
   loop {
-    invariant walk.is_in(:all, shape, update), at == value_start(shape, update, walk.done)
+    invariant walk.is_through(:all, shape, update), at == value_start(shape, update, walk.done)
     invariant is_saved_until(shape, changes, walk.done, saved_until)
     invariant packs(shape, out, size, written(shape, undo, walk.done, saved_until))
     decreases shape.slots.size - walk.done

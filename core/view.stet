@@ -41,7 +41,8 @@ pub simd fn write_narrowed(view: Projection, update: [u8], edit out: [u8]) -> (S
   proof packing.none_is_written(view.shown, narrowed, out)
   spec var written: Size = 0
   loop {
-    invariant walk.is_in(:all, view.whole, update), at == value_start(view.whole, update, walk.done)
+    invariant walk.is_through(:all, view.whole, update),
+      at == value_start(view.whole, update, walk.done)
     invariant is_kept_until(view, changes, walk.done, written)
 
     // `out` is always an update, which has the changes to the view's first `written` slots.

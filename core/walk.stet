@@ -31,7 +31,7 @@ pub type Walk {
 pub fn Walk.new() -> Walk { Walk {} }
 
 // Whether this is a walk through that update.
-pub spec fn Walk.is_in(self, stops: Stops, shape: Shape, update: [u8]) -> Bool {
+pub spec fn Walk.is_through(self, stops: Stops, shape: Shape, update: [u8]) -> Bool {
   first = 32 * (@next_word - 1)
   @done <= min(first + 32, shape.slots.size)
     and @next_word <= shape.words.size
@@ -45,8 +45,8 @@ pub spec fn Walk.is_in(self, stops: Stops, shape: Shape, update: [u8]) -> Bool {
 
 // Returns the next slot to stop at, and its code.
 pub inline fn Walk.next(edit self, stops: Stops, shape: Shape, update: [u8]) -> (Size, Code)? {
-  proved require @is_in(stops, shape, update), shape.slots.size <= 4 * update.size
-  claim @is_in(stops, shape, update)
+  proved require @is_through(stops, shape, update), shape.slots.size <= 4 * update.size
+  claim @is_through(stops, shape, update)
   claim if result is some((index, code)) {
     old @done <= index
       and @done == index + 1
@@ -113,7 +113,7 @@ proof fn code_is_stop(stops: Stops, members: u64, codes: u64, k: Int) {
 }
 
 proof fn first_is_next(walk: Walk, stops: Stops, shape: Shape, update: [u8], k: Size) {
-  require walk.is_in(stops, shape, update), walk.left != 0, k == mask.first_in(walk.left)
+  require walk.is_through(stops, shape, update), walk.left != 0, k == mask.first_in(walk.left)
 
   spec first = 32 * (walk.next_word - 1)
   claim walk.done <= first + k, stops_at(stops, shape, update, first + k)

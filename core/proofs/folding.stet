@@ -79,7 +79,7 @@ pub proof fn next_change_fits(shape: Shape, changes: [Change], later: [Change], 
 }
 
 // Whether the changes are sure of the members that the later ones are, as far as `count`.
-spec fn keeps_up(shape: Shape, changes: [Change], later: [Change], count: Size) -> Bool {
+spec fn is_as_sure(shape: Shape, changes: [Change], later: [Change], count: Size) -> Bool {
   every i in 0..shape.slots.size {
     if ends_in(shape, later, i) and (i < count or not switches(shape, later, i)) {
       ends_in(shape, changes, i)
@@ -90,7 +90,7 @@ spec fn keeps_up(shape: Shape, changes: [Change], later: [Change], count: Size) 
 proof fn change_is_reached(shape: Shape, changes: [Change], later: [Change], index: Size) {
   require is_update(shape, later),
     is_changed(shape, later, index),
-    keeps_up(shape, changes, later, index)
+    is_as_sure(shape, changes, later, index)
   claim reaches(shape, changes, index), is_change(shape.slots[index], later[index])
 
   changes_are_reached(shape, later, index)
@@ -101,7 +101,7 @@ proof fn changes_stay_valid(shape: Shape, changes: [Change], later: [Change], co
   decreases count
 
   spec merged = with_changes(shape, changes, later, count)
-  claim is_update(shape, merged), keeps_up(shape, merged, later, count)
+  claim is_update(shape, merged), is_as_sure(shape, merged, later, count)
   claim every i in 0..shape.slots.size { requires(shape, merged, i) == requires(shape, changes, i) }
 
   if count == 0 { return }
