@@ -530,7 +530,10 @@ pub fn View.narrow(self, update: [u8], edit narrowed: Update) -> Bool fails Reje
   claim never panics
   claim terminates
 
+  // There's no record to judge the requirements by, so they're all rated alike.
   _ = check.well_formed(@projection.whole, update, _ => 0)
+
+  // The two shapes are alike unless their ids collide, and this makes it certain.
   narrowed.shape = @projection.shown
   narrowed.packed.replace_with_narrowed(@projection, update)
 }
@@ -565,6 +568,8 @@ pub fn View.snapshot(self, record: [u8], edit snapshot: Update) fails BadRecord 
   claim terminates
 
   check_record(@projection, record)
+
+  // The two shapes are alike unless their ids collide, and this makes it certain.
   snapshot.shape = @projection.shown
   snapshot.packed.replace_with_snapshot(@projection, record)
 }

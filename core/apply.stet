@@ -40,7 +40,7 @@ inline fn write_change(slot: Slot, code: Code, update: [u8], at: Size, edit reco
   proved require has_shortcuts(slot),
     slot.end() <= record.size,
     at + slot.value_size(code) <= update.size
-  proved require code > Int(slot.is_member()), code != mask.add or slot.kind is :number(_)
+  proved require slot.is_changed_by(code), code != mask.add or slot.kind is :number(_)
   spec value = update[at..at + slot.value_size(code)]
   claim record == changed(slot, Change { code, value }, old record)
   claim never panics

@@ -10,6 +10,11 @@
 
 part of packed
 
+// A fold has check.well_formed rate each later requirement, so that one pass both checks the mask
+// and finds the worst of them. The rating is the code that would meet it, which is never 3.
+const already_met: u8 = 0
+const cannot_be_met: u8 = 3
+
 pub fn Packed.fold_in(edit self, shape: Shape, later: [u8]) fails Rejected {
   spec ours = (old self).changes(shape)
   spec theirs = unpacked(shape, later)
@@ -48,20 +53,21 @@ pub fn Packed.fold_in(edit self, shape: Shape, later: [u8]) fails Rejected {
   claim never panics
   claim terminates
 
-  // A requirement that's met already is rated 0, and one that can't be met is rated highest.
-  needed = check.well_formed(shape, later, index => u8(@code_to_meet(shape, index) else 3))
+  worst =
+    check.well_formed(shape, later, index => u8(@code_to_meet(shape, index) else cannot_be_met))
   prove every i in 0..shape.slots.size {
     if requires(shape, theirs, i) {
-      @code_to_meet(shape, i) == to_meet(shape, ours, i) and to_meet(shape, ours, i) != 3
+      @code_to_meet(shape, i) == to_meet(shape, ours, i)
+        and to_meet(shape, ours, i) != cannot_be_met
     }
   }
 
-  if needed == 3 { fail :wrong_member }
+  if worst == cannot_be_met { fail :wrong_member }
   proof folding_is_valid(shape, ours, theirs)
 
   // The later requirements are judged against the earlier switches, so they have to go in first.
-  if needed != 0 { @merge_requirements(shape, later) }
-  proof if needed == 0 {
+  if worst != already_met { @merge_requirements(shape, later) }
+  proof if worst == already_met {
     prove met(shape, ours, needs_of(shape, theirs), 0, shape.slots.size) == ours
   }
 

@@ -45,6 +45,10 @@ pub inline fn Slot.value_size(self, code: mask.Code) -> Size {
   Int(@size) * Int(mask.has_value(code))
 }
 
+// Whether this code changes anything here. A field's every code but 0 does, and a member's only if
+// it has a switch, since its code 1 is just a requirement.
+pub inline fn Slot.is_changed_by(self, code: mask.Code) -> Bool { code > Int(@is_member()) }
+
 // Facts about the 32 slots in one word of a mask. Each u64 is a set of them, with the low bit of
 // each one's code.
 pub data Word {

@@ -60,7 +60,7 @@ pub simd fn write_narrowed(view: Projection, update: [u8], edit out: [u8]) -> (S
     if view.targets[index] is some(target) {
       proof reaching_a_target(view, changes, done, written, index, target)
       size = append(view.shown, proof_only(narrowed), edit out, size, target, code, update[at..end])
-      if code > Int(slot.is_member()) { has_change = true }
+      if slot.is_changed_by(code) { has_change = true }
       spec written = target + 1
     } else {
       proof passing_hidden(view, changes, done, written, index)
