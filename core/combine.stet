@@ -11,7 +11,8 @@
 part of packed
 
 // A fold has check.well_formed rate each later requirement, so that one pass both checks the mask
-// and finds the worst of them. The rating is the code that would meet it, which is never 3.
+// and finds the worst of them. The rating is the code that has to be added to meet it. That's never
+// 3, so the highest rating is free to mean that no code would.
 const already_met: u8 = 0
 const cannot_be_met: u8 = 3
 

@@ -95,10 +95,9 @@ pub simd fn write(shape: Shape, update: [u8], record: [u8], edit out: [u8]) -> S
         mask.clear | save_value(slot, record, edit out, size)
       }
 
-      spec stored = out
-      mask.add_to_code(edit out, index, undo_code)
-      proof field_is_undone(shape, undo, before, stored, out, size, saved_until, index)
-      size += slot.value_size(undo_code)
+      spec (stored, value_at) = (out, size)
+      size = append_saved(slot, index, undo_code, edit out, size)
+      proof field_is_undone(shape, undo, before, stored, out, value_at, saved_until, index)
     }
 
     at += slot.value_size(code)
@@ -207,13 +206,28 @@ fn save_union(
       save_value(slot, record, edit out, size)
     }
 
-    spec stored = out
-    mask.add_to_code(edit out, index, code)
-    proof slot_is_saved(shape, undo, before, stored, out, size, union.first, index)
-    size += slot.value_size(code)
+    spec (stored, value_at) = (out, size)
+    size = append_saved(slot, index, code, edit out, size)
+    proof slot_is_saved(shape, undo, before, stored, out, value_at, union.first, index)
   }
 
   size
+}
+
+// Adds a slot's code, and keeps the value that's been saved at `at` if the code calls for one.
+// Returns the undo's new size.
+//
+// view.stet's `append` is given the code first, and copies just the bytes that go with it. Here a
+// number is saved by one store before its code is known, with no branch on whether it's zero. Using
+// that `append` made the benchmark's small undos about a sixth slower.
+inline fn append_saved(slot: Slot, index: Size, code: Code, edit out: [u8], at: Size) -> Size {
+  proved require index < 4 * out.size, at + slot.value_size(code) <= out.size
+  claim is_recoded(old out, out, index, code_of(old out, index) | code)
+  claim result == at + slot.value_size(code)
+  claim never panics
+
+  mask.add_to_code(edit out, index, code)
+  at + slot.value_size(code)
 }
 
 // Copies a field's value to `at`, and returns the code that restores the field once it's cleared.

@@ -135,7 +135,8 @@ pub fn write_snapshot(view: Projection, record: [u8], edit out: [u8]) -> Size {
 }
 
 // Adds to an update that has nothing for this slot or any later one, and returns its new size. Only
-// the proof needs the shape, and the changes that the update will end up with.
+// the proof needs the shape, and the changes that the update will end up with. An undo doesn't use
+// this, for the reason that `append_saved` gives in undo.stet.
 inline fn append(
   _shape: Shape,
   changes: ProofOnly<List<Change>>,

@@ -30,10 +30,10 @@ data Feed { view: View, waiting: Update, narrowed: Update }
 // The service's own record, and all that the slow subscriber hasn't been sent, as one update.
 data Service { layout: Layout, record: List<u8>, waiting: Update, undo: Update, feed: Feed? = none }
 
-fn Service.publish(edit self, update: [u8]) {
-  @layout.apply_with_undo(update, edit @record, edit @undo)
-  @waiting.fold_in(update)
-  if edit @feed is some(feed) and feed.view.narrow(update, edit feed.narrowed) {
+fn Service.publish(edit self, update: Update) {
+  @layout.apply_with_undo(update.bytes(), edit @record, edit @undo)
+  @waiting.fold_in_update(update)
+  if edit @feed is some(feed) and feed.view.narrow(update.bytes(), edit feed.narrowed) {
     feed.waiting.fold_in_update(feed.narrowed)
   }
 }
@@ -96,16 +96,16 @@ fn main() {
 
   var kick_off = Update.new(layout)
   kick_off.switch_to(layout.member("phase.playing"))
-  service.publish(kick_off.bytes())
+  service.publish(kick_off)
 
   var tick = Update.new(layout)
   tick.add(layout.number_field("phase.playing.seconds"), 1)
-  for _ in 0..5400 { service.publish(tick.bytes()) }
+  for _ in 0..5400 { service.publish(tick) }
 
   var goal = Update.new(layout)
   goal.add(home, 1)
   goal.set_bytes(layout.bytes_field("phase.playing.last_scorer"), "Oliveira")
-  service.publish(goal.bytes())
+  service.publish(goal)
   Console.print("After a goal, 5,402 updates are waiting in {service.waiting.bytes().size} bytes.")
 
   // The ticker joins late.
@@ -118,13 +118,14 @@ fn main() {
   )
 
   // The goal is disallowed. An undo is an ordinary update, so it's published like any other.
-  service.publish(copy service.undo.bytes())
+  // It's copied first, since publishing replaces the service's undo.
+  service.publish(copy service.undo)
 
   var shootout = Update.new(layout)
   shootout.switch_to(layout.member("phase.shootout"))
   shootout.add(layout.number_field("phase.shootout.away_kicks"), 1)
   shootout.add(away, 1)
-  service.publish(shootout.bytes())
+  service.publish(shootout)
   Console.print(
     "The shootout discards the changes to play, leaving {service.waiting.bytes().size}."
   )
@@ -141,10 +142,10 @@ fn main() {
   var kick = Update.new(layout)
   kick.add(layout.number_field("phase.shootout.home_kicks"), 1)
   kick.add(home, 1)
-  service.publish(kick.bytes())
-  service.publish(copy service.undo.bytes())
+  service.publish(kick)
+  service.publish(copy service.undo)
   to_both = send(edit service.waiting, edit subscriber) + service.send_feed(edit ticker)
   Console.print("A disallowed kick cancels out, and they're sent {to_both} bytes.")
 
-  service.publish(goal.bytes()) catch e { Console.print("A late goal is rejected: {e}.") }
+  service.publish(goal) catch e { Console.print("A late goal is rejected: {e}.") }
 }
