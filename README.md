@@ -126,58 +126,12 @@ A record's **picture** is the record of the view's layout that has the same memb
 
 A **snapshot** is accepted by any record of the view's layout, whatever its bytes, and leaves exactly the picture. Later narrowed updates can be folded into it. It fails with a `BadRecord`, which is `:wrong_record_size`, or `:unknown_tag` if a shown union that's in use has a tag that names no member.
 
-## The format
-A **record** has its parts in order, with no padding, and numbers are little-endian. A union is a one-byte tag, which counts its members from 0, and then room for its largest member. So it can have up to 256 members.
-
-Each field and each member has a **slot**, in the order that they're declared, except that all of a union's members come before the contents of any. If a member is shorter than its union, its contents end with one more bytes field, for the spare bytes.
-
-An **update** starts with a mask of two bits for each slot, lowest bits first, padded with zeros to a whole byte. Then come the values of the fields whose codes are 1 or 3, in slot order.
-
-| Code | For a field | For a member |
-|-|-|-|
-| 0 | Nothing | Nothing |
-| 1 | Add the value (numbers only) | Require the record to be in it beforehand |
-| 2 | Clear it | Switch to it |
-| 3 | Set it to the value | Both |
-
-A union has at most one requirement and one switch. To require a member inside another, a mask has to require the outer one too. To change anything inside a member, it has to switch to that member, or else require it and switch no union around it. Any other mask is rejected with `:bad_mask`.
-
-A layout's **id** is a hash of its description, and isn't in any record or update. The description is a text with each part in the order that it's declared, and nothing between them. A part or a member is written as `SIZE:NAME(CONTENTS)`. NAME is its own name, and not its path, in UTF-8 with nothing escaped or normalized. SIZE is how many bytes NAME has. Sizes are in decimal, with no leading zeros, and spare bytes aren't described.
-
-| For | CONTENTS is |
-|-|-|
-| A number | `u8`, `u16`, `u32`, `u64`, `i8`, `i16`, `i32` or `i64` |
-| Bytes | `bytes` and then their size, as in `bytes3` or `bytes0` |
-| A union | Each of its members, in order |
-| A member | Each of its parts, in order, or nothing if it has none |
-
-The hash is 64-bit FNV-1a. Start with 0xcbf29ce484222325. For each byte of the description, XOR it in, and then multiply by 0x100000001b3, modulo 2^64. The id is the result as 8 bytes, lowest first.
-
-For example, the layout at the top of this page has this description, with no newline after it:
-
-```text
-5:goals(u8)5:phase(7:playing(7:seconds(u16))4:over(6:winner(bytes3)))
-```
-
-Its hash is 0x0e222816627ca09d, so its id is the bytes `9da07c621628220e`.
-
-## Speed
-These times are from bench/main.stet, on one core of an AMD EPYC, for random streams of updates.
-
-| Fields | Changes in an update | `apply` | `apply_with_undo` | `fold_in` |
-|-:|-:|-:|-:|-:|
-| 24 | About 3 | 46 ns | 93 ns | 77 ns |
-| 1,000 | About 3 | 130 ns | 270 ns | 270 ns |
-| 100,000 | Tens of thousands | 0.6 ms | 0.7 ms | 12 ms |
-
-Each call scans the mask, and folding in a value that's new moves the values after it. So building that last kind of update a change at a time takes about 0.3 s, and the table's `fold_in` times are averages. Even with short fields, a fold's time can grow with the square of the number of changes. Folding in changes to the first half of a record of u64s, when changes to the second half are waiting, takes 0.05 ms for 1,000 fields, 0.5 s for 100,000 and 80 s for a million. Dropping an addition moves the values after it too, so a fold that cancels an addition to every one of those fields takes 0.07 ms for 1,000, 0.7 s for 100,000 and 30 s for half a million, on an Intel Xeon. `has_change` only scans the mask.
-
-**Declare long fields first.** Each value that's new or dropped costs time in proportion to the bytes that are waiting after it, whether it's folded in or comes from a call such as `set` or `add`. In a record of 10,000 u64s and then 16 MiB of bytes, with a set of those bytes waiting, folding in an addition to each number takes 2.2 s on an AMD EPYC. With the bytes declared first, it takes 0.2 ms. The order is part of the layout, so changing it changes the id.
-
-For a view of half the fields, `narrow` takes 1.1 to 1.3 times as long as `apply`. `snapshot` visits each of the view's slots, at 5 to 15 ns a slot on an Intel Xeon. `View.new` reads the whole layout, and takes about a second for a million shown fields, so make each view once.
+## Where to read more
+- [docs/FORMAT.md](docs/FORMAT.md) defines the bytes of records, updates and ids.
+- [docs/SPEED.md](docs/SPEED.md) has the timings, and the cases that are slow.
 
 ## What's proved
-These hold for every layout, every record and any bytes given as an update. The claims are on the calls in fieldpatch.stet, and proved.stet has laws about several calls. core/meaning.stet states the format above for them.
+These hold for every layout, every record and any bytes given as an update. The claims are on the calls in fieldpatch.stet, and proved.stet has laws about several calls. core/meaning.stet states the format for them.
 
 The proofs start from a layout or a view that's already made. So it's only tested that a path leads to the right field, and that **a view shows just what its paths call for.**
 
@@ -207,8 +161,8 @@ The proofs start from a layout or a view that's already made. So it's only teste
 - That `Layout.new` puts each part where the format says, that it refuses just the layouts that it should, and that a path leads to its own field or member.
 - That whatever has a path under a member's path is in use only while the record is in that member.
 - That a view shows just the parts that its paths call for, that its layout is the one that would be declared by hand, with each slot linked to the one that has the same path, and that `View.new` refuses just what it should. The tests compare views of random layouts with the plain version's.
-- That a layout's id is the one that this page defines, and that different layouts have different ids, barring the chance of a 64-bit hash.
-- That core/meaning.stet says what this page does, including which masks are well formed. The tests compare the package with a separate plain version (tests/model.tests), on every mask and every pair of updates of a tiny layout, and on random layouts with nested unions.
+- That a layout's id is the one that docs/FORMAT.md defines, and that different layouts have different ids, barring the chance of a 64-bit hash.
+- That core/meaning.stet says what docs/FORMAT.md and the other pages do, including which masks are well formed. The tests compare the package with a separate plain version (tests/model.tests), on every mask and every pair of updates of a tiny layout, and on random layouts with nested unions.
 - That `fold_in`, `set` and the others do refuse parts which no record could accept in order. If they didn't, every record would reject the result.
 - Exactly which code and value a field has after `add` or `fold_in`: that additions which cancel out leave neither, and that a field that's set or cleared is packed as a set once it's added to. The tests compare them with the plain version's.
 - How much memory an `Update` takes.

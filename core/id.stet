@@ -1,4 +1,4 @@
-// Works out a layout's id. README.md defines it as part of the format, so it mustn't change.
+// Works out a layout's id. docs/FORMAT.md defines it, so it mustn't change.
 
 part of shape
 

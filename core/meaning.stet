@@ -1,4 +1,4 @@
-// What an update means: README.md's format, in the words that the claims use. None of it runs.
+// What an update means: docs/FORMAT.md, in the words that the claims use. None of it runs.
 
 import ./mask { Code }
 import ./numbers { is_zero, overwritten, sum_of, zeros }

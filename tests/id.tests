@@ -48,12 +48,12 @@ test "layouts that could run together have different ids" {
     != id_of([:union("phase", [playing, ("over", [u8_named("extra")])])])
 }
 
-const readme: [u8] = embed "../README.md"
+const format_page: [u8] = embed "../docs/FORMAT.md"
 
-test "README.md's worked example has the description and the id that are printed there" {
+test "the format's worked example has the description and the id that are printed there" {
   expect codec.hex(id_of(readme_match_parts)) == "9da07c621628220e"
-  expect readme.contains("`9da07c621628220e`")
-  expect readme.contains("\n{model.description_of(readme_match_parts)}\n")
+  expect format_page.contains("`9da07c621628220e`")
+  expect format_page.contains("\n{model.description_of(readme_match_parts)}\n")
 }
 
 // Some of these look alike, some run together, and some look like pieces of a description.
@@ -108,7 +108,7 @@ test "small layouts have the same id just if they have the same description" (se
   }
 }
 
-test "a subscriber that follows README.md works out the same id" (seed: u64, name: Text) {
+test "a subscriber that follows docs/FORMAT.md works out the same id" (seed: u64, name: Text) {
   var rng = random.new(seed)
   for parts in [generate.random_parts(edit rng, 14, 3), [odd_part(edit rng, name, 3)]] {
     layout = Layout.new(parts) catch :repeated_name(_) | :misplaced(_) { continue }
