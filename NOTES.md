@@ -27,4 +27,3 @@ None.
 - A snapshot switches each shown union that's in use, and sets each shown field that's in use, or clears it if it's zero. It requires nothing.
 - Inside a union that an update has switched, adding to a field of an inner union's first member is packed with a switch to that member, in place of a requirement. That switch stays if the additions cancel out.
 - Updates are small, so folding needn't take linear time.
-- A layout comes from the program, and is trusted. Unions that nest 5,000 deep work, but a million deep overflow the stack, and nothing limits a record to a size that fits in memory.
