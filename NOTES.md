@@ -9,7 +9,7 @@ None.
 3. An update that's meant for another union member is rejected, even if the change that needed that member has since been discarded.
 4. A refusal changes no byte, of a record, of the update that was to be folded into, or of the one that a narrowing or a snapshot was to replace.
 5. An undo update puts back every byte of the record.
-6. Applying, adding, folding, asking whether there's a change, narrowing and making a snapshot never allocate. No bytes can crash them, or a subscriber, and nor can folding in an update of the same layout.
+6. Applying, adding, folding, asking whether there's a change, narrowing and making a snapshot never allocate. No bytes can crash them or a subscriber, and folding in an `Update` of the same layout never crashes.
 7. No bytes from the network can write into a member that isn't in use.
 8. Two ends whose layouts differ in any way can tell from their ids, barring the hash's chance, and two with the same layout always agree, in every run, build and machine.
 9. In any layout that's accepted, whatever has a path under a member's path is in use only while the record is in that member.
